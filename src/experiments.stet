@@ -1,31 +1,90 @@
 // The routes that set an experiment up.
+import error
 import json { Json }
 import server/http { Created, Reply, Request, Response, SignedIn }
 import server/saved_state { Tx }
 import server/verbs { Verbs }
 import ./design { Title, Version, Versions }
 import ./experiment { Experiment, Person }
+import ./paging { Wanted }
 import ./state { database }
 
-pub fn add_routes(edit router: http.Router<Text>) { router.write("POST /experiments", create) }
-
-data ExperimentView is Json { id: Text, title: Text, versions: List<Version>, client: Text }
-
-fn view(id: Str, shown: Experiment) -> ExperimentView {
-  ExperimentView { id, title: shown.title, versions: shown.versions, client: shown.client.name }
+pub fn add_routes(edit router: http.Router<Text>) {
+  router.write("POST /experiments", create)
+  router.read("GET /experiments", list)
+  router.read("GET /experiments/:id", show)
+  router.write("PUT /experiments/:id/analysts", set_analysts)
 }
 
-data NewExperiment is Json { title: Title, versions: Versions }
+data ExperimentView is Json {
+  id: Text,
+  title: Text,
+  versions: List<Version>,
+  client: Text,
+  analysts: List<Text>,
+}
+
+fn view(id: Str, shown: Experiment) -> ExperimentView {
+  ExperimentView {
+    id,
+    title: shown.title,
+    versions: shown.versions,
+    client: shown.client.name,
+    analysts: shown.analysts.map(analyst => analyst.name),
+  }
+}
+
+type AnalystNames = List<Text> where 1 <= it.size <= 50, "must name 1 to 50 members"
+data NewExperiment is Json { title: Title, versions: Versions, analysts: AnalystNames }
 
 fn create(caller: SignedIn<Text>, request: Request, new: NewExperiment) -> Response {
   database.write(request, caller, (state, tx) => {
-    created = Experiment { title: new.title, versions: new.versions, client: author(tx) }
+    analysts = find_analysts(tx, new.analysts)
+    created = Experiment { title: new.title, versions: new.versions, client: author(tx), analysts }
     id = state.create(edit tx, created)
     Created(view(id, created)).respond()
+  })
+}
+
+data ExperimentList { experiments: List<ExperimentView>, next: Text? }
+ExperimentList is Json { writes_null = true }
+
+fn list(caller: SignedIn<Text>, request: Request, wanted: Wanted) -> ExperimentList {
+  database.read(request, state => {
+    page = state.experiments_of(caller, wanted.from, wanted.limit)
+    ExperimentList { experiments: page.items.map(((id, row)) => view(id, row)), next: page.next }
+  })
+}
+
+fn show(caller: SignedIn<Text>, request: Request, id: Str) -> ExperimentView {
+  database.read(request, state => view(id, state.experiment(caller, id)))
+}
+
+data NewAnalysts is Json { analysts: AnalystNames }
+
+fn set_analysts(caller: SignedIn<Text>, request: Request, id: Str, new: NewAnalysts) -> Response {
+  database.write(request, caller, (state, tx) => {
+    analysts = find_analysts(tx, new.analysts)
+    http.json_of(200, view(id, state.set_analysts(edit tx, id, analysts)))
   })
 }
 
 fn author(tx: Tx) -> Person {
   member = tx.members.get(tx.user_id) else panic("a signed-in caller is a member")
   Person { id: tx.user_id, name: member.name }
+}
+
+fn find_analysts(tx: Tx, names: [Text]) -> List<Person> {
+  var analysts = List<Person>()
+  for at, name in names {
+    field = "analysts[{at}]"
+    member = error.check_field(field, tx.members.by_name(name), "isn't a member's name")
+    if member.id == tx.user_id {
+      fail error.with_field(error.bad_request("a client can't be their own analyst"), field)
+    }
+
+    analysts.push_unique(Person { id: member.id, name: member.name })
+  }
+
+  analysts
 }

@@ -1,34 +1,87 @@
 // These tests run the real server on a simulated network, disk and clock.
-import server/scenarios { TestClient, anonymous, as_user }
+import json
+import server/access_test { Customer }
+import server/request_search
+import server/scenarios { anonymous }
+import ./team { Team, even_split, is_refused, sign_up }
 
 fn with_server(scenario: fn()) { scenarios.run(main, scenario) }
 
-fn sign_up(name: Str) -> TestClient {
-  as_user(name).with_login(anonymous().post("/join", "name={name}&password={name}+password", :form))
-}
-
-test "a member creates an experiment, and is its client" with scenarios {
+test "an experiment is seen by its client and its analysts, and nobody else" with scenarios {
   with_server(() => {
-    body = `{"title":"Checkout","versions":[{"name":"current"},{"name":"redesign","weight":3}]}`
-    expect anonymous().post("/experiments", body).status() == 401
+    team = Team("cleo", `[{"name":"current"},{"name":"redesign","weight":3}]`)
+    for member in [team.client, team.analyst] {
+      shown = member.get(team.path)
+      expect shown.text_at("client") == "cleo" and shown.text_at("analysts.0") == "cleoanalyst"
+      expect shown.int_at("versions.0.weight") == 1 and shown.int_at("versions.1.weight") == 3
+      expect member.get("/experiments").int_at("experiments.size") == 1
+    }
 
-    created = sign_up("cleo").post("/experiments", body)
-    expect created.status() == 201
-    expect created.text_at("client") == "cleo"
-    expect created.int_at("versions.0.weight") == 1 and created.int_at("versions.1.weight") == 3
+    outsider = sign_up("otto")
+    expect outsider.get(team.path).status() == 404
+    expect outsider.get("/experiments").int_at("experiments.size") == 0
+    expect anonymous().get(team.path).status() == 401
   })
 }
 
 test "an experiment needs two different versions, each with some traffic" with scenarios {
   with_server(() => {
-    cleo = sign_up("cleo")
+    team = Team("cleo")
     for versions in [
       `[]`,
       `[{"name":"a"}]`,
       `[{"name":"a"},{"name":"a"}]`,
       `[{"name":"a"},{"name":"b","weight":0}]`,
     ] {
-      expect cleo.post("/experiments", `{"title":"T","versions":` + versions + "}").status() == 400
+      expect team.create(versions, ["cleoanalyst"]).status() == 400
     }
   })
+}
+
+test "an analyst is a member other than the client" with scenarios {
+  with_server(() => {
+    team = Team("cleo")
+    expect team.create(even_split, []).status() == 400
+    expect team.create(even_split, ["nobody"]).text_at("field") == "analysts[0]"
+    expect team.create(even_split, ["cleoanalyst", "CLEO"]).text_at("field") == "analysts[1]"
+  })
+}
+
+test "only the client replaces the analysts, who then lose their access" with scenarios {
+  with_server(() => {
+    (team, nina) = (Team("cleo"), sign_up("nina"))
+    (path, body) = ("{team.path}/analysts", `{"analysts":["nina"]}`)
+    expect is_refused(team.analyst.put(path, body), 403, "not_client")
+    expect team.client.put(path, body).status() == 200
+    expect nina.get(team.path).status() == 200
+    expect team.analyst.get(team.path).status() == 404
+    expect team.analyst.get("/experiments").int_at("experiments.size") == 0
+  })
+}
+
+fn set_up_customer(name: Str) -> Customer {
+  (analyst, spare) = (sign_up("{name}analyst"), sign_up("{name}spare"))
+  versions = `[{"name":"current","weight":1},{"name":"redesign"}]`
+  team = Team { client: sign_up(name), analyst }.with_new_experiment(versions, also: [spare.name])
+  without_spare = json.object().put("analysts", [analyst.name]).finish()
+  removal = team.client.new_request("PUT", "{team.path}/analysts", without_spare)
+  Customer { people: [team.client, team.analyst], leavers: [(spare, removal)] }
+}
+
+// This finds every route by itself, and fails if one customer can see or change another's data.
+test "each route keeps customers apart" with scenarios {
+  set_time_limit(5m)
+
+  // An agency works for many clients, so any client may name any member as an analyst. The items
+  // of `analysts` are the only inputs of these routes that have no name of their own.
+  access_test.run(with_server, set_up_customer, [
+    :shared_input("POST /experiments", ""),
+    :shared_input("PUT /experiments/:id/analysts", ""),
+  ])
+}
+
+// This sends thousands of generated requests, and fails if one breaks a rule in state.stet, causes
+// a panic or gets a 500.
+test "no sequence of requests breaks a rule" (seed: request_search.Seed) with scenarios {
+  request_search.run(with_server, seed, set_up_customer)
 }

@@ -1,19 +1,91 @@
 // The stored data, and the rules that it follows. The tables are private to this module, and each
 // method checks who is asking, so a route can't reach a row without that check.
+import error
+import server/http { SignedIn }
 import server/saved_state { Tx }
 import server/store
-import ./experiment { Experiment }
+import ./experiment { Experiment, Person, Role }
 
-pub type State { experiments: store.Table<Text, Experiment> = store.Table() }
+const max_experiments_per_client = 1_000
+
+pub data ExperimentIndexes { client: store.Index<Text>, member: store.Index<Text> }
+
+pub ExperimentIndexes is store.Indexes<Text, Experiment> {
+  fn add_keys(edit self, _id: Text, row: Experiment) {
+    @client.add(row.client.id)
+    @member.add(row.client.id)
+    for analyst in row.analysts { @member.add(analyst.id) }
+  }
+}
+
+pub type State {
+  experiments: store.Table<Text, Experiment, store.InMemory, ExperimentIndexes> = store.Table(),
+}
+
 pub State is store.Tables
 
 pub const database = saved_state.Database<State>.new()
 
+// An outsider gets 404, as if the experiment didn't exist.
+fn State.find(self, member_id: Str, id: Str) -> Experiment {
+  claim succeeds == (@experiments.row(id) is some(row) and row.role_of(member_id) is not none)
+  claim if succeeds { @experiments.row(id) == some(result) }
+
+  found = error.found(@experiments.get(id))
+  if found.role_of(member_id) is none { fail error.not_found() }
+  found
+}
+
+// Finds an experiment for a change that only one role may make.
+fn State.find_as(self, role: Role, tx: Tx, id: Str) -> Experiment {
+  found = @find(tx.user_id, id)
+  if found.role_of(tx.user_id) != some(role) {
+    fail error.forbidden("This is for the experiment's {role} to do.", code: "not_{role}")
+  }
+
+  found
+}
+
+pub fn State.experiment(self, caller: SignedIn<Text>, id: Str) -> Experiment {
+  @find(caller.id, id)
+}
+
+pub fn State.experiments_of(
+  self,
+  caller: SignedIn<Text>,
+  cursor: Str,
+  limit: Int,
+) -> store.Page<(Text, Experiment)> {
+  @experiments.all_with_key(it => it.member, caller.id).page(cursor, limit, (id, row) => (id, row))
+}
+
 // Returns the new experiment's id.
 pub fn State.create(edit self, edit tx: Tx, take new: Experiment) -> Text {
+  if new.client.id != tx.user_id { panic("a member creates only their own experiments") }
+  if @experiments.count_by(it => it.client, tx.user_id) >= max_experiments_per_client {
+    fail error.conflict("You have too many experiments.", code: "over_quota")
+  }
+
   id = tx.new_id()
   @experiments.insert(id, new)
   id
+}
+
+pub fn State.set_analysts(
+  edit self,
+  edit tx: Tx,
+  id: Str,
+  take analysts: List<Person>,
+) -> Experiment {
+  var row = @find_as(:client, tx, id)
+  for former in row.analysts {
+    // Otherwise repeating an idempotency key would still show them an earlier reply.
+    if not analysts.has(former) { tx.withhold_stored_responses(former.id) }
+  }
+
+  row.analysts = analysts
+  @experiments.put(id, row)
+  row
 }
 
 pub State is saved_state.Stored {
@@ -24,8 +96,14 @@ pub State is saved_state.Stored {
     // A new table won't compile until it's listed here.
     State { experiments } = after
 
-    true_client =
-      experiments.all_new_values(before.experiments, it => it.client.id, id => id == tx.user_id)
-    tx.guard_rule("an experiment's client is the member who created it", true_client)
+    allowed_change = experiments.all_changes(before.experiments, (_, was, now) => match (was, now) {
+      (none, some(created)) => created.is_new_for(tx.user_id)
+      (some(from), some(to)) => from.may_become(to, tx.user_id)
+      (_, none) => false
+    })
+
+    kept_allowed_change =
+      tx.keeps_rule("an experiment changes only as its roles allow", allowed_change)
+    proved require kept_allowed_change
   }
 }

@@ -21,10 +21,14 @@ fn start() -> exec.Child {
 fn main() {
   url = settings.url("URL") else panic("URL isn't set")
   var api = web.Client { site: web.site(url) }, server = start()
+  _ = api.post_json<Joined>("/join", json.encode(Login { name: "bo", password: "a long password" }))
   login = Login { name: "ann", password: "a long password" }
   token = api.post_json<Joined>("/join", json.encode(login)).token
   api.auth = web.bearer_from_secret(copy token, url)
-  _ = api.post_json<Created>("/experiments", `{"title":"T","versions":[{"name":"a"},{"name":"b"}]}`)
+  _ = api.post_json<Created>(
+    "/experiments",
+    `{"title":"T","versions":[{"name":"a"},{"name":"b"}],"analysts":["bo"]}`,
+  )
 
   // On Windows, :term is a kill.
   stopped = exec.stop(server, :term, 10s)

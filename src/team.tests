@@ -1,0 +1,32 @@
+// Helpers for the tests that call the server.
+import json
+import server/scenarios { Reply, TestClient, anonymous, as_user }
+
+pub fn sign_up(name: Str) -> TestClient {
+  as_user(name).with_login(anonymous().post("/join", "name={name}&password={name}+password", :form))
+}
+
+pub const even_split = `[{"name":"current"},{"name":"redesign"}]`
+
+// A client and an analyst, and the path of their experiment.
+pub data Team { client: TestClient, analyst: TestClient, path: Text = "" }
+
+// The client is called `name`, and the analyst `name` with "analyst" after it.
+pub fn Team.new(name: Str, versions: Str = even_split) -> Team {
+  Team { client: sign_up(name), analyst: sign_up("{name}analyst") }.with_new_experiment(versions)
+}
+
+pub fn Team.with_new_experiment(self, versions: Str = even_split, also: List<Text> = []) -> Team {
+  created = @create(versions, also + [@analyst.name])
+  expect created.status() == 201
+  Team { ..self, path: "/experiments/{created.text_at("id")}" }
+}
+
+pub fn Team.create(self, versions: Str, analysts: [Text]) -> Reply {
+  body = "\{\"title\":\"Checkout of {@client.name}\",\"versions\":{versions},"
+  @client.post("/experiments", "{body}\"analysts\":{json.encode(copy analysts)}}")
+}
+
+pub fn is_refused(reply: Reply, status: Int, code: Str) -> Bool {
+  reply.status() == status and reply.text_at("error") == code
+}

@@ -1,10 +1,29 @@
-// One experiment: what it tests, and who takes part.
+// One experiment: what it tests, who takes part, and how far it has got.
+import json { Json }
 import ./design { Title, Versions }
+import ./plan { Plan }
 
 pub data Person { id: Text, name: Text }
 pub type Role = client | analyst
 
-pub data Experiment { title: Title, versions: Versions, client: Person, analysts: List<Person> }
+pub type Stage = planning | collecting
+
+pub data SealedPlan { plan: Plan, sealed_by: Text, sealed_at: Moment }
+pub SealedPlan is Json
+
+pub data Experiment {
+  title: Title,
+  versions: Versions,
+  client: Person,
+  analysts: List<Person>,
+  stage: Stage = :planning,
+}
+
+// Who may move an experiment from one stage to another, if anyone may.
+pub table mover(from: Stage, to: Stage) -> Role? {
+  :planning | :collecting => :analyst
+  _         | _           => none
+}
 
 // Nobody has both roles, so no one account can both clean the data and unmask it.
 pub fn Experiment.role_of(self, member_id: Str) -> Role? {
@@ -13,9 +32,14 @@ pub fn Experiment.role_of(self, member_id: Str) -> Role? {
 }
 
 // This and `may_become` judge every change that's saved, whichever route made it.
-pub fn Experiment.is_new_for(self, member_id: Str) -> Bool { @client.id == member_id }
+pub fn Experiment.is_new_for(self, member_id: Str) -> Bool {
+  @client.id == member_id and @stage is :planning
+}
 
 pub fn Experiment.may_become(self, next: Experiment, member_id: Str) -> Bool {
   same_design = next.title == @title and next.versions == @versions and next.client == @client
-  same_design and (next.analysts == @analysts or member_id == @client.id)
+  may_move = mover(@stage, next.stage) is some(role) and @role_of(member_id) == some(role)
+  same_design
+    and (next.analysts == @analysts or member_id == @client.id)
+    and (next.stage == @stage or may_move)
 }

@@ -5,8 +5,9 @@ import server/http { Created, Reply, Request, Response, SignedIn }
 import server/saved_state { Tx }
 import server/verbs { Verbs }
 import ./design { Title, Version, Versions }
-import ./experiment { Experiment, Person }
+import ./experiment { Experiment, Person, SealedPlan, Stage }
 import ./paging { Wanted }
+import ./plan { Plan }
 import ./state { database }
 
 pub fn add_routes(edit router: http.Router<Text>) {
@@ -14,11 +15,14 @@ pub fn add_routes(edit router: http.Router<Text>) {
   router.read("GET /experiments", list)
   router.read("GET /experiments/:id", show)
   router.write("PUT /experiments/:id/analysts", set_analysts)
+  router.write("POST /experiments/:id/plan", seal)
+  router.read("GET /experiments/:id/plan", show_plan)
 }
 
 data ExperimentView is Json {
   id: Text,
   title: Text,
+  stage: Stage,
   versions: List<Version>,
   client: Text,
   analysts: List<Text>,
@@ -28,6 +32,7 @@ fn view(id: Str, shown: Experiment) -> ExperimentView {
   ExperimentView {
     id,
     title: shown.title,
+    stage: shown.stage,
     versions: shown.versions,
     client: shown.client.name,
     analysts: shown.analysts.map(analyst => analyst.name),
@@ -67,6 +72,18 @@ fn set_analysts(caller: SignedIn<Text>, request: Request, id: Str, new: NewAnaly
     analysts = find_analysts(tx, new.analysts)
     http.json_of(200, view(id, state.set_analysts(edit tx, id, analysts)))
   })
+}
+
+fn seal(caller: SignedIn<Text>, request: Request, id: Str, plan: Plan) -> Response {
+  database.write(request, caller, (state, tx) => {
+    sealed = SealedPlan { plan, sealed_by: author(tx).name, sealed_at: tx.now }
+    state.seal(tx, id, sealed)
+    Created(sealed).respond()
+  })
+}
+
+fn show_plan(caller: SignedIn<Text>, request: Request, id: Str) -> SealedPlan {
+  database.read(request, state => state.sealed_plan(caller, id))
 }
 
 fn author(tx: Tx) -> Person {

@@ -1,9 +1,10 @@
 // These tests run the real server on a simulated network, disk and clock.
 import json
+import tasks
 import server/access_test { Customer }
 import server/request_search
 import server/scenarios { anonymous }
-import ./team { Team, even_split, is_refused, sign_up }
+import ./team { Team, even_split, is_refused, sign_up, usual_plan }
 
 fn with_server(scenario: fn()) { scenarios.run(main, scenario) }
 
@@ -59,10 +60,37 @@ test "only the client replaces the analysts, who then lose their access" with sc
   })
 }
 
+test "an analyst seals the plan once" with scenarios {
+  with_server(() => {
+    team = Team("cleo")
+    path = "{team.path}/plan"
+    expect is_refused(team.client.get(path), 409, "not_sealed")
+    expect is_refused(team.client.post(path, usual_plan), 403, "not_analyst")
+
+    sealed = team.seal()
+    expect sealed.status() == 201 and sealed.text_at("sealed_by") == "cleoanalyst"
+    expect team.client.get(team.path).text_at("stage") == "collecting"
+    expect is_refused(team.seal(usual_plan.replace("500", "900")), 409, "already_sealed")
+    expect team.client.get(path).body == sealed.body
+  })
+}
+
+test "when two plans are sealed at once, the one that's accepted is kept" with scenarios {
+  with_server(() => {
+    team = Team("cleo")
+    plans = [usual_plan.replace("500", "600"), usual_plan.replace("500", "700")]
+    replies = simulate(only: [], () => tasks.map_index(2, i => team.seal(plans[i])))
+    accepted = replies.filter(reply => reply.status() == 201)
+    expect accepted.size == 1
+    expect team.client.get("{team.path}/plan").body == accepted[0].body
+  })
+}
+
 fn set_up_customer(name: Str) -> Customer {
   (analyst, spare) = (sign_up("{name}analyst"), sign_up("{name}spare"))
   versions = `[{"name":"current","weight":1},{"name":"redesign"}]`
   team = Team { client: sign_up(name), analyst }.with_new_experiment(versions, also: [spare.name])
+  expect team.seal().status() == 201
   without_spare = json.object().put("analysts", [analyst.name]).finish()
   removal = team.client.new_request("PUT", "{team.path}/analysts", without_spare)
   Customer { people: [team.client, team.analyst], leavers: [(spare, removal)] }

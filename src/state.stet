@@ -4,7 +4,7 @@ import error
 import server/http { SignedIn }
 import server/saved_state { Tx }
 import server/store
-import ./experiment { Experiment, Person, Role }
+import ./experiment { Experiment, Person, Role, SealedPlan, Stage }
 
 const max_experiments_per_client = 1_000
 
@@ -20,6 +20,7 @@ pub ExperimentIndexes is store.Indexes<Text, Experiment> {
 
 pub type State {
   experiments: store.Table<Text, Experiment, store.InMemory, ExperimentIndexes> = store.Table(),
+  plans: store.Table<Text, SealedPlan> = store.Table(),
 }
 
 pub State is store.Tables
@@ -44,6 +45,17 @@ fn State.find_as(self, role: Role, tx: Tx, id: Str) -> Experiment {
   }
 
   found
+}
+
+fn require_stage(row: Experiment, stage: Stage) {
+  if row.stage == stage { return }
+  fail match row.stage {
+    :planning => error.conflict("The plan hasn't been sealed yet.", code: "not_sealed")
+    :collecting => error.conflict(
+      "The plan is sealed, and the analysts haven't finished cleaning the data.",
+      code: "still_collecting",
+    )
+  }
 }
 
 pub fn State.experiment(self, caller: SignedIn<Text>, id: Str) -> Experiment {
@@ -88,13 +100,36 @@ pub fn State.set_analysts(
   row
 }
 
+pub fn State.seal(edit self, tx: Tx, id: Str, take sealed: SealedPlan) {
+  var row = @find_as(:analyst, tx, id)
+  if @plans.has(id) {
+    fail error.conflict("The plan is already sealed.", code: "already_sealed")
+  }
+
+  require_stage(row, :planning)
+  row.stage = :collecting
+  @experiments.put(id, row)
+  @plans.insert(id, sealed)
+}
+
+pub fn State.sealed_plan(self, caller: SignedIn<Text>, id: Str) -> SealedPlan {
+  _ = @find(caller.id, id)
+  @plan_of(id)
+}
+
+fn State.plan_of(self, id: Str) -> SealedPlan {
+  @plans.get(id) else fail error.conflict("The plan hasn't been sealed yet.", code: "not_sealed")
+}
+
+fn State.stage_of(self, id: Str) -> Stage? { @experiments.get(id)?.stage }
+
 pub State is saved_state.Stored {
   keeps_members = true
 
   // This runs after every change. If a rule is broken, nothing is saved.
   fn rules(before: State, after: State, edit tx: Tx) {
     // A new table won't compile until it's listed here.
-    State { experiments } = after
+    State { experiments, plans } = after
 
     allowed_change = experiments.all_changes(before.experiments, (_, was, now) => match (was, now) {
       (none, some(created)) => created.is_new_for(tx.user_id)
@@ -105,5 +140,15 @@ pub State is saved_state.Stored {
     kept_allowed_change =
       tx.keeps_rule("an experiment changes only as its roles allow", allowed_change)
     proved require kept_allowed_change
+
+    sealed_once = plans.all_changes(before.plans, (id, was, _) => {
+      was is none
+        and before.stage_of(id) == some(:planning)
+        and after.stage_of(id) == some(:collecting)
+    })
+
+    kept_sealed_once =
+      tx.keeps_rule("a plan is sealed before collecting starts, and never changes", sealed_once)
+    proved require kept_sealed_once
   }
 }

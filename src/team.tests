@@ -27,6 +27,18 @@ pub fn Team.create(self, versions: Str, analysts: [Text]) -> Reply {
   @client.post("/experiments", "{body}\"analysts\":{json.encode(copy analysts)}}")
 }
 
+pub const usual_plan = """
+  \{"measures":[
+    \{"name":"bought","kind":"rate","purpose":"primary"},
+    \{"name":"spent","kind":"amount","purpose":"guardrail"}],
+  "exclusions":[
+    \{"type":"flag","reason":"bot"},
+    \{"type":"outside","reason":"bulk_order","measure":"spent","max":500}],
+  "thresholds":\{"min_visitors":2}}
+  """
+
+pub fn Team.seal(self, plan: Str = usual_plan) -> Reply { @analyst.post("{@path}/plan", plan) }
+
 pub fn is_refused(reply: Reply, status: Int, code: Str) -> Bool {
   reply.status() == status and reply.text_at("error") == code
 }

@@ -1,0 +1,44 @@
+const primary = `{"name":"bought","kind":"rate","purpose":"primary"}`
+
+fn read(measures: Str, rest: Str = "") -> Plan? {
+  json.try_decode<Plan>("\{\"measures\":[{measures}]{rest}}")
+}
+
+test "thresholds that are left out are sealed at their defaults" {
+  plan = read(primary) else panic("the plan is sound")
+  expect plan.thresholds == Thresholds {
+    alpha: 0.05,
+    min_gain: 0,
+    min_visitors: 100,
+    traffic_alpha: 0.001,
+    max_crossover: 0.01,
+  }
+}
+
+test "a plan has one primary measure, and no two of one name" {
+  expect read("") is none
+  expect read(primary.replace("primary", "guardrail")) is none
+  expect read("{primary},{primary.replace("bought", "left")}") is none
+  expect read("{primary},{primary.replace("primary", "recorded")}") is none
+}
+
+test "an exclusion has its own reason, and a range that a measure can be in" {
+  sound =
+    `{"type":"flag","reason":"bot"},{"type":"outside","reason":"odd","measure":"bought","max":0}`
+  expect read(primary, ",\"exclusions\":[{sound}]") is not none
+
+  unsound = each(
+    `{"type":"flag","reason":"bot"},{"type":"flag","reason":"bot"}`,
+    `{"type":"flag","reason":"no_result"}`,
+    `{"type":"outside","reason":"odd","measure":"spent","max":0}`,
+    `{"type":"outside","reason":"odd","measure":"bought"}`,
+    `{"type":"outside","reason":"odd","measure":"bought","min":1,"max":0}`,
+  )
+
+  expect read(primary, ",\"exclusions\":[{unsound}]") is none
+}
+
+test "a threshold can't turn its check off" {
+  threshold = each(`"alpha":1`, `"traffic_alpha":0`, `"min_gain":-1`, `"min_visitors":1`)
+  expect read(primary, ",\"thresholds\":\{{threshold}}") is none
+}

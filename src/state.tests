@@ -1,0 +1,76 @@
+// These tests break each rule in `State.rules` on purpose. The routes never do, so nothing else
+// would notice if a rule were weakened.
+import json
+import ./design { Version }
+import ./plan { Plan }
+import ./team { usual_plan }
+
+fn sealed(by: Str) -> SealedPlan {
+  SealedPlan { plan: json.decode<Plan>(usual_plan), sealed_by: by, sealed_at: Moment.epoch() }
+}
+
+fn new_experiment() -> Experiment {
+  Experiment {
+    title: "Checkout",
+    versions: [Version { name: "current" }, Version { name: "redesign" }],
+    client: Person { id: "cleo", name: "cleo" },
+    analysts: [Person { id: "ana", name: "ana" }],
+  }
+}
+
+// A State with one experiment, "e", whose client is Cleo and whose analyst is Ana.
+fn state_at(stage: Stage) -> State {
+  var state = State {}
+  state.experiments.insert("e", Experiment { ..new_experiment(), stage })
+  if stage is not :planning { state.plans.insert("e", sealed("ana")) }
+  state
+}
+
+fn is_allowed(stage: Stage, user_id: Str, make_edit: fn(edit State)) -> Bool {
+  before = state_at(stage)
+  var after = copy before, tx = saved_state.fake_tx(user_id, Moment.epoch())
+  make_edit(edit after)
+  saved_state.run_rules(before, after, edit tx)
+  tx.broken_rule is none
+}
+
+fn change(edit state: State, make_edit: fn(edit Experiment)) {
+  expect state.experiments.update("e", make_edit)
+}
+
+test "a member creates only their own experiments, and none is removed" {
+  expect is_allowed(:planning, "cleo", state => state.experiments.insert("f", new_experiment()))
+  expect not is_allowed(:planning, "ana", state => state.experiments.insert("f", new_experiment()))
+  expect not is_allowed(:planning, "cleo", state => state.experiments.remove("e"))
+}
+
+test "the split never changes, and only the client changes the analysts" {
+  uneven: List<Version> = [Version { name: "current", weight: 9 }, Version { name: "redesign" }]
+  expect not is_allowed(
+    :planning,
+    "cleo",
+    state => change(edit state, row => row.versions = uneven),
+  )
+  user = each("cleo", "ana")
+  expect is_allowed(:planning, user, state => change(edit state, row => row.analysts = []))
+    == (user == "cleo")
+}
+
+test "a sealed plan can't be replaced or removed" {
+  stage = each(Stage.all)
+  expect not is_allowed(stage, "ana", state => state.plans.put("e", sealed("eve")))
+  expect is_allowed(stage, "ana", state => state.plans.remove("e")) == (stage is :planning)
+}
+
+test "each move between stages belongs to one role" {
+  (from, to, user) = (each(Stage.all), each(Stage.all), each("cleo", "ana", "otto"))
+  moves = ["ana: planning to collecting"]
+  expected = from == to or moves.has("{user}: {from} to {to}")
+  expect is_allowed(from, user, state => change(edit state, row => row.stage = to)) == expected
+}
+
+test "a client has at most 1,000 experiments" {
+  var state = State {}, tx = saved_state.fake_tx("cleo", Moment.epoch())
+  for _ in 0..1_000 { _ = state.create(edit tx, new_experiment()) }
+  expect state.create(edit tx, new_experiment()) fails error.Error { status: 409, .. }
+}

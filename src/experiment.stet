@@ -31,7 +31,7 @@ pub fn Experiment.role_of(self, member_id: Str) -> Role? {
   if @analysts.any(analyst => analyst.id == member_id) { :analyst } else { none }
 }
 
-// This and `may_become` judge every change that's saved, whichever route made it.
+// This and the next two judge every change that's saved, whichever route made it.
 pub fn Experiment.is_new_for(self, member_id: Str) -> Bool {
   @client.id == member_id and @stage is :planning
 }
@@ -42,4 +42,8 @@ pub fn Experiment.may_become(self, next: Experiment, member_id: Str) -> Bool {
   same_design
     and (next.analysts == @analysts or member_id == @client.id)
     and (next.stage == @stage or may_move)
+}
+
+pub fn Experiment.takes_data_from(self, member_id: Str) -> Bool {
+  @stage is :collecting and @role_of(member_id) is not none
 }

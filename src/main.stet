@@ -10,11 +10,15 @@ import server/members
 import server/saved_state
 import ./accounts
 import ./experiments
+import ./reports
 import ./state { database }
+import ./uploads
 
 fn add_routes(edit router: http.Router<Text>) {
   accounts.add_routes(edit router)
   experiments.add_routes(edit router)
+  uploads.add_routes(edit router)
+  reports.add_routes(edit router)
   router.health("/healthz", () => true)
 }
 

@@ -86,11 +86,64 @@ test "when two plans are sealed at once, the one that's accepted is kept" with s
   })
 }
 
+test "no data is taken before the plan is sealed, or from the wrong side" with scenarios {
+  with_server(() => {
+    team = Team("cleo")
+    expect is_refused(team.expose([("v1", "current")]), 409, "not_sealed")
+    expect is_refused(team.report([("v1", 5)]), 409, "not_sealed")
+
+    expect team.seal().status() == 201
+    swapped = Team { ..team, client: team.analyst, analyst: team.client }
+    expect is_refused(swapped.expose([("v1", "current")]), 403, "not_client")
+    expect is_refused(swapped.report([("v1", 5)]), 403, "not_analyst")
+    expect team.visitors().int_at("visitors.size") == 0
+  })
+}
+
+test "a visitor has one row, and a different result corrects it" with scenarios {
+  with_server(() => {
+    team = Team("cleo")
+    expect team.seal().status() == 201
+    expect team.expose([("v1", "current"), ("v1", "current")]).int_at("received") == 2
+    expect team.report([("v1", 5), ("v2", 5)]).status() == 200
+    expect team.report([("v1", 5), ("v2", 7)]).status() == 200
+
+    listed = team.visitors()
+    expect listed.int_at("visitors.size") == 2
+    expect listed.json_at("visitors.0.corrected") == "false"
+    expect listed.json_at("visitors.1.corrected") == "true"
+    expect listed.json_at("visitors.1.values") == `{"bought":1.000000,"spent":7.000000}`
+  })
+}
+
+test "a batch with one bad row is refused whole, and the row is named" with scenarios {
+  with_server(() => {
+    team = Team("cleo")
+    expect team.seal().status() == 201
+    expect team.expose([("v1", "current"), ("v2", "x")]).text_at("field") == "exposures[1].version"
+    expect team.report([("v1", 5), ("v1", 6)]).text_at("field") == "results[1].visitor"
+    for (values, field) in [
+      (`{"bought":1}`, "values.spent"),
+      (`{"bought":0.5,"spent":1}`, "values.bought"),
+      (`{"bought":1,"spent":1e10}`, "values.spent"),
+      (`{"bought":1,"spent":0.0000001}`, "values.spent"),
+      (`{"bought":1,"spent":1,"other":1}`, "values"),
+    ] {
+      body = `{"results":[{"visitor":"v1","values":` + values + "}]}"
+      expect team.analyst.post("{team.path}/results", body).text_at("field") == "results[0].{field}"
+    }
+
+    expect team.visitors().int_at("visitors.size") == 0
+  })
+}
+
 fn set_up_customer(name: Str) -> Customer {
   (analyst, spare) = (sign_up("{name}analyst"), sign_up("{name}spare"))
   versions = `[{"name":"current","weight":1},{"name":"redesign"}]`
   team = Team { client: sign_up(name), analyst }.with_new_experiment(versions, also: [spare.name])
   expect team.seal().status() == 201
+  expect team.expose([("{name}1", "current"), ("{name}2", "redesign")]).status() == 200
+  expect team.report([("{name}1", 0), ("{name}2", 5)]).status() == 200
   without_spare = json.object().put("analysts", [analyst.name]).finish()
   removal = team.client.new_request("PUT", "{team.path}/analysts", without_spare)
   Customer { people: [team.client, team.analyst], leavers: [(spare, removal)] }

@@ -4,9 +4,14 @@ import error
 import server/http { SignedIn }
 import server/saved_state { Tx }
 import server/store
+import ./design { Version }
 import ./experiment { Experiment, Person, Role, SealedPlan, Stage }
+import ./plan { Plan, Value }
+import ./visitor { Visitor }
 
 const max_experiments_per_client = 1_000
+
+data VisitorQuota { per_experiment: Int = 1_000_000, per_client: Int = 5_000_000 }
 
 pub data ExperimentIndexes { client: store.Index<Text>, member: store.Index<Text> }
 
@@ -21,6 +26,7 @@ pub ExperimentIndexes is store.Indexes<Text, Experiment> {
 pub type State {
   experiments: store.Table<Text, Experiment, store.InMemory, ExperimentIndexes> = store.Table(),
   plans: store.Table<Text, SealedPlan> = store.Table(),
+  visitors: store.Table<(Text, Text), Visitor> = store.Table(),  // by experiment and visitor
 }
 
 pub State is store.Tables
@@ -121,6 +127,64 @@ fn State.plan_of(self, id: Str) -> SealedPlan {
   @plans.get(id) else fail error.conflict("The plan hasn't been sealed yet.", code: "not_sealed")
 }
 
+// `read` gives each visitor with the position of a version that they saw. It's only called once the
+// caller has been let in, so that its refusals tell an outsider nothing.
+pub fn State.add_exposures(
+  edit self,
+  tx: Tx,
+  id: Str,
+  read: fn([Version]) -> List<(Text, Size)> fails error.Error,
+) {
+  row = @find_as(:client, tx, id)
+  require_stage(row, :collecting)
+  for (name, version) in read(row.versions) {
+    var known = @visitors.get((id, name)) else Visitor {}
+    known.seen = known.seen.and_also(version)
+    @visitors.put((id, name), known)
+  }
+
+  @check_quota(id, row.client.id)
+}
+
+pub fn State.add_results(
+  edit self,
+  tx: Tx,
+  id: Str,
+  read: fn(Plan) -> Map<Text, List<Value>> fails error.Error,
+) {
+  row = @find_as(:analyst, tx, id)
+  require_stage(row, :collecting)
+  for name, values in read(@plan_of(id).plan) {
+    var known = @visitors.get((id, name)) else Visitor {}
+    known.record(values)
+    @visitors.put((id, name), known)
+  }
+
+  @check_quota(id, row.client.id)
+}
+
+fn State.check_quota(self, id: Str, client_id: Str, quota: VisitorQuota = VisitorQuota {}) {
+  if @visitors.count_under(id) > quota.per_experiment {
+    fail error.conflict("The experiment has too many visitors.", code: "over_quota")
+  }
+
+  owned = @experiments.all_with_key(it => it.client, client_id).keys()
+  if owned.sum(other => @visitors.count_under(other)) > quota.per_client {
+    fail error.conflict("The client's experiments have too many visitors.", code: "over_quota")
+  }
+}
+
+pub fn State.visitors_of(
+  self,
+  caller: SignedIn<Text>,
+  id: Str,
+  cursor: Str,
+  limit: Int,
+) -> store.Page<(Text, Visitor)> {
+  _ = @find(caller.id, id)
+  @visitors.all().under(id).page(cursor, limit, ((_, name), row) => (name, row))
+}
+
 fn State.stage_of(self, id: Str) -> Stage? { @experiments.get(id)?.stage }
 
 pub State is saved_state.Stored {
@@ -129,7 +193,7 @@ pub State is saved_state.Stored {
   // This runs after every change. If a rule is broken, nothing is saved.
   fn rules(before: State, after: State, edit tx: Tx) {
     // A new table won't compile until it's listed here.
-    State { experiments, plans } = after
+    State { experiments, plans, visitors } = after
 
     allowed_change = experiments.all_changes(before.experiments, (_, was, now) => match (was, now) {
       (none, some(created)) => created.is_new_for(tx.user_id)
@@ -150,5 +214,17 @@ pub State is saved_state.Stored {
     kept_sealed_once =
       tx.keeps_rule("a plan is sealed before collecting starts, and never changes", sealed_once)
     proved require kept_sealed_once
+
+    while_collecting = visitors.all_changes(before.visitors, ((id, _), _, now) => {
+      now is not none
+        and before.experiments.get(id) is some(row)
+        and row.takes_data_from(tx.user_id)
+    })
+
+    kept_while_collecting = tx.keeps_rule(
+      "the team changes visitors only while collecting, and removes none",
+      while_collecting,
+    )
+    proved require kept_while_collecting
   }
 }

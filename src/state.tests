@@ -23,6 +23,7 @@ fn state_at(stage: Stage) -> State {
   var state = State {}
   state.experiments.insert("e", Experiment { ..new_experiment(), stage })
   if stage is not :planning { state.plans.insert("e", sealed("ana")) }
+  state.visitors.insert(("e", "v1"), Visitor {})
   state
 }
 
@@ -73,4 +74,21 @@ test "a client has at most 1,000 experiments" {
   var state = State {}, tx = saved_state.fake_tx("cleo", Moment.epoch())
   for _ in 0..1_000 { _ = state.create(edit tx, new_experiment()) }
   expect state.create(edit tx, new_experiment()) fails error.Error { status: 409, .. }
+}
+
+test "only the team changes visitors, and only while collecting" {
+  (stage, user, name) = (each(Stage.all), each("cleo", "ana", "otto"), each("v1", "v2"))
+  expected = stage is :collecting and user != "otto"
+  changed = Visitor { seen: :several }
+  expect is_allowed(stage, user, state => state.visitors.put(("e", name), changed)) == expected
+  expect not is_allowed(stage, user, state => state.visitors.remove(("e", "v1")))
+}
+
+test "the quotas count an experiment's visitors, and all of its client's" {
+  var state = state_at(:collecting)
+  state.experiments.insert("f", new_experiment())
+  for name in ["v1", "v2"] { state.visitors.insert(("f", name), Visitor {}) }
+  state.check_quota("f", "cleo", VisitorQuota { per_experiment: 2, per_client: 3 })
+  quota = each(VisitorQuota { per_experiment: 1 }, VisitorQuota { per_client: 2 })
+  expect state.check_quota("f", "cleo", quota) fails error.Error { status: 409, .. }
 }

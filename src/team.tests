@@ -39,6 +39,27 @@ pub const usual_plan = """
 
 pub fn Team.seal(self, plan: Str = usual_plan) -> Reply { @analyst.post("{@path}/plan", plan) }
 
+// Each row is a visitor and a version.
+pub fn Team.expose(self, rows: [(Text, Text)]) -> Reply {
+  exposures = rows.map(((visitor, version)) => {
+    json.object().put("visitor", visitor).put("version", version).finish()
+  })
+
+  @client.post("{@path}/exposures", "\{\"exposures\":[{exposures.join(",")}]}")
+}
+
+// Each row is a visitor and what they spent. Whoever spent anything has bought.
+pub fn Team.report(self, rows: [(Text, Int)]) -> Reply {
+  results = rows.map(((visitor, spent)) => {
+    values = json.object().put("bought", Int(spent > 0)).put("spent", spent)
+    json.object().put("visitor", visitor).object("values", values).finish()
+  })
+
+  @analyst.post("{@path}/results", "\{\"results\":[{results.join(",")}]}")
+}
+
+pub fn Team.visitors(self) -> Reply { @analyst.get("{@path}/visitors") }
+
 pub fn is_refused(reply: Reply, status: Int, code: Str) -> Bool {
   reply.status() == status and reply.text_at("error") == code
 }

@@ -1,0 +1,39 @@
+// The routes that show an experiment's data.
+import json { Json }
+import server/http { Request, SignedIn }
+import server/verbs { Verbs }
+import ./paging { Wanted }
+import ./plan { Plan, Value }
+import ./state { database }
+import ./visitor { Visitor }
+
+pub fn add_routes(edit router: http.Router<Text>) {
+  router.read("GET /experiments/:id/visitors", list_visitors)
+}
+
+data VisitorView is Json { visitor: Text, values: Map<Text, Value>?, corrected: Bool }
+data VisitorList { visitors: List<VisitorView>, next: Text? }
+VisitorList is Json { writes_null = true }
+
+fn list_visitors(caller: SignedIn<Text>, request: Request, id: Str, wanted: Wanted) -> VisitorList {
+  database.read(request, state => {
+    plan = state.sealed_plan(caller, id).plan
+    page = state.visitors_of(caller, id, wanted.from, wanted.limit)
+    visitors = page.items.map(((name, row)) => view(plan, name, row))
+    VisitorList { visitors, next: page.next }
+  })
+}
+
+fn view(plan: Plan, name: Str, row: Visitor) -> VisitorView {
+  VisitorView {
+    visitor: name,
+    values: row.values.map(values => by_name(plan, values)),
+    corrected: row.is_corrected,
+  }
+}
+
+fn by_name(plan: Plan, values: [Value]) -> Map<Text, Value> {
+  var named = Map<Text, Value>()
+  for column, measure in plan.measures { named[measure.name] = values[column] }
+  named
+}

@@ -1,0 +1,82 @@
+// The routes that take an experiment's data, a batch at a time. A batch is saved whole or not at
+// all, and sending one again changes nothing.
+import error
+import json { Json }
+import server/http { Request, Response, SignedIn }
+import server/verbs { Verbs }
+import ./design { Name, Version }
+import ./plan { Measure, Value }
+import ./state { database }
+import ./visitor { VisitorId }
+
+pub fn add_routes(edit router: http.Router<Text>) {
+  router.with(http.Options { max_body: 24 << 20, cpu: 5s }, group => {
+    group.write("POST /experiments/:id/exposures", add_exposures)
+    group.write("POST /experiments/:id/results", add_results)
+  })
+}
+
+type Batch<T> = List<T> where 1 <= it.size <= 10_000, "must have 1 to 10,000 rows"
+data Receipt is Json { received: Int }
+
+data Exposure { visitor: VisitorId, version: Name }
+data Exposures is Json { exposures: Batch<Exposure> }
+
+fn add_exposures(caller: SignedIn<Text>, request: Request, id: Str, sent: Exposures) -> Response {
+  database.write(request, caller, (state, tx) => {
+    state.add_exposures(tx, id, versions => read_exposures(versions, sent.exposures))
+    http.json_of(200, Receipt { received: sent.exposures.size })
+  })
+}
+
+fn read_exposures(versions: [Version], exposures: [Exposure]) -> List<(Text, Size)> {
+  var rows = List<(Text, Size)>()
+  for at, exposure in exposures {
+    version = versions.find_where(it => it.name == exposure.version)
+      else fail invalid("exposures[{at}].version", "isn't one of the experiment's versions")
+    rows.push((exposure.visitor, version))
+  }
+
+  rows
+}
+
+data VisitorResult { visitor: VisitorId, values: Map<Text, Value> }
+data Results is Json { results: Batch<VisitorResult> }
+
+fn add_results(caller: SignedIn<Text>, request: Request, id: Str, sent: Results) -> Response {
+  database.write(request, caller, (state, tx) => {
+    state.add_results(tx, id, plan => read_results(plan.measures, sent.results))
+    http.json_of(200, Receipt { received: sent.results.size })
+  })
+}
+
+fn read_results(measures: [Measure], results: [VisitorResult]) -> Map<Text, List<Value>> {
+  var rows = Map<Text, List<Value>>()
+  for at, row in results {
+    if rows.has(row.visitor) {
+      fail invalid("results[{at}].visitor", "is in this batch twice")
+    }
+
+    if row.values.size > measures.size {
+      fail invalid("results[{at}].values", "has a measure that isn't in the plan")
+    }
+
+    rows[row.visitor] = measures.map(measure => read_value(measure, row, at))
+  }
+
+  rows
+}
+
+fn read_value(measure: Measure, row: VisitorResult, at: Int) -> Value {
+  value = row.values.get(measure.name)
+    else fail invalid("results[{at}].values.{measure.name}", "is missing")
+  if measure.kind is :rate and value != 0 and value != 1 {
+    fail invalid("results[{at}].values.{measure.name}", "must be 0 or 1")
+  }
+
+  value
+}
+
+fn invalid(field: Str, problem: error.Sentence) -> error.Error {
+  error.with_field(error.bad_request(problem), field)
+}

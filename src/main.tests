@@ -137,6 +137,37 @@ test "a batch with one bad row is refused whole, and the row is named" with scen
   })
 }
 
+test "an analyst flags a visitor only for a sealed reason, and can lift the flag" with scenarios {
+  with_server(() => {
+    team = Team("cleo")
+    expect team.seal().status() == 201
+    expect team.expose([("v1", "current")]).status() == 200
+    expect team.visitors().text_at("visitors.0.reason") == "no_result"
+    expect team.report([("v1", 5)]).status() == 200
+    expect team.visitors().json_at("visitors.0.counted") == "true"
+
+    expect team.flag("v1", `"spoils_our_result"`).text_at("field") == "flags[0].reason"
+    expect team.flag("v1", `"bulk_order"`).text_at("field") == "flags[0].reason"
+    expect team.flag("v2").text_at("field") == "flags[0].visitor"
+    expect is_refused(Team { ..team, analyst: team.client }.flag("v1"), 403, "not_analyst")
+    for flags in [
+      `{"visitor":"v1"}`,
+      `{"visitor":"v1","reason":"bot"},{"visitor":"v1","reason":null}`,
+    ] {
+      expect team.analyst.post("{team.path}/flags", `{"flags":[` + flags + "]}").status() == 400
+    }
+
+    // A flag outlasts a corrected result.
+    expect team.flag("v1").status() == 200
+    expect team.report([("v1", 6)]).status() == 200
+    expect team.visitors().json_at("visitors.0.counted") == "false"
+    expect team.visitors().text_at("visitors.0.reason") == "bot"
+
+    expect team.flag("v1", "null").status() == 200
+    expect team.visitors().json_at("visitors.0.counted") == "true"
+  })
+}
+
 fn set_up_customer(name: Str) -> Customer {
   (analyst, spare) = (sign_up("{name}analyst"), sign_up("{name}spare"))
   versions = `[{"name":"current","weight":1},{"name":"redesign"}]`
@@ -144,6 +175,7 @@ fn set_up_customer(name: Str) -> Customer {
   expect team.seal().status() == 201
   expect team.expose([("{name}1", "current"), ("{name}2", "redesign")]).status() == 200
   expect team.report([("{name}1", 0), ("{name}2", 5)]).status() == 200
+  expect team.flag("{name}1").status() == 200
   without_spare = json.object().put("analysts", [analyst.name]).finish()
   removal = team.client.new_request("PUT", "{team.path}/analysts", without_spare)
   Customer { people: [team.client, team.analyst], leavers: [(spare, removal)] }

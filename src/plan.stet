@@ -82,6 +82,10 @@ pub data Plan {
 
 pub Plan is Json
 
+pub fn Plan.has_flag(self, reason: Str) -> Bool {
+  @exclusions.any(exclusion => exclusion is :flag(flag) and flag.reason == reason)
+}
+
 pub fn has_measures_for(measures: [Measure], exclusions: [Exclusion]) -> Bool {
   exclusions.all(exclusion => match exclusion {
     :flag(_) => true

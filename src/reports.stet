@@ -4,6 +4,7 @@ import server/http { Request, SignedIn }
 import server/verbs { Verbs }
 import ./paging { Wanted }
 import ./plan { Plan, Value }
+import ./screening { Screen }
 import ./state { database }
 import ./visitor { Visitor }
 
@@ -11,7 +12,15 @@ pub fn add_routes(edit router: http.Router<Text>) {
   router.read("GET /experiments/:id/visitors", list_visitors)
 }
 
-data VisitorView is Json { visitor: Text, values: Map<Text, Value>?, corrected: Bool }
+data VisitorView is Json {
+  visitor: Text,
+  counted: Bool,
+  reason: Text?,
+  flag: Text?,
+  values: Map<Text, Value>?,
+  corrected: Bool,
+}
+
 data VisitorList { visitors: List<VisitorView>, next: Text? }
 VisitorList is Json { writes_null = true }
 
@@ -19,14 +28,19 @@ fn list_visitors(caller: SignedIn<Text>, request: Request, id: Str, wanted: Want
   database.read(request, state => {
     plan = state.sealed_plan(caller, id).plan
     page = state.visitors_of(caller, id, wanted.from, wanted.limit)
-    visitors = page.items.map(((name, row)) => view(plan, name, row))
+    screen = Screen(plan.measures, plan.exclusions)
+    visitors = page.items.map(((name, row)) => view(plan, screen, name, row))
     VisitorList { visitors, next: page.next }
   })
 }
 
-fn view(plan: Plan, name: Str, row: Visitor) -> VisitorView {
+fn view(plan: Plan, screen: Screen, name: Str, row: Visitor) -> VisitorView {
+  fate = screen.fate(row)
   VisitorView {
     visitor: name,
+    counted: fate is :counted(_),
+    reason: if fate is :excluded(reason) { screen.reasons[reason] } else { none },
+    flag: row.flag,
     values: row.values.map(values => by_name(plan, values)),
     corrected: row.is_corrected,
   }

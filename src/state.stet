@@ -163,6 +163,22 @@ pub fn State.add_results(
   @check_quota(id, row.client.id)
 }
 
+// A reason of none lifts the visitor's flag.
+pub fn State.set_flags(
+  edit self,
+  tx: Tx,
+  id: Str,
+  read: fn(Plan) -> List<(Text, Text?)> fails error.Error,
+) {
+  require_stage(@find_as(:analyst, tx, id), :collecting)
+  for at, (name, reason) in read(@plan_of(id).plan) {
+    var known =
+      error.check_field("flags[{at}].visitor", @visitors.get((id, name)), "hasn't been uploaded")
+    known.flag = reason
+    @visitors.put((id, name), known)
+  }
+}
+
 fn State.check_quota(self, id: Str, client_id: Str, quota: VisitorQuota = VisitorQuota {}) {
   if @visitors.count_under(id) > quota.per_experiment {
     fail error.conflict("The experiment has too many visitors.", code: "over_quota")

@@ -58,6 +58,11 @@ pub fn Team.report(self, rows: [(Text, Int)]) -> Reply {
   @analyst.post("{@path}/results", "\{\"results\":[{results.join(",")}]}")
 }
 
+// `reason` is JSON.
+pub fn Team.flag(self, visitor: Str, reason: Str = `"bot"`) -> Reply {
+  @analyst.post("{@path}/flags", "\{\"flags\":[\{\"visitor\":\"{visitor}\",\"reason\":{reason}}]}")
+}
+
 pub fn Team.visitors(self) -> Reply { @analyst.get("{@path}/visitors") }
 
 pub fn is_refused(reply: Reply, status: Int, code: Str) -> Bool {

@@ -5,7 +5,7 @@ import json { Json }
 import server/http { Request, Response, SignedIn }
 import server/verbs { Verbs }
 import ./design { Name, Version }
-import ./plan { Measure, Value }
+import ./plan { Measure, Plan, Value }
 import ./state { database }
 import ./visitor { VisitorId }
 
@@ -13,6 +13,7 @@ pub fn add_routes(edit router: http.Router<Text>) {
   router.with(http.Options { max_body: 24 << 20, cpu: 5s }, group => {
     group.write("POST /experiments/:id/exposures", add_exposures)
     group.write("POST /experiments/:id/results", add_results)
+    group.write("POST /experiments/:id/flags", set_flags)
   })
 }
 
@@ -75,6 +76,36 @@ fn read_value(measure: Measure, row: VisitorResult, at: Int) -> Value {
   }
 
   value
+}
+
+// The reason has to be sent, as null to lift a flag, so that leaving it out can't lift one.
+data VisitorFlag { visitor: VisitorId, reason: Name?? }
+data Flags is Json { flags: Batch<VisitorFlag> }
+
+fn set_flags(caller: SignedIn<Text>, request: Request, id: Str, sent: Flags) -> Response {
+  database.write(request, caller, (state, tx) => {
+    state.set_flags(tx, id, plan => read_flags(plan, sent.flags))
+    http.json_of(200, Receipt { received: sent.flags.size })
+  })
+}
+
+fn read_flags(plan: Plan, flags: [VisitorFlag]) -> List<(Text, Text?)> {
+  var rows = List<(Text, Text?)>(), named = Set<Text>()
+  for at, flag in flags {
+    if named.has(flag.visitor) {
+      fail invalid("flags[{at}].visitor", "is in this batch twice")
+    }
+
+    named.add(flag.visitor)
+    reason = flag.reason else fail invalid("flags[{at}].reason", "is missing")
+    if reason is some(given) and not plan.has_flag(given) {
+      fail invalid("flags[{at}].reason", "isn't a flag in the sealed plan")
+    }
+
+    rows.push((flag.visitor, reason))
+  }
+
+  rows
 }
 
 fn invalid(field: Str, problem: error.Sentence) -> error.Error {

@@ -10,6 +10,7 @@ pub data Visitor {
   seen: Seen = :nothing,
   values: List<Value>? = none,  // one for each of the plan's measures, in their order
   is_corrected: Bool = false,
+  flag: Text? = none,  // the reason of one of the plan's flags
 }
 
 pub fn Seen.and_also(self, version: Size) -> Seen {

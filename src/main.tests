@@ -168,6 +168,33 @@ test "an analyst flags a visitor only for a sealed reason, and can lift the flag
   })
 }
 
+test "the report accounts for every visitor, whatever order the uploads land in" with scenarios {
+  with_server(() => {
+    team = Team("cleo")
+    expect team.seal().status() == 201
+    statuses = simulate(only: [], () => tasks.map_index(4, upload => match upload {
+      0 => team.expose([("ok", "current"), ("both", "current"), ("silent", "current")]).status()
+      1 => team.expose([("ok", "current"), ("both", "redesign"), ("big", "redesign")]).status()
+      else => team.report([("ok", 5), ("both", 5), ("big", 501), ("stray", 5)]).status()
+    }))
+
+    expect statuses == [200, 200, 200, 200]
+    report = team.analyst.get("{team.path}/report")
+    expect report.int_at("visitors.total") == 5 and report.int_at("visitors.counted") == 1
+    expect report.int_at("visitors.corrected") == 0
+    for at, (reason, visitors) in [
+      ("no_exposure", 1),
+      ("saw_several_versions", 1),
+      ("no_result", 1),
+      ("bot", 0),
+      ("bulk_order", 1),
+    ] {
+      expect report.text_at("visitors.excluded.{at}.reason") == reason
+      expect report.int_at("visitors.excluded.{at}.visitors") == visitors
+    }
+  })
+}
+
 fn set_up_customer(name: Str) -> Customer {
   (analyst, spare) = (sign_up("{name}analyst"), sign_up("{name}spare"))
   versions = `[{"name":"current","weight":1},{"name":"redesign"}]`

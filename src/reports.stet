@@ -6,10 +6,21 @@ import ./paging { Wanted }
 import ./plan { Plan, Value }
 import ./screening { Screen }
 import ./state { database }
+import ./tally { Accounting }
 import ./visitor { Visitor }
 
 pub fn add_routes(edit router: http.Router<Text>) {
   router.read("GET /experiments/:id/visitors", list_visitors)
+  router.read("GET /experiments/:id/report", show_report)
+}
+
+data Report is Json { visitors: Accounting }
+
+fn show_report(caller: SignedIn<Text>, request: Request, id: Str) -> Report {
+  database.read(request, state => {
+    plan = state.sealed_plan(caller, id).plan
+    Report { visitors: state.tally(caller, id, plan).accounting() }
+  })
 }
 
 data VisitorView is Json {

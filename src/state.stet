@@ -7,6 +7,7 @@ import server/store
 import ./design { Version }
 import ./experiment { Experiment, Person, Role, SealedPlan, Stage }
 import ./plan { Plan, Value }
+import ./tally { Tally }
 import ./visitor { Visitor }
 
 const max_experiments_per_client = 1_000
@@ -199,6 +200,20 @@ pub fn State.visitors_of(
 ) -> store.Page<(Text, Visitor)> {
   _ = @find(caller.id, id)
   @visitors.all().under(id).page(cursor, limit, ((_, name), row) => (name, row))
+}
+
+pub fn State.tally(self, caller: SignedIn<Text>, id: Str, plan: Plan) -> Tally {
+  // Each stored visitor is added once.
+  claim if succeeds { result.visitors == @visitors.count_in(:under(id)) }
+
+  var tally = Tally(@find(caller.id, id).versions.size, plan.measures, plan.exclusions)
+  for row in @visitors.all().under(id) {
+    invariant tally.visitors + _rest.rows_left().size() == @visitors.count_in(:under(id))
+
+    tally.add(row.value())
+  }
+
+  tally
 }
 
 fn State.stage_of(self, id: Str) -> Stage? { @experiments.get(id)?.stage }

@@ -195,6 +195,22 @@ test "the report accounts for every visitor, whatever order the uploads land in"
   })
 }
 
+test "the report checks the split before and after exclusions, and the crossovers" with scenarios {
+  with_server(() => {
+    team = Team("cleo")
+    expect team.seal().status() == 201
+    team.load("current", 50, 5)
+    expect team.expose(List.filled_by(50, at => ("r{at}", "redesign"))).status() == 200
+    expect team.expose([("r0", "current"), ("r1", "current")]).status() == 200
+
+    report = team.analyst.get("{team.path}/report")
+    expect report.json_at("checks.assigned_split.passed") == "true"
+    expect report.json_at("checks.counted_split.passed") == "false"
+    expect report.json_at("checks.crossover") == `{"saw_several":2,"exposed":100,"passed":false}`
+    expect report.json_at("checks.enough_visitors") == "false"
+  })
+}
+
 fn set_up_customer(name: Str) -> Customer {
   (analyst, spare) = (sign_up("{name}analyst"), sign_up("{name}spare"))
   versions = `[{"name":"current","weight":1},{"name":"redesign"}]`

@@ -2,6 +2,7 @@
 import json { Json }
 import server/http { Request, SignedIn }
 import server/verbs { Verbs }
+import ./checks { Checks }
 import ./paging { Wanted }
 import ./plan { Plan, Value }
 import ./screening { Screen }
@@ -14,12 +15,13 @@ pub fn add_routes(edit router: http.Router<Text>) {
   router.read("GET /experiments/:id/report", show_report)
 }
 
-data Report is Json { visitors: Accounting }
+data Report is Json { visitors: Accounting, checks: Checks }
 
 fn show_report(caller: SignedIn<Text>, request: Request, id: Str) -> Report {
   database.read(request, state => {
     plan = state.sealed_plan(caller, id).plan
-    Report { visitors: state.tally(caller, id, plan).accounting() }
+    (versions, tally) = (state.experiment(caller, id).versions, state.tally(caller, id, plan))
+    Report { visitors: tally.accounting(), checks: checks.run(versions, plan.thresholds, tally) }
   })
 }
 

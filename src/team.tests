@@ -63,6 +63,14 @@ pub fn Team.flag(self, visitor: Str, reason: Str = `"bot"`) -> Reply {
   @analyst.post("{@path}/flags", "\{\"flags\":[\{\"visitor\":\"{visitor}\",\"reason\":{reason}}]}")
 }
 
+// Uploads `visitors` who saw `version`, of whom the first `buyers` spent 10 or 11.
+pub fn Team.load(self, version: Str, visitors: Size, buyers: Size, prefix: Str = "v") {
+  names = List.filled_by(visitors, at => "{prefix}{Int(version[0])}-{at}")
+  expect @expose(names.map(name => (name, "{version}"))).status() == 200
+  spending = List.filled_by(visitors, at => (names[at], if at < buyers { 10 + at % 2 } else { 0 }))
+  expect @report(spending).status() == 200
+}
+
 pub fn Team.visitors(self) -> Reply { @analyst.get("{@path}/visitors") }
 
 pub fn is_refused(reply: Reply, status: Int, code: Str) -> Bool {

@@ -1,6 +1,7 @@
 // One experiment: what it tests, who takes part, and how far it has got.
 import json { Json }
 import ./design { Title, Versions }
+import ./mask { Mask }
 import ./plan { Plan }
 
 pub data Person { id: Text, name: Text }
@@ -14,6 +15,7 @@ pub SealedPlan is Json
 pub data Experiment {
   title: Title,
   versions: Versions,
+  mask: Mask,
   client: Person,
   analysts: List<Person>,
   stage: Stage = :planning,
@@ -37,7 +39,10 @@ pub fn Experiment.is_new_for(self, member_id: Str) -> Bool {
 }
 
 pub fn Experiment.may_become(self, next: Experiment, member_id: Str) -> Bool {
-  same_design = next.title == @title and next.versions == @versions and next.client == @client
+  same_design = next.title == @title
+    and next.versions == @versions
+    and next.mask == @mask
+    and next.client == @client
   may_move = mover(@stage, next.stage) is some(role) and @role_of(member_id) == some(role)
   same_design
     and (next.analysts == @analysts or member_id == @client.id)

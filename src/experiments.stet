@@ -6,6 +6,7 @@ import server/saved_state { Tx }
 import server/verbs { Verbs }
 import ./design { Title, Version, Versions }
 import ./experiment { Experiment, Person, SealedPlan, Stage }
+import ./mask { Mask }
 import ./paging { Wanted }
 import ./plan { Plan }
 import ./state { database }
@@ -45,7 +46,14 @@ data NewExperiment is Json { title: Title, versions: Versions, analysts: Analyst
 fn create(caller: SignedIn<Text>, request: Request, new: NewExperiment) -> Response {
   database.write(request, caller, (state, tx) => {
     analysts = find_analysts(tx, new.analysts)
-    created = Experiment { title: new.title, versions: new.versions, client: author(tx), analysts }
+    created = Experiment {
+      title: new.title,
+      versions: new.versions,
+      mask: Mask.draw(new.versions.size),
+      client: author(tx),
+      analysts,
+    }
+
     id = state.create(edit tx, created)
     Created(view(id, created)).respond()
   })

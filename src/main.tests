@@ -211,6 +211,35 @@ test "the report checks the split before and after exclusions, and the crossover
   })
 }
 
+test "the versions appear only under codes, and in an uneven split not at all" with scenarios {
+  with_server(() => {
+    is_even = each(true, false)
+    team = Team(
+      "cleo",
+      if is_even { even_split } else { `[{"name":"current","weight":4},{"name":"redesign"}]` },
+    )
+    expect team.seal().status() == 201
+    team.load("current", 8, 2)
+    team.load("redesign", 2, 2)
+    for member in [team.analyst, team.client] {
+      for page in ["report", "visitors"] {
+        reply = member.get("{team.path}/{page}")
+        expect reply.status() == 200
+        expect not reply.contains("current") and not reply.contains("redesign")
+      }
+    }
+
+    report = team.analyst.get("{team.path}/report")
+    expect report.contains("groups") == is_even and report.contains("counted_split") == is_even
+    if is_even {
+      expect report.text_at("groups.0.code") < report.text_at("groups.1.code")
+      expect report.contains(
+        `"assigned":8,"counted":8,"means":{"bought":0.250000,"spent":2.625000}`
+      )
+    }
+  })
+}
+
 fn set_up_customer(name: Str) -> Customer {
   (analyst, spare) = (sign_up("{name}analyst"), sign_up("{name}spare"))
   versions = `[{"name":"current","weight":1},{"name":"redesign"}]`

@@ -2,12 +2,11 @@
 import json { Json }
 import server/http { Request, SignedIn }
 import server/verbs { Verbs }
-import ./checks { Checks }
+import ./mask { MaskedReport }
 import ./paging { Wanted }
 import ./plan { Plan, Value }
 import ./screening { Screen }
 import ./state { database }
-import ./tally { Accounting }
 import ./visitor { Visitor }
 
 pub fn add_routes(edit router: http.Router<Text>) {
@@ -15,13 +14,10 @@ pub fn add_routes(edit router: http.Router<Text>) {
   router.read("GET /experiments/:id/report", show_report)
 }
 
-data Report is Json { visitors: Accounting, checks: Checks }
-
-fn show_report(caller: SignedIn<Text>, request: Request, id: Str) -> Report {
+fn show_report(caller: SignedIn<Text>, request: Request, id: Str) -> MaskedReport {
   database.read(request, state => {
-    plan = state.sealed_plan(caller, id).plan
-    (versions, tally) = (state.experiment(caller, id).versions, state.tally(caller, id, plan))
-    Report { visitors: tally.accounting(), checks: checks.run(versions, plan.thresholds, tally) }
+    (shown, plan) = (state.experiment(caller, id), state.sealed_plan(caller, id).plan)
+    shown.mask.report(shown.versions, plan, state.tally(caller, id, plan))
   })
 }
 

@@ -2,6 +2,7 @@
 // would notice if a rule were weakened.
 import json
 import ./design { Version }
+import ./mask { Mask }
 import ./plan { Plan }
 import ./team { usual_plan }
 
@@ -13,6 +14,7 @@ fn new_experiment() -> Experiment {
   Experiment {
     title: "Checkout",
     versions: [Version { name: "current" }, Version { name: "redesign" }],
+    mask: Mask.draw(2),
     client: Person { id: "cleo", name: "cleo" },
     analysts: [Person { id: "ana", name: "ana" }],
   }
@@ -45,13 +47,15 @@ test "a member creates only their own experiments, and none is removed" {
   expect not is_allowed(:planning, "cleo", state => state.experiments.remove("e"))
 }
 
-test "the split never changes, and only the client changes the analysts" {
+test "the split and the codes never change, and only the client changes the analysts" {
   uneven: List<Version> = [Version { name: "current", weight: 9 }, Version { name: "redesign" }]
   expect not is_allowed(
     :planning,
     "cleo",
     state => change(edit state, row => row.versions = uneven),
   )
+  redrawn = Mask.draw(2)
+  expect not is_allowed(:planning, "cleo", state => change(edit state, row => row.mask = redrawn))
   user = each("cleo", "ana")
   expect is_allowed(:planning, user, state => change(edit state, row => row.analysts = []))
     == (user == "cleo")

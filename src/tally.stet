@@ -1,6 +1,6 @@
 // Adds up an experiment's visitors, one at a time.
 import json { Json }
-import ./plan { Exclusion, Measure, has_measures_for }
+import ./plan { Exclusion, Measure, Number, has_measures_for }
 import ./sample { Sample }
 import ./screening { Screen }
 import ./visitor { Visitor }
@@ -58,6 +58,16 @@ fn Group.count(edit self, visitor: Visitor) {
   @counted += 1
   values = visitor.values else panic("a counted visitor has a result")
   for column, value in values { @samples[column].add(value) }
+}
+
+// By each measure's name. A group with nobody counted has no means.
+pub fn Group.means(self, measures: [Measure]) -> Map<Text, Number> {
+  var means = Map<Text, Number>()
+  for column, measure in measures {
+    if @samples[column].mean() is some(mean) { means[measure.name] = mean }
+  }
+
+  means
 }
 
 pub data Excluded { reason: Text, visitors: Int }

@@ -1,0 +1,80 @@
+// The scrambled codes, and the report that shows the versions only under them. Which code stands
+// for which version is private to this module.
+import json { Json }
+import server/store
+import ./checks { CrossoverCheck, SplitCheck }
+import ./design { Version }
+import ./plan { Number, Plan }
+import ./tally { Accounting, Tally }
+
+pub type Mask { codes: List<Text> }  // in the order of the experiment's versions
+pub Mask is store.Row
+
+// These have no vowels, so a code can't spell anything.
+const code_letters = "BCDFGHJKLMNPQRSTVWXZ"
+const code_size = 6
+
+// Every code is drawn in the same way, so neither a code nor its place among the sorted codes says
+// anything about its version.
+pub fn Mask.draw(versions: Size) -> Mask {
+  var codes = List<Text>()
+  while codes.size < versions {
+    var code = ""
+    for _ in 0..code_size { code.push(code_letters[Random.below(code_letters.size)]) }
+    codes.push_unique(code)
+  }
+
+  Mask { codes }
+}
+
+pub data CodedGroup { code: Text, assigned: Int, counted: Int, means: Map<Text, Number> }
+
+pub data MaskedChecks {
+  assigned_split: SplitCheck,
+  counted_split: SplitCheck?,
+  crossover: CrossoverCheck,
+  enough_visitors: Bool?,
+}
+
+pub data MaskedReport { visitors: Accounting, checks: MaskedChecks, groups: List<CodedGroup>? }
+pub MaskedReport is Json
+
+// In an uneven split, a group's size would name its version. So would the way that a check moves
+// when an analyst flags one visitor, so the checks that cleaning can move are withheld too.
+pub fn Mask.report(self, versions: [Version], plan: Plan, tally: Tally) -> MaskedReport {
+  claim (result.groups is not none)
+    == every version in versions { version.weight == versions[0].weight }
+  claim if result.groups is none {
+    result.checks.counted_split is none and result.checks.enough_visitors is none
+  }
+
+  is_even = versions.all(version => version.weight == versions[0].weight)
+  all = checks.run(versions, plan.thresholds, tally)
+  MaskedReport {
+    visitors: tally.accounting(),
+    checks: MaskedChecks {
+      assigned_split: all.assigned_split,
+      counted_split: if is_even { all.counted_split } else { none },
+      crossover: all.crossover,
+      enough_visitors: if is_even { all.enough_visitors } else { none },
+    },
+    groups: if is_even { @coded_groups(plan, tally) } else { none },
+  }
+}
+
+fn Mask.coded_groups(self, plan: Plan, tally: Tally) -> List<CodedGroup> {
+  var groups = List<CodedGroup>()
+  for at, group in tally.groups {
+    means = group.means(plan.measures)
+    groups.push(CodedGroup {
+      code: @codes[at],
+      assigned: group.assigned,
+      counted: group.counted,
+      means,
+    })
+  }
+
+  // In the versions' order, the first would be the control.
+  groups.sort_by(group => group.code[..])
+  groups
+}

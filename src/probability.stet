@@ -31,3 +31,68 @@ pub fn chi_square_tail(statistic: F64, freedom: Int) -> F64 {
 
   tail
 }
+
+// The chance that a Student's t variable is at least as far from 0 as `t`, on either side.
+pub fn student_tails(t: F64, freedom: F64) -> F64 {
+  require freedom > 0
+
+  if t == 0 { return 1 }
+  (a, b) = (freedom / 2, 0.5)
+  (x, rest) = (freedom / (freedom + t * t), t * t / (freedom + t * t))
+  scale = (
+    (a + b).ln_gamma() - a.ln_gamma() - b.ln_gamma() - a * (t * t / freedom).log1p() + b * rest.ln()
+  ).exp()
+
+  // It's the incomplete beta function at x. The fraction converges quickly on one side of this
+  // point, and by symmetry it gives the complement on the other.
+  if x < (a + 1) / (a + b + 2) {
+    scale * beta_fraction(a, b, x) / a
+  } else {
+    1 - scale * beta_fraction(b, a, rest) / b
+  }
+}
+
+// The incomplete beta function's continued fraction (DLMF 8.17.22), by Lentz's method.
+fn beta_fraction(a: F64, b: F64, x: F64) -> F64 {
+  var value = 1.0, upper = 1.0, lower = 0.0
+  for step in 1..100_000 {
+    m = F64(step / 2)
+    numerator = if step % 2 == 0 { m * (b - m) } else { -(a + m) * (a + b + m) }
+    term = numerator * x / ((a + F64(step - 1)) * (a + F64(step)))
+    upper = 1 + term / upper
+    lower = 1 / (1 + term * lower)
+    value *= upper * lower
+    if step % 2 == 1 and (upper * lower).is_near(1, 1e-13) { return 1 / value }
+  }
+
+  panic("the fraction converges within a few hundred steps")
+}
+
+pub data Successes { count: Int, of: Int } where 0 <= count <= of
+
+// Fisher's exact test, with the one-sided tail doubled. It's valid however few the successes are.
+pub fn fisher_tails(first: Successes, second: Successes) -> F64 {
+  is_first_ahead = first.count * second.of >= second.count * first.of
+  (ahead, behind) = if is_first_ahead { (first, second) } else { (second, first) }
+  total = ahead.count + behind.count
+  var chance = (
+    ln_choose(ahead.of, ahead.count)
+      + ln_choose(behind.of, behind.count)
+      - ln_choose(ahead.of + behind.of, total)
+  ).exp()
+
+  // Each step moves one more success to the side that's ahead, which is less likely than the last.
+  var tail = chance
+  for count in ahead.count..min(ahead.of, total) {
+    if chance <= tail * F64.epsilon() { break }
+    left = total - count
+    chance *= F64((ahead.of - count) * left) / F64((count + 1) * (behind.of - left + 1))
+    tail += chance
+  }
+
+  min(2 * tail, 1)
+}
+
+fn ln_choose(n: Int, k: Int) -> F64 {
+  F64(n + 1).ln_gamma() - F64(k + 1).ln_gamma() - F64(n - k + 1).ln_gamma()
+}

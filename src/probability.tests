@@ -23,3 +23,63 @@ test "a p-value is rounded up, and stays a probability" {
   expect p_value(0) == 0.000000001 and p_value(1.0000001) == 1
   expect is_at_most(0.05, 0.05) and not is_at_most(0.050000001, 0.05)
 }
+
+test "Student's t tails match a reference" {
+  for (t, freedom, expected) in [
+    (1.0, 1.0, 0.5),
+    (0.001, 1.0, 0.99936338044),
+    (-2.228, 10.0, 0.0500117718171),
+    (0.5, 2.7, 0.654947061996),
+    (4.0, 3.5, 0.0209206163654),
+    (9.0, 30.0, 5.01483191615e-10),
+    (1.7, 999.0, 0.0894421982199),
+    (1.74, 999998.0, 0.0818593255967),
+    (1.73, 999998.0, 0.08363058377),
+    (1.96, 500000.0, 0.0499963448743),
+    (6.0, 999998.0, 1.9738498137e-09),
+  ] {
+    expect (student_tails(t, freedom) / expected).is_near(1, 1e-8)
+  }
+}
+
+type Hundredths = u16 where it <= 1_000
+type Freedom = Int where 1 <= it <= 1_000_000
+
+test "a larger t is never more likely" (t: Hundredths, freedom: Freedom) {
+  (near, far) = (F64(t) / 100, F64(t + 1) / 100)
+  expect 0 <= student_tails(far, F64(freedom)) <= student_tails(near, F64(freedom)) <= 1
+}
+
+test "Fisher's test matches a reference" {
+  for (a, n, b, m, expected) in [
+    (2, 2, 0, 2, 0.333333333333),
+    (1, 10, 11, 14, 0.00275945618522),
+    (0, 5, 0, 7, 1.0),
+    (5, 5, 7, 7, 1.0),
+    (100, 1_000, 130, 1_000, 0.0419045483837),
+    (3, 3, 10, 5_000, 2.74230802362e-08),
+    (50_000, 500_000, 50_700, 500_000, 0.0201900124129),
+    (250_000, 500_000, 251_000, 500_000, 0.0457161728888),
+  ] {
+    tails = fisher_tails(Successes { count: a, of: n }, Successes { count: b, of: m })
+    expect (tails / expected).is_near(1, 1e-8)
+  }
+}
+
+// This adds up the chance of every outcome that would be called significant.
+test "where two rates are equal, Fisher's test says otherwise at most 5% of the time" {
+  (n, m, rate) = (each(2, 7, 40), each(3, 40), each(0.02, 0.3, 0.5))
+  var risk = 0.0
+  for a in 0..=n {
+    for b in 0..=m {
+      if fisher_tails(Successes { count: a, of: n }, Successes { count: b, of: m }) > 0.05 {
+        continue
+      }
+
+      ways = (ln_choose(n, a) + ln_choose(m, b)).exp()
+      risk += ways * rate.powi(a + b) * (1 - rate).powi(n + m - a - b)
+    }
+  }
+
+  expect risk <= 0.05
+}

@@ -1,6 +1,7 @@
 // The values of one measure in one version, summed exactly. With at most a million visitors and
 // values of at most 10^15 millionths, no sum or product here is above 10^37, so all fit an i128.
-import ./plan { Number, Value }
+import ./plan { Kind, Number, Value }
+import ./probability { PValue, Successes, fisher_tails, p_value, student_tails }
 
 pub type Sample { pub readonly size: Size = 0, total: i128 = 0, squares: i128 = 0 }
 
@@ -16,4 +17,56 @@ pub fn Sample.add(edit self, value: Value) {
 // Rounded toward zero.
 pub fn Sample.mean(self) -> Number? {
   if @size == 0 { none } else { Number.units(Int(@total / @size)) }
+}
+
+// How far this sample's mean is above the other's, rounded toward zero.
+pub fn Sample.mean_above(self, other: Sample) -> Number {
+  require @size > 0 and other.size > 0
+
+  Number.units(Int(@scaled_difference(other) / (@size * other.size)))
+}
+
+// The difference of the means, in millionths, times both sizes.
+fn Sample.scaled_difference(self, other: Sample) -> i128 {
+  @total * other.size - other.total * @size
+}
+
+// The two-sided p-value for a difference between the samples' means.
+pub fn Sample.test_against(self, other: Sample, kind: Kind) -> PValue {
+  require @size >= 2 and other.size >= 2
+
+  p_value(match kind {
+    :rate => fisher_tails(@successes(), other.successes())
+    :amount => @welch_tails(other)
+  })
+}
+
+fn Sample.successes(self) -> Successes { Successes { count: Int(@total / 1_000_000), of: @size } }
+
+fn Sample.welch_tails(self, other: Sample) -> F64 {
+  difference = F64(@scaled_difference(other)) / F64(@size * other.size)
+  if difference == 0 { return 1 }
+  (own, others) = (@variance_of_mean(), other.variance_of_mean())
+
+  // If neither sample varies, t is infinite even for two visitors each. But then there are only two
+  // values, so the exact test for a rate applies.
+  if own + others == 0 {
+    return fisher_tails(
+      Successes { count: @size, of: @size },
+      Successes { count: 0, of: other.size },
+    )
+  }
+
+  freedom =
+    (own + others).powi(2) / (own * own / F64(@size - 1) + others * others / F64(other.size - 1))
+  student_tails(difference / (own + others).sqrt(), freedom)
+}
+
+// The squares are first taken around the rounded mean, in integers, so that large values with a
+// small spread don't cancel each other out in a float.
+fn Sample.variance_of_mean(self) -> F64 {
+  (rounded_mean, remainder) = (@total / @size, @total % @size)
+  around_rounded = @squares - rounded_mean * (@total + remainder)
+  deviations = F64(around_rounded) - F64(remainder * remainder) / F64(@size)
+  deviations / F64(@size * (@size - 1))
 }

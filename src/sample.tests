@@ -1,0 +1,51 @@
+fn sample_of(values: [Value], times: Int = 1) -> Sample {
+  var sample = Sample()
+  for _ in 0..times {
+    for value in values { sample.add(value) }
+  }
+
+  sample
+}
+
+// The expected p-values were worked out to 40 digits with mpmath.
+test "an amount gets Welch's test" {
+  steady = sample_of([19.8, 20.4, 19.6, 17.8, 18.5, 18.9, 18.3, 18.9, 19.5, 22])
+  varied = sample_of([28.2, 26.6, 20.1, 23.3, 25.2, 22.1, 17.7, 27.6])
+  expect steady.test_against(varied, :amount) == 0.011199717
+  expect varied.test_against(steady, :amount) == 0.011199717
+  expect varied.mean_above(steady) == 4.48 and steady.mean_above(varied) == -4.48
+}
+
+test "a tiny spread is found, however large the values are" {
+  base: Number = each(0, 999_999_999, -999_999_999)
+  low = sample_of([1, 2, 4].map(units => Value(base + Number.units(units))))
+  high = sample_of([5, 7, 8, 8].map(units => Value(base + Number.units(units))))
+  expect low.test_against(high, :amount) == 0.012917307
+}
+
+test "samples that don't vary differ significantly only if they're large enough" {
+  expect sample_of([0.1], 3).test_against(sample_of([0.1], 7), :amount) == 1
+  expect sample_of([5], 2).test_against(sample_of([6], 2), :amount) == 0.333333334
+  expect sample_of([5], 100).test_against(sample_of([6], 100), :amount) == 0.000000001
+}
+
+test "a rate gets Fisher's test, and its gain is exact" {
+  expect sample_of([1, 1]).test_against(sample_of([0, 0]), :rate) == 0.333333334
+
+  // In floats, 0.3 - 0.1 is less than 0.2.
+  three_in_ten = sample_of([1, 1, 1, 0, 0, 0, 0, 0, 0, 0])
+  expect three_in_ten.mean_above(sample_of([1, 0, 0, 0, 0, 0, 0, 0, 0, 0])) == 0.2
+}
+
+test "a million of the largest values fit" {
+  highest = sample_of([1_000_000_000, 999_999_998], 250_000)
+  lowest = sample_of([-1_000_000_000], 500_000)
+  expect highest.mean_above(lowest) == 1_999_999_999
+  expect highest.test_against(lowest, :amount) == 0.000000001
+}
+
+test "any two samples can be tested, in either order" (first: List<Value>, second: List<Value>) {
+  if first.size < 2 or second.size < 2 { return }
+  (one, other) = (sample_of(first), sample_of(second))
+  expect one.test_against(other, :amount) == other.test_against(one, :amount)
+}

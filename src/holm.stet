@@ -5,7 +5,7 @@ const certain = 1_000_000_000  // in a Probability's units
 
 // Holm's procedure goes from the smallest p-value up. It holds each to alpha divided by how many
 // are left, itself included, and stops at the first that fails. This says whether it gets past `p`.
-spec fn gets_past(family: [PValue], p: PValue, alpha_units: Int) -> Bool {
+pub spec fn gets_past(family: [PValue], p: PValue, alpha_units: Int) -> Bool {
   every earlier in family {
     if earlier <= p {
       earlier.units * family.count(other => other >= earlier) <= alpha_units

@@ -1,0 +1,89 @@
+// The decision that the sealed plan makes from the findings.
+import json { Json }
+import ./checks { Checks }
+import ./findings { Comparison }
+import ./plan { Number }
+
+pub data Winner { version: Text }
+
+pub type Verdict =
+  | winner(Winner)
+  | failed_traffic_check
+  | too_many_crossovers
+  | too_few_visitors
+  | tie
+  | inconclusive
+
+pub Verdict is Json { tag = :member("outcome") }
+
+// What the verdict needs of the design and the plan: the names of the control and of the primary
+// measure, and the smallest gain in that measure that's worth acting on.
+pub data Contest { control: Text, primary: Text, min_gain: Number }
+
+fn Contest.is_enough(self, gain: Number) -> Bool { gain > 0 and gain >= @min_gain }
+
+// A challenger qualifies by beating the control on the primary measure, unless it's significantly
+// worse on another.
+fn Contest.qualifies(self, comparisons: [Comparison], one: Comparison) -> Bool {
+  one.measure == @primary
+    and one.significant
+    and @is_enough(one.gain)
+    and not comparisons.any(it => it.version == one.version and it.significant and it.gain < 0)
+}
+
+fn Contest.control_beats_all(self, comparisons: [Comparison]) -> Bool {
+  comparisons.any(it => it.measure == @primary)
+    and comparisons.all(it => it.measure != @primary or (it.significant and @is_enough(-it.gain)))
+}
+
+pub fn Contest.decide(self, checks: Checks, comparisons: [Comparison]) -> Verdict {
+  spec is_split_as_planned = checks.assigned_split.passed and checks.counted_split.passed
+  spec is_sound = is_split_as_planned and checks.crossover.passed and checks.enough_visitors
+
+  // Data that fails a check never has a winner.
+  claim (result is :failed_traffic_check) == not is_split_as_planned
+  claim if result is :winner(_) { is_sound }
+
+  // A challenger never wins on a result that could be chance, or that's too small to matter.
+  claim if result is :winner(won) and won.version != @control {
+    any it in comparisons {
+      it.version == won.version
+        and it.measure == @primary
+        and it.significant
+        and it.gain > 0
+        and it.gain >= @min_gain
+    }
+  }
+
+  // Nor does one that's been shown to do harm.
+  claim if result is :winner(won) and won.version != @control {
+    every it in comparisons {
+      if it.version == won.version and it.significant { it.gain >= 0 }
+    }
+  }
+
+  // And one that has qualified is never denied, except by one that gained at least as much.
+  claim every one in comparisons {
+    if is_sound and @qualifies(comparisons, one) {
+      (result is :winner(won) and won.version == one.version) or any rival in comparisons {
+        rival.version != one.version and rival.gain >= one.gain and @qualifies(comparisons, rival)
+      }
+    }
+  }
+
+  if not checks.passes_traffic() { return :failed_traffic_check }
+  if not checks.crossover.passed { return :too_many_crossovers }
+  if not checks.enough_visitors { return :too_few_visitors }
+
+  qualified = comparisons.filter(one => @qualifies(comparisons, one))
+  if qualified.max_by(one => one.gain) is some(best) {
+    is_tied = qualified.any(rival => rival.version != best.version and rival.gain == best.gain)
+    return if is_tied { :tie } else { :winner(Winner { version: best.version }) }
+  }
+
+  if @control_beats_all(comparisons) {
+    :winner(Winner { version: @control })
+  } else {
+    :inconclusive
+  }
+}

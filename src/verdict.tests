@@ -1,0 +1,68 @@
+import ./checks { CrossoverCheck, SplitCheck }
+
+fn passing_checks() -> Checks {
+  split = SplitCheck { p_value: 1, passed: true }
+  crossover = CrossoverCheck { saw_several: 0, exposed: 1_000, passed: true }
+  Checks { assigned_split: split, counted_split: split, crossover, enough_visitors: true }
+}
+
+fn shown(version: Str, gain: Number, measure: Str = "bought") -> Comparison {
+  Comparison { version, measure, gain, p_value: 0.001, adjusted_p_value: 0.004, significant: true }
+}
+
+fn unsure(version: Str, gain: Number, measure: Str = "bought") -> Comparison {
+  Comparison { version, measure, gain, p_value: 0.5 }
+}
+
+fn outcome(
+  comparisons: [Comparison],
+  checks: Checks = passing_checks(),
+  min_gain: Number = 0.02,
+) -> Text {
+  match Contest { control: "current", primary: "bought", min_gain }.decide(checks, comparisons) {
+    :winner(won) => won.version
+    other => "{other}"
+  }
+}
+
+test "a challenger wins by a significant gain that's at least the threshold" {
+  expect outcome([shown("b", 0.02)]) == "b"
+  expect outcome([shown("b", 0.019999)]) == "inconclusive"
+  expect outcome([shown("b", 0)], min_gain: 0) == "inconclusive"
+  expect outcome([unsure("b", 0.5)]) == "inconclusive"
+  expect outcome([unsure("b", 0.5), shown("b", 9, "spent")]) == "inconclusive"
+  expect outcome([]) == "inconclusive"
+}
+
+test "a guardrail rules out only the version that's significantly worse on it" {
+  expect outcome([shown("b", 0.1), shown("b", -1, "spent")]) == "inconclusive"
+  expect outcome([shown("b", 0.1), unsure("b", -1, "spent")]) == "b"
+  expect outcome([shown("b", 0.1), shown("b", -1, "spent"), shown("c", 0.05)]) == "c"
+}
+
+test "the largest gain wins, and equal ones tie" {
+  expect outcome([shown("b", 0.05), shown("c", 0.1), shown("d", 0.05)]) == "c"
+  expect outcome([shown("b", 0.1), shown("c", 0.05), shown("d", 0.1)]) == "tie"
+}
+
+test "the control wins only by beating every challenger" {
+  expect outcome([shown("b", -0.02), unsure("b", 1, "spent"), shown("c", -0.1)]) == "current"
+  expect outcome([shown("b", -0.1), unsure("c", -0.1)]) == "inconclusive"
+  expect outcome([shown("b", -0.1), shown("c", -0.01)]) == "inconclusive"
+}
+
+test "the first check that failed is the verdict, however large the gain" {
+  comparisons = [shown("b", each(0.9, -0.9))]
+  var checks = passing_checks()
+  checks.enough_visitors = false
+  expect outcome(comparisons, checks) == "too_few_visitors"
+  checks.crossover.passed = false
+  expect outcome(comparisons, checks) == "too_many_crossovers"
+  if each(true, false) {
+    checks.assigned_split.passed = false
+  } else {
+    checks.counted_split.passed = false
+  }
+
+  expect outcome(comparisons, checks) == "failed_traffic_check"
+}

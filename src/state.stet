@@ -1,5 +1,7 @@
 // The stored data, and the rules that it follows. The tables are private to this module, and each
 // method checks who is asking, so a route can't reach a row without that check.
+part state_setup, state_uploads, state_reports
+
 import error
 import server/http { SignedIn }
 import server/saved_state { Tx }
@@ -9,10 +11,6 @@ import ./experiment { Experiment, Person, Role, SealedPlan, Stage }
 import ./plan { Plan, Value }
 import ./tally { Tally }
 import ./visitor { Visitor }
-
-const max_experiments_per_client = 1_000
-
-data VisitorQuota { per_experiment: Int = 1_000_000, per_client: Int = 5_000_000 }
 
 pub data ExperimentIndexes { client: store.Index<Text>, member: store.Index<Text> }
 
@@ -65,155 +63,8 @@ fn require_stage(row: Experiment, stage: Stage) {
   }
 }
 
-pub fn State.experiment(self, caller: SignedIn<Text>, id: Str) -> Experiment {
-  @find(caller.id, id)
-}
-
-pub fn State.experiments_of(
-  self,
-  caller: SignedIn<Text>,
-  cursor: Str,
-  limit: Int,
-) -> store.Page<(Text, Experiment)> {
-  @experiments.all_with_key(it => it.member, caller.id).page(cursor, limit, (id, row) => (id, row))
-}
-
-// Returns the new experiment's id.
-pub fn State.create(edit self, edit tx: Tx, take new: Experiment) -> Text {
-  if new.client.id != tx.user_id { panic("a member creates only their own experiments") }
-  if @experiments.count_by(it => it.client, tx.user_id) >= max_experiments_per_client {
-    fail error.conflict("You have too many experiments.", code: "over_quota")
-  }
-
-  id = tx.new_id()
-  @experiments.insert(id, new)
-  id
-}
-
-pub fn State.set_analysts(
-  edit self,
-  edit tx: Tx,
-  id: Str,
-  take analysts: List<Person>,
-) -> Experiment {
-  var row = @find_as(:client, tx, id)
-  for former in row.analysts {
-    // Otherwise repeating an idempotency key would still show them an earlier reply.
-    if not analysts.has(former) { tx.withhold_stored_responses(former.id) }
-  }
-
-  row.analysts = analysts
-  @experiments.put(id, row)
-  row
-}
-
-pub fn State.seal(edit self, tx: Tx, id: Str, take sealed: SealedPlan) {
-  var row = @find_as(:analyst, tx, id)
-  if @plans.has(id) {
-    fail error.conflict("The plan is already sealed.", code: "already_sealed")
-  }
-
-  require_stage(row, :planning)
-  row.stage = :collecting
-  @experiments.put(id, row)
-  @plans.insert(id, sealed)
-}
-
-pub fn State.sealed_plan(self, caller: SignedIn<Text>, id: Str) -> SealedPlan {
-  _ = @find(caller.id, id)
-  @plan_of(id)
-}
-
 fn State.plan_of(self, id: Str) -> SealedPlan {
   @plans.get(id) else fail error.conflict("The plan hasn't been sealed yet.", code: "not_sealed")
-}
-
-// `read` gives each visitor with the position of a version that they saw. It's only called once the
-// caller has been let in, so that its refusals tell an outsider nothing.
-pub fn State.add_exposures(
-  edit self,
-  tx: Tx,
-  id: Str,
-  read: fn([Version]) -> List<(Text, Size)> fails error.Error,
-) {
-  row = @find_as(:client, tx, id)
-  require_stage(row, :collecting)
-  for (name, version) in read(row.versions) {
-    var known = @visitors.get((id, name)) else Visitor {}
-    known.seen = known.seen.and_also(version)
-    @visitors.put((id, name), known)
-  }
-
-  @check_quota(id, row.client.id)
-}
-
-pub fn State.add_results(
-  edit self,
-  tx: Tx,
-  id: Str,
-  read: fn(Plan) -> Map<Text, List<Value>> fails error.Error,
-) {
-  row = @find_as(:analyst, tx, id)
-  require_stage(row, :collecting)
-  for name, values in read(@plan_of(id).plan) {
-    var known = @visitors.get((id, name)) else Visitor {}
-    known.record(values)
-    @visitors.put((id, name), known)
-  }
-
-  @check_quota(id, row.client.id)
-}
-
-// A reason of none lifts the visitor's flag.
-pub fn State.set_flags(
-  edit self,
-  tx: Tx,
-  id: Str,
-  read: fn(Plan) -> List<(Text, Text?)> fails error.Error,
-) {
-  require_stage(@find_as(:analyst, tx, id), :collecting)
-  for at, (name, reason) in read(@plan_of(id).plan) {
-    var known =
-      error.check_field("flags[{at}].visitor", @visitors.get((id, name)), "hasn't been uploaded")
-    known.flag = reason
-    @visitors.put((id, name), known)
-  }
-}
-
-fn State.check_quota(self, id: Str, client_id: Str, quota: VisitorQuota = VisitorQuota {}) {
-  if @visitors.count_under(id) > quota.per_experiment {
-    fail error.conflict("The experiment has too many visitors.", code: "over_quota")
-  }
-
-  owned = @experiments.all_with_key(it => it.client, client_id).keys()
-  if owned.sum(other => @visitors.count_under(other)) > quota.per_client {
-    fail error.conflict("The client's experiments have too many visitors.", code: "over_quota")
-  }
-}
-
-pub fn State.visitors_of(
-  self,
-  caller: SignedIn<Text>,
-  id: Str,
-  cursor: Str,
-  limit: Int,
-) -> store.Page<(Text, Visitor)> {
-  _ = @find(caller.id, id)
-  @visitors.all().under(id).page(cursor, limit, ((_, name), row) => (name, row))
-}
-
-pub fn State.tally(self, caller: SignedIn<Text>, id: Str, plan: Plan) -> Tally {
-  // Each stored visitor is added once.
-  claim if succeeds { result.visitors == @visitors.count_in(:under(id)) }
-
-  var tally = Tally(@find(caller.id, id).versions.size, plan.measures, plan.exclusions)
-  for row in @visitors.all().under(id) {
-    invariant tally.visitors + _rest.rows_left().size() == @visitors.count_in(:under(id))
-
-    tally.add(row.value())
-  }
-
-  tally
 }
 
 fn State.stage_of(self, id: Str) -> Stage? { @experiments.get(id)?.stage }

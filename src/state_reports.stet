@@ -1,0 +1,27 @@
+// Reading an experiment's visitors.
+part of state
+
+pub fn State.visitors_of(
+  self,
+  caller: SignedIn<Text>,
+  id: Str,
+  cursor: Str,
+  limit: Int,
+) -> store.Page<(Text, Visitor)> {
+  _ = @find(caller.id, id)
+  @visitors.all().under(id).page(cursor, limit, ((_, name), row) => (name, row))
+}
+
+pub fn State.tally(self, caller: SignedIn<Text>, id: Str, plan: Plan) -> Tally {
+  // Each stored visitor is added once.
+  claim if succeeds { result.visitors == @visitors.count_in(:under(id)) }
+
+  var tally = Tally(@find(caller.id, id).versions.size, plan.measures, plan.exclusions)
+  for row in @visitors.all().under(id) {
+    invariant tally.visitors + _rest.rows_left().size() == @visitors.count_in(:under(id))
+
+    tally.add(row.value())
+  }
+
+  tally
+}

@@ -1,0 +1,63 @@
+// Creating an experiment, naming its analysts and sealing its plan.
+part of state
+
+const max_experiments_per_client = 1_000
+
+pub fn State.experiment(self, caller: SignedIn<Text>, id: Str) -> Experiment {
+  @find(caller.id, id)
+}
+
+pub fn State.experiments_of(
+  self,
+  caller: SignedIn<Text>,
+  cursor: Str,
+  limit: Int,
+) -> store.Page<(Text, Experiment)> {
+  @experiments.all_with_key(it => it.member, caller.id).page(cursor, limit, (id, row) => (id, row))
+}
+
+// Returns the new experiment's id.
+pub fn State.create(edit self, edit tx: Tx, take new: Experiment) -> Text {
+  if new.client.id != tx.user_id { panic("a member creates only their own experiments") }
+  if @experiments.count_by(it => it.client, tx.user_id) >= max_experiments_per_client {
+    fail error.conflict("You have too many experiments.", code: "over_quota")
+  }
+
+  id = tx.new_id()
+  @experiments.insert(id, new)
+  id
+}
+
+pub fn State.set_analysts(
+  edit self,
+  edit tx: Tx,
+  id: Str,
+  take analysts: List<Person>,
+) -> Experiment {
+  var row = @find_as(:client, tx, id)
+  for former in row.analysts {
+    // Otherwise repeating an idempotency key would still show them an earlier reply.
+    if not analysts.has(former) { tx.withhold_stored_responses(former.id) }
+  }
+
+  row.analysts = analysts
+  @experiments.put(id, row)
+  row
+}
+
+pub fn State.seal(edit self, tx: Tx, id: Str, take sealed: SealedPlan) {
+  var row = @find_as(:analyst, tx, id)
+  if @plans.has(id) {
+    fail error.conflict("The plan is already sealed.", code: "already_sealed")
+  }
+
+  require_stage(row, :planning)
+  row.stage = :collecting
+  @experiments.put(id, row)
+  @plans.insert(id, sealed)
+}
+
+pub fn State.sealed_plan(self, caller: SignedIn<Text>, id: Str) -> SealedPlan {
+  _ = @find(caller.id, id)
+  @plan_of(id)
+}

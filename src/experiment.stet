@@ -7,7 +7,8 @@ import ./plan { Plan }
 pub data Person { id: Text, name: Text }
 pub type Role = client | analyst
 
-pub type Stage = planning | collecting
+// The data is frozen from `cleaned` on.
+pub type Stage = planning | collecting | cleaned
 
 pub data SealedPlan { plan: Plan, sealed_by: Text, sealed_at: Moment }
 pub SealedPlan is Json
@@ -19,12 +20,15 @@ pub data Experiment {
   client: Person,
   analysts: List<Person>,
   stage: Stage = :planning,
+  times_reopened: Size = 0,
 }
 
 // Who may move an experiment from one stage to another, if anyone may.
 pub table mover(from: Stage, to: Stage) -> Role? {
-  :planning | :collecting => :analyst
-  _         | _           => none
+  :planning   | :collecting => :analyst
+  :collecting | :cleaned    => :analyst
+  :cleaned    | :collecting => :client
+  _           | _           => none
 }
 
 // Nobody has both roles, so no one account can both clean the data and unmask it.

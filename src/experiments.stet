@@ -1,4 +1,4 @@
-// The routes that set an experiment up.
+// The routes that set an experiment up, and move it from stage to stage.
 import error
 import json { Json }
 import server/http { Created, Reply, Request, Response, SignedIn }
@@ -18,12 +18,15 @@ pub fn add_routes(edit router: http.Router<Text>) {
   router.write("PUT /experiments/:id/analysts", set_analysts)
   router.write("POST /experiments/:id/plan", seal)
   router.read("GET /experiments/:id/plan", show_plan)
+  router.write("POST /experiments/:id/finish", finish_cleaning)
+  router.write("POST /experiments/:id/reopen", reopen)
 }
 
 data ExperimentView is Json {
   id: Text,
   title: Text,
   stage: Stage,
+  times_reopened: Int,
   versions: List<Version>,
   client: Text,
   analysts: List<Text>,
@@ -34,6 +37,7 @@ fn view(id: Str, shown: Experiment) -> ExperimentView {
     id,
     title: shown.title,
     stage: shown.stage,
+    times_reopened: shown.times_reopened,
     versions: shown.versions,
     client: shown.client.name,
     analysts: shown.analysts.map(analyst => analyst.name),
@@ -92,6 +96,18 @@ fn seal(caller: SignedIn<Text>, request: Request, id: Str, plan: Plan) -> Respon
 
 fn show_plan(caller: SignedIn<Text>, request: Request, id: Str) -> SealedPlan {
   database.read(request, state => state.sealed_plan(caller, id))
+}
+
+fn finish_cleaning(caller: SignedIn<Text>, request: Request, id: Str) -> Response {
+  database.write(
+    request,
+    caller,
+    (state, tx) => http.json_of(200, view(id, state.finish_cleaning(tx, id))),
+  )
+}
+
+fn reopen(caller: SignedIn<Text>, request: Request, id: Str) -> Response {
+  database.write(request, caller, (state, tx) => http.json_of(200, view(id, state.reopen(tx, id))))
 }
 
 fn author(tx: Tx) -> Person {

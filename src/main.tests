@@ -240,6 +240,28 @@ test "the versions appear only under codes, and in an uneven split not at all" w
   })
 }
 
+test "finishing freezes the data, until the client reopens it" with scenarios {
+  with_server(() => {
+    team = Team("cleo")
+    swapped = Team { ..team, client: team.analyst, analyst: team.client }
+    expect is_refused(team.finish(), 409, "not_sealed")
+    expect team.seal().status() == 201
+    team.load("current", 1, 1)
+    expect is_refused(team.reopen(), 409, "still_collecting")
+    expect is_refused(swapped.finish(), 403, "not_analyst")
+
+    expect team.finish().text_at("stage") == "cleaned"
+    expect is_refused(team.expose([("v1", "current")]), 409, "frozen")
+    expect is_refused(team.report([("v1", 5)]), 409, "frozen")
+    expect is_refused(team.flag("v1"), 409, "frozen")
+    expect is_refused(swapped.reopen(), 403, "not_client")
+
+    expect team.reopen().int_at("times_reopened") == 1
+    expect team.report([("v1", 5)]).status() == 200
+    expect is_refused(team.seal(), 409, "already_sealed")
+  })
+}
+
 fn set_up_customer(name: Str) -> Customer {
   (analyst, spare) = (sign_up("{name}analyst"), sign_up("{name}spare"))
   versions = `[{"name":"current","weight":1},{"name":"redesign"}]`
@@ -248,6 +270,7 @@ fn set_up_customer(name: Str) -> Customer {
   expect team.expose([("{name}1", "current"), ("{name}2", "redesign")]).status() == 200
   expect team.report([("{name}1", 0), ("{name}2", 5)]).status() == 200
   expect team.flag("{name}1").status() == 200
+  expect team.finish().status() == 200 and team.reopen().status() == 200
   without_spare = json.object().put("analysts", [analyst.name]).finish()
   removal = team.client.new_request("PUT", "{team.path}/analysts", without_spare)
   Customer { people: [team.client, team.analyst], leavers: [(spare, removal)] }

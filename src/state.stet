@@ -60,6 +60,7 @@ fn require_stage(row: Experiment, stage: Stage) {
       "The plan is sealed, and the analysts haven't finished cleaning the data.",
       code: "still_collecting",
     )
+    :cleaned => error.conflict("The analysts have finished, so the data is frozen.", code: "frozen")
   }
 }
 

@@ -69,7 +69,11 @@ test "a sealed plan can't be replaced or removed" {
 
 test "each move between stages belongs to one role" {
   (from, to, user) = (each(Stage.all), each(Stage.all), each("cleo", "ana", "otto"))
-  moves = ["ana: planning to collecting"]
+  moves = [
+    "ana: planning to collecting",
+    "ana: collecting to cleaned",
+    "cleo: cleaned to collecting",
+  ]
   expected = from == to or moves.has("{user}: {from} to {to}")
   expect is_allowed(from, user, state => change(edit state, row => row.stage = to)) == expected
 }

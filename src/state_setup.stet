@@ -1,4 +1,4 @@
-// Creating an experiment, naming its analysts and sealing its plan.
+// Creating an experiment, naming its analysts, sealing its plan and freezing its data.
 part of state
 
 const max_experiments_per_client = 1_000
@@ -60,4 +60,21 @@ pub fn State.seal(edit self, tx: Tx, id: Str, take sealed: SealedPlan) {
 pub fn State.sealed_plan(self, caller: SignedIn<Text>, id: Str) -> SealedPlan {
   _ = @find(caller.id, id)
   @plan_of(id)
+}
+
+pub fn State.finish_cleaning(edit self, tx: Tx, id: Str) -> Experiment {
+  var row = @find_as(:analyst, tx, id)
+  require_stage(row, :collecting)
+  row.stage = :cleaned
+  @experiments.put(id, row)
+  row
+}
+
+pub fn State.reopen(edit self, tx: Tx, id: Str) -> Experiment {
+  var row = @find_as(:client, tx, id)
+  require_stage(row, :cleaned)
+  row.stage = :collecting
+  row.times_reopened += 1
+  @experiments.put(id, row)
+  row
 }

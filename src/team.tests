@@ -71,6 +71,8 @@ pub fn Team.load(self, version: Str, visitors: Size, buyers: Size, prefix: Str =
   expect @report(spending).status() == 200
 }
 
+pub fn Team.finish(self) -> Reply { @analyst.post("{@path}/finish", "") }
+pub fn Team.reopen(self) -> Reply { @client.post("{@path}/reopen", "") }
 pub fn Team.visitors(self) -> Reply { @analyst.get("{@path}/visitors") }
 
 pub fn is_refused(reply: Reply, status: Int, code: Str) -> Bool {

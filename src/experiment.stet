@@ -8,7 +8,7 @@ pub data Person { id: Text, name: Text }
 pub type Role = client | analyst
 
 // The data is frozen from `cleaned` on.
-pub type Stage = planning | collecting | cleaned
+pub type Stage = planning | collecting | cleaned | closed
 
 pub data SealedPlan { plan: Plan, sealed_by: Text, sealed_at: Moment }
 pub SealedPlan is Json
@@ -28,6 +28,7 @@ pub table mover(from: Stage, to: Stage) -> Role? {
   :planning   | :collecting => :analyst
   :collecting | :cleaned    => :analyst
   :cleaned    | :collecting => :client
+  :cleaned    | :closed     => :client
   _           | _           => none
 }
 

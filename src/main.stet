@@ -10,9 +10,15 @@ import server/members
 import server/saved_state
 import ./accounts
 import ./experiments
+import ./findings
+import ./mask
 import ./reports
 import ./state { database }
 import ./uploads
+
+// Only closing reads the key to the codes, or puts the versions' names on their results.
+claim never uses mask.Mask.key except [state.State.close]
+claim never uses findings.Findings.new except [state.State.prepare_closing]
 
 fn add_routes(edit router: http.Router<Text>) {
   accounts.add_routes(edit router)

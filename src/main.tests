@@ -262,6 +262,76 @@ test "finishing freezes the data, until the client reopens it" with scenarios {
   })
 }
 
+test "only the client closes a test, once it's cleaned, and that unmasks it" with scenarios {
+  with_server(() => {
+    team = Team("cleo")
+    team.collect()
+    expect is_refused(team.close(), 409, "still_collecting")
+    expect is_refused(team.readout(), 409, "still_collecting")
+    expect team.finish().status() == 200
+    expect is_refused(team.readout(), 409, "not_closed")
+    expect is_refused(Team { ..team, client: team.analyst }.close(), 403, "not_client")
+    expect not team.visitors().contains("current")
+    masked = team.analyst.get("{team.path}/report")
+
+    closed = team.close()
+    expect closed.json_at("verdict") == `{"outcome":"winner","version":"redesign"}`
+    expect closed.json_at("findings.comparisons.0.gain") == "0.400000"
+    expect closed.json_at("findings.visitors") == masked.json_at("visitors")
+    expect team.visitors().text_at("visitors.0.version") == "redesign"
+
+    // The key leads from each masked group to the same figures under its version's name.
+    for version in 0..2 {
+      group = if masked.text_at("groups.0.code") == closed.text_at("key.{version}.code") {
+        0
+      } else {
+        1
+      }
+
+      expect closed.text_at("key.{version}.version")
+        == closed.text_at("findings.groups.{version}.version")
+      expect masked.json_at("groups.{group}.means")
+        == closed.json_at("findings.groups.{version}.means")
+    }
+
+    for refused in [team.report([("v1", 5)]), team.flag("v1"), team.finish(), team.reopen()] {
+      expect is_refused(refused, 409, "closed")
+    }
+
+    expect team.close().body == closed.body and team.readout().body == closed.body
+  })
+}
+
+test "a landslide has no winner if the traffic wasn't split as planned" with scenarios {
+  with_server(() => {
+    team = Team("cleo")
+    team.collect()
+    team.load("redesign", 60, 60, prefix: "more")
+    expect team.finish().status() == 200
+    closed = team.close()
+    expect closed.json_at("findings.comparisons.0.significant") == "true"
+    expect closed.json_at("verdict") == `{"outcome":"failed_traffic_check"}`
+  })
+}
+
+test "a close that races with a reopening is about the data that's stored" with scenarios {
+  with_server(() => {
+    team = Team("cleo")
+    team.collect()
+    expect team.finish().status() == 200
+    simulate(only: [], () => {
+      _ = tasks.map_index(2, racer => {
+        if racer == 0 { return team.close().status() }
+        if team.reopen().status() == 200 { expect team.flag("v99-0").status() == 200 }
+        team.finish().status()
+      })
+    })
+
+    stored = team.analyst.get("{team.path}/report").json_at("visitors")
+    expect team.close().json_at("findings.visitors") == stored
+  })
+}
+
 fn set_up_customer(name: Str) -> Customer {
   (analyst, spare) = (sign_up("{name}analyst"), sign_up("{name}spare"))
   versions = `[{"name":"current","weight":1},{"name":"redesign"}]`
@@ -271,6 +341,9 @@ fn set_up_customer(name: Str) -> Customer {
   expect team.report([("{name}1", 0), ("{name}2", 5)]).status() == 200
   expect team.flag("{name}1").status() == 200
   expect team.finish().status() == 200 and team.reopen().status() == 200
+  done = team.with_new_experiment()
+  expect done.seal().status() == 201 and done.finish().status() == 200
+  expect done.close().status() == 200
   without_spare = json.object().put("analysts", [analyst.name]).finish()
   removal = team.client.new_request("PUT", "{team.path}/analysts", without_spare)
   Customer { people: [team.client, team.analyst], leavers: [(spare, removal)] }

@@ -78,3 +78,11 @@ fn Mask.coded_groups(self, plan: Plan, tally: Tally) -> List<CodedGroup> {
   groups.sort_by(group => group.code[..])
   groups
 }
+
+pub data KeyLine { code: Text, version: Text }
+pub KeyLine is Json
+
+// main.stet limits who may call this.
+pub fn Mask.key(self, versions: [Version]) -> List<KeyLine> {
+  List.filled_by(versions.size, at => KeyLine { code: @codes[at], version: versions[at].name })
+}

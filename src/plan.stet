@@ -82,6 +82,14 @@ pub data Plan {
 
 pub Plan is Json
 
+pub fn Plan.primary(self) -> Measure {
+  @measures.first_where(measure => measure.purpose is :primary) else panic("a plan has one")
+}
+
+pub fn Plan.tested_measures(self) -> List<Text> {
+  @measures.filter(measure => measure.purpose is not :recorded).map(measure => measure.name)
+}
+
 pub fn Plan.has_flag(self, reason: Str) -> Bool {
   @exclusions.any(exclusion => exclusion is :flag(flag) and flag.reason == reason)
 }

@@ -1,10 +1,12 @@
-// The routes that show an experiment's data.
+// The routes that show an experiment's data, masked until the client closes it.
 import json { Json }
-import server/http { Request, SignedIn }
+import server/http { Request, Response, SignedIn }
 import server/verbs { Verbs }
+import ./experiment { Experiment }
 import ./mask { MaskedReport }
 import ./paging { Wanted }
 import ./plan { Plan, Value }
+import ./readout { Readout }
 import ./screening { Screen }
 import ./state { database }
 import ./visitor { Visitor }
@@ -12,17 +14,26 @@ import ./visitor { Visitor }
 pub fn add_routes(edit router: http.Router<Text>) {
   router.read("GET /experiments/:id/visitors", list_visitors)
   router.read("GET /experiments/:id/report", show_report)
+  router.write("POST /experiments/:id/close", close)
+  router.read("GET /experiments/:id/readout", show_readout)
 }
 
 fn show_report(caller: SignedIn<Text>, request: Request, id: Str) -> MaskedReport {
-  database.read(request, state => {
-    (shown, plan) = (state.experiment(caller, id), state.sealed_plan(caller, id).plan)
-    shown.mask.report(shown.versions, plan, state.tally(caller, id, plan))
-  })
+  database.read(request, state => state.masked_report(caller, id))
+}
+
+fn close(caller: SignedIn<Text>, request: Request, id: Str) -> Response {
+  closing = database.read(request, state => state.prepare_closing(caller, id))
+  database.write(request, caller, (state, tx) => http.json_of(200, state.close(tx, closing)))
+}
+
+fn show_readout(caller: SignedIn<Text>, request: Request, id: Str) -> Readout {
+  database.read(request, state => state.readout(caller, id))
 }
 
 data VisitorView is Json {
   visitor: Text,
+  version: Text?,
   counted: Bool,
   reason: Text?,
   flag: Text?,
@@ -35,18 +46,25 @@ VisitorList is Json { writes_null = true }
 
 fn list_visitors(caller: SignedIn<Text>, request: Request, id: Str, wanted: Wanted) -> VisitorList {
   database.read(request, state => {
-    plan = state.sealed_plan(caller, id).plan
+    (shown, plan) = (state.experiment(caller, id), state.sealed_plan(caller, id).plan)
     page = state.visitors_of(caller, id, wanted.from, wanted.limit)
     screen = Screen(plan.measures, plan.exclusions)
-    visitors = page.items.map(((name, row)) => view(plan, screen, name, row))
+    visitors = page.items.map(((name, row)) => view(shown, plan, screen, name, row))
     VisitorList { visitors, next: page.next }
   })
 }
 
-fn view(plan: Plan, screen: Screen, name: Str, row: Visitor) -> VisitorView {
+fn view(shown: Experiment, plan: Plan, screen: Screen, name: Str, row: Visitor) -> VisitorView {
+  claim if shown.stage is not :closed { result.version is none }
+
   fate = screen.fate(row)
   VisitorView {
     visitor: name,
+    version: if shown.stage is :closed and row.seen is :one(at) {
+      shown.versions[at].name
+    } else {
+      none
+    },
     counted: fate is :counted(_),
     reason: if fate is :excluded(reason) { screen.reasons[reason] } else { none },
     flag: row.flag,

@@ -1,6 +1,6 @@
 // The stored data, and the rules that it follows. The tables are private to this module, and each
 // method checks who is asking, so a route can't reach a row without that check.
-part state_setup, state_uploads, state_reports
+part state_setup, state_uploads, state_reports, state_closing
 
 import error
 import server/http { SignedIn }
@@ -8,7 +8,10 @@ import server/saved_state { Tx }
 import server/store
 import ./design { Version }
 import ./experiment { Experiment, Person, Role, SealedPlan, Stage }
+import ./findings { Findings }
+import ./mask { MaskedReport }
 import ./plan { Plan, Value }
+import ./readout { Readout }
 import ./tally { Tally }
 import ./visitor { Visitor }
 
@@ -26,6 +29,7 @@ pub type State {
   experiments: store.Table<Text, Experiment, store.InMemory, ExperimentIndexes> = store.Table(),
   plans: store.Table<Text, SealedPlan> = store.Table(),
   visitors: store.Table<(Text, Text), Visitor> = store.Table(),  // by experiment and visitor
+  readouts: store.Table<Text, Readout> = store.Table(),
 }
 
 pub State is store.Tables
@@ -43,9 +47,9 @@ fn State.find(self, member_id: Str, id: Str) -> Experiment {
 }
 
 // Finds an experiment for a change that only one role may make.
-fn State.find_as(self, role: Role, tx: Tx, id: Str) -> Experiment {
-  found = @find(tx.user_id, id)
-  if found.role_of(tx.user_id) != some(role) {
+fn State.find_as(self, role: Role, member_id: Str, id: Str) -> Experiment {
+  found = @find(member_id, id)
+  if found.role_of(member_id) != some(role) {
     fail error.forbidden("This is for the experiment's {role} to do.", code: "not_{role}")
   }
 
@@ -60,7 +64,10 @@ fn require_stage(row: Experiment, stage: Stage) {
       "The plan is sealed, and the analysts haven't finished cleaning the data.",
       code: "still_collecting",
     )
+    :cleaned if stage is :closed =>
+      error.conflict("The client hasn't closed it yet.", code: "not_closed")
     :cleaned => error.conflict("The analysts have finished, so the data is frozen.", code: "frozen")
+    :closed => error.conflict("The experiment is closed.", code: "closed")
   }
 }
 
@@ -76,7 +83,7 @@ pub State is saved_state.Stored {
   // This runs after every change. If a rule is broken, nothing is saved.
   fn rules(before: State, after: State, edit tx: Tx) {
     // A new table won't compile until it's listed here.
-    State { experiments, plans, visitors } = after
+    State { experiments, plans, visitors, readouts } = after
 
     allowed_change = experiments.all_changes(before.experiments, (_, was, now) => match (was, now) {
       (none, some(created)) => created.is_new_for(tx.user_id)
@@ -109,5 +116,20 @@ pub State is saved_state.Stored {
       while_collecting,
     )
     proved require kept_while_collecting
+
+    issued_once = readouts.all_changes(before.readouts, (id, was, _) => {
+      was is none and before.stage_of(id) == some(:cleaned) and after.stage_of(id) == some(:closed)
+    })
+
+    kept_issued_once =
+      tx.keeps_rule("a readout is issued on closing, and never changes", issued_once)
+    proved require kept_issued_once
+
+    // The findings come from an earlier read, which a proof can't follow, so this is only guarded.
+    covers_all = readouts.all_changes(before.readouts, (id, _, now) => {
+      now?.findings.visitors.total == some(visitors.count_under(id))
+    })
+
+    tx.guard_rule("a readout accounts for every stored visitor", covers_all)
   }
 }

@@ -26,7 +26,16 @@ fn state_at(stage: Stage) -> State {
   state.experiments.insert("e", Experiment { ..new_experiment(), stage })
   if stage is not :planning { state.plans.insert("e", sealed("ana")) }
   state.visitors.insert(("e", "v1"), Visitor {})
+  if stage is :closed {
+    state.readouts.insert("e", readout_from(state, Moment.epoch()))
+  }
+
   state
+}
+
+fn readout_from(state: State, now: Moment) -> Readout {
+  (row, plan) = (new_experiment(), sealed("ana").plan)
+  Readout(row, plan, Findings(row.versions, plan, [], state.tally("e", row, plan)), now)
 }
 
 fn is_allowed(stage: Stage, user_id: Str, make_edit: fn(edit State)) -> Bool {
@@ -73,6 +82,7 @@ test "each move between stages belongs to one role" {
     "ana: planning to collecting",
     "ana: collecting to cleaned",
     "cleo: cleaned to collecting",
+    "cleo: cleaned to closed",
   ]
   expected = from == to or moves.has("{user}: {from} to {to}")
   expect is_allowed(from, user, state => change(edit state, row => row.stage = to)) == expected
@@ -99,4 +109,36 @@ test "the quotas count an experiment's visitors, and all of its client's" {
   state.check_quota("f", "cleo", VisitorQuota { per_experiment: 2, per_client: 3 })
   quota = each(VisitorQuota { per_experiment: 1 }, VisitorQuota { per_client: 2 })
   expect state.check_quota("f", "cleo", quota) fails error.Error { status: 409, .. }
+}
+
+test "a readout is issued only by closing, and then can't be replaced or removed" {
+  (stage, closes) = (each(Stage.all), each(true, false))
+  later = readout_from(state_at(stage), Moment.epoch() + 1s)
+  is_issued = is_allowed(stage, "cleo", state => {
+    state.readouts.put("e", later)
+    if closes { change(edit state, row => row.stage = :closed) }
+  })
+
+  expect is_issued == (stage is :cleaned and closes)
+  expect not is_allowed(:closed, "cleo", state => state.readouts.remove("e"))
+}
+
+test "a readout can't leave a visitor out" {
+  expect not is_allowed(:cleaned, "cleo", state => {
+    state.readouts.put("e", readout_from(State {}, Moment.epoch()))
+    change(edit state, row => row.stage = :closed)
+  })
+}
+
+test "findings from before a reopening can't close the experiment" {
+  var state = state_at(:cleaned)
+  findings = readout_from(state, Moment.epoch()).findings
+  (client, analyst) =
+    (saved_state.fake_tx("cleo", Moment.epoch()), saved_state.fake_tx("ana", Moment.epoch()))
+  _ = state.reopen(client, "e")
+  _ = state.finish_cleaning(analyst, "e")
+  expect state.close(client, Closing { id: "e", times_reopened: 0, findings }) fails error.Error {
+    status: 409,
+    ..,
+  }
 }

@@ -12,11 +12,16 @@ pub fn State.visitors_of(
   @visitors.all().under(id).page(cursor, limit, ((_, name), row) => (name, row))
 }
 
-pub fn State.tally(self, caller: SignedIn<Text>, id: Str, plan: Plan) -> Tally {
-  // Each stored visitor is added once.
-  claim if succeeds { result.visitors == @visitors.count_in(:under(id)) }
+pub fn State.masked_report(self, caller: SignedIn<Text>, id: Str) -> MaskedReport {
+  (row, plan) = (@find(caller.id, id), @plan_of(id).plan)
+  row.mask.report(row.versions, plan, @tally(id, row, plan))
+}
 
-  var tally = Tally(@find(caller.id, id).versions.size, plan.measures, plan.exclusions)
+fn State.tally(self, id: Str, tallied: Experiment, plan: Plan) -> Tally {
+  // Each stored visitor is added once.
+  claim result.visitors == @visitors.count_in(:under(id))
+
+  var tally = Tally(tallied.versions.size, plan.measures, plan.exclusions)
   for row in @visitors.all().under(id) {
     invariant tally.visitors + _rest.rows_left().size() == @visitors.count_in(:under(id))
 

@@ -34,7 +34,7 @@ pub fn State.set_analysts(
   id: Str,
   take analysts: List<Person>,
 ) -> Experiment {
-  var row = @find_as(:client, tx, id)
+  var row = @find_as(:client, tx.user_id, id)
   for former in row.analysts {
     // Otherwise repeating an idempotency key would still show them an earlier reply.
     if not analysts.has(former) { tx.withhold_stored_responses(former.id) }
@@ -46,7 +46,7 @@ pub fn State.set_analysts(
 }
 
 pub fn State.seal(edit self, tx: Tx, id: Str, take sealed: SealedPlan) {
-  var row = @find_as(:analyst, tx, id)
+  var row = @find_as(:analyst, tx.user_id, id)
   if @plans.has(id) {
     fail error.conflict("The plan is already sealed.", code: "already_sealed")
   }
@@ -63,7 +63,7 @@ pub fn State.sealed_plan(self, caller: SignedIn<Text>, id: Str) -> SealedPlan {
 }
 
 pub fn State.finish_cleaning(edit self, tx: Tx, id: Str) -> Experiment {
-  var row = @find_as(:analyst, tx, id)
+  var row = @find_as(:analyst, tx.user_id, id)
   require_stage(row, :collecting)
   row.stage = :cleaned
   @experiments.put(id, row)
@@ -71,7 +71,7 @@ pub fn State.finish_cleaning(edit self, tx: Tx, id: Str) -> Experiment {
 }
 
 pub fn State.reopen(edit self, tx: Tx, id: Str) -> Experiment {
-  var row = @find_as(:client, tx, id)
+  var row = @find_as(:client, tx.user_id, id)
   require_stage(row, :cleaned)
   row.stage = :collecting
   row.times_reopened += 1

@@ -11,7 +11,7 @@ pub fn State.add_exposures(
   id: Str,
   read: fn([Version]) -> List<(Text, Size)> fails error.Error,
 ) {
-  row = @find_as(:client, tx, id)
+  row = @find_as(:client, tx.user_id, id)
   require_stage(row, :collecting)
   for (name, version) in read(row.versions) {
     var known = @visitors.get((id, name)) else Visitor {}
@@ -28,7 +28,7 @@ pub fn State.add_results(
   id: Str,
   read: fn(Plan) -> Map<Text, List<Value>> fails error.Error,
 ) {
-  row = @find_as(:analyst, tx, id)
+  row = @find_as(:analyst, tx.user_id, id)
   require_stage(row, :collecting)
   for name, values in read(@plan_of(id).plan) {
     var known = @visitors.get((id, name)) else Visitor {}
@@ -46,7 +46,7 @@ pub fn State.set_flags(
   id: Str,
   read: fn(Plan) -> List<(Text, Text?)> fails error.Error,
 ) {
-  require_stage(@find_as(:analyst, tx, id), :collecting)
+  require_stage(@find_as(:analyst, tx.user_id, id), :collecting)
   for at, (name, reason) in read(@plan_of(id).plan) {
     var known =
       error.check_field("flags[{at}].visitor", @visitors.get((id, name)), "hasn't been uploaded")

@@ -73,7 +73,16 @@ pub fn Team.load(self, version: Str, visitors: Size, buyers: Size, prefix: Str =
 
 pub fn Team.finish(self) -> Reply { @analyst.post("{@path}/finish", "") }
 pub fn Team.reopen(self) -> Reply { @client.post("{@path}/reopen", "") }
+pub fn Team.close(self) -> Reply { @client.post("{@path}/close", "") }
+pub fn Team.readout(self) -> Reply { @analyst.get("{@path}/readout") }
 pub fn Team.visitors(self) -> Reply { @analyst.get("{@path}/visitors") }
+
+// Seals the usual plan, and uploads a test that the redesign wins.
+pub fn Team.collect(self) {
+  expect @seal().status() == 201
+  @load("current", 40, 4)
+  @load("redesign", 40, 20)
+}
 
 pub fn is_refused(reply: Reply, status: Int, code: Str) -> Bool {
   reply.status() == status and reply.text_at("error") == code

@@ -1,0 +1,48 @@
+// Closing an experiment, which unmasks it.
+part of state
+
+// Adding up a million visitors would hold up every other change, so it's done in a read first. The
+// fields are private, so nothing can be shown from one until `close` has accepted it.
+pub type Closing { id: Text, times_reopened: Size, findings: Findings }
+
+pub fn State.prepare_closing(self, caller: SignedIn<Text>, id: Str) -> Closing {
+  row = @find_as(:client, caller.id, id)
+  if row.stage is not :closed { require_stage(row, :cleaned) }
+  plan = @plan_of(id).plan
+  findings = Findings(row.versions, plan, plan.tested_measures(), @tally(id, row, plan))
+  Closing { id, times_reopened: row.times_reopened, findings }
+}
+
+// Closing again returns the same readout, so a client that got no reply can retry.
+pub fn State.close(edit self, tx: Tx, take closing: Closing) -> Readout {
+  claim if succeeds {
+    @is_closed(closing.id) and @readouts.row(closing.id) == some(result)
+  }
+
+  id = closing.id
+  var row = @find_as(:client, tx.user_id, id)
+  if row.stage is :closed { return @readout_of(id) }
+  require_stage(row, :cleaned)
+  if row.times_reopened != closing.times_reopened {
+    fail error.conflict("It was reopened while it was being closed. Try again.", code: "reopened")
+  }
+
+  row.stage = :closed
+  readout = Readout(row, @plan_of(id).plan, closing.findings, tx.now)
+  @experiments.put(id, row)
+  @readouts.insert(id, readout)
+  readout
+}
+
+pub fn State.readout(self, caller: SignedIn<Text>, id: Str) -> Readout {
+  claim if succeeds { @is_closed(id) }
+
+  require_stage(@find(caller.id, id), :closed)
+  @readout_of(id)
+}
+
+fn State.readout_of(self, id: Str) -> Readout {
+  @readouts.get(id) else panic("a closed experiment has a readout")
+}
+
+spec fn State.is_closed(self, id: Str) -> Bool { @experiments.row(id)?.stage == some(:closed) }

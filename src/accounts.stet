@@ -1,7 +1,9 @@
 // Signing up, logging in and logging out.
 import server/http { Anyone, NoLimit, Request, Response, SignedIn }
 import server/members
+import server/saved_state { Tx }
 import server/verbs { Verbs }
+import ./experiment { Person }
 import ./state { database }
 
 pub fn add_routes(edit router: http.Router<Text>) {
@@ -25,4 +27,10 @@ fn log_in(_: Anyone<NoLimit>, request: Request) -> Response {
 
 fn log_out(caller: SignedIn<Text>, request: Request) -> Response {
   members.log_out(request, caller, database)
+}
+
+// The member who is making a change.
+pub fn author(tx: Tx) -> Person {
+  member = tx.members.get(tx.user_id) else panic("a signed-in caller is a member")
+  Person { id: tx.user_id, name: member.name }
 }

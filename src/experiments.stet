@@ -4,6 +4,7 @@ import json { Json }
 import server/http { Created, Reply, Request, Response, SignedIn }
 import server/saved_state { Tx }
 import server/verbs { Verbs }
+import ./accounts
 import ./design { Title, Version, Versions }
 import ./experiment { Experiment, Person, SealedPlan, Stage }
 import ./mask { Mask }
@@ -54,7 +55,7 @@ fn create(caller: SignedIn<Text>, request: Request, new: NewExperiment) -> Respo
       title: new.title,
       versions: new.versions,
       mask: Mask.draw(new.versions.size),
-      client: author(tx),
+      client: accounts.author(tx),
       analysts,
     }
 
@@ -88,7 +89,7 @@ fn set_analysts(caller: SignedIn<Text>, request: Request, id: Str, new: NewAnaly
 
 fn seal(caller: SignedIn<Text>, request: Request, id: Str, plan: Plan) -> Response {
   database.write(request, caller, (state, tx) => {
-    sealed = SealedPlan { plan, sealed_by: author(tx).name, sealed_at: tx.now }
+    sealed = SealedPlan { plan, sealed_by: accounts.author(tx).name, sealed_at: tx.now }
     state.seal(tx, id, sealed)
     Created(sealed).respond()
   })
@@ -108,11 +109,6 @@ fn finish_cleaning(caller: SignedIn<Text>, request: Request, id: Str) -> Respons
 
 fn reopen(caller: SignedIn<Text>, request: Request, id: Str) -> Response {
   database.write(request, caller, (state, tx) => http.json_of(200, view(id, state.reopen(tx, id))))
-}
-
-fn author(tx: Tx) -> Person {
-  member = tx.members.get(tx.user_id) else panic("a signed-in caller is a member")
-  Person { id: tx.user_id, name: member.name }
 }
 
 fn find_analysts(tx: Tx, names: [Text]) -> List<Person> {

@@ -10,21 +10,24 @@ import server/members
 import server/saved_state
 import ./accounts
 import ./experiments
+import ./explorations
 import ./findings
 import ./mask
 import ./reports
 import ./state { database }
 import ./uploads
 
-// Only closing reads the key to the codes, or puts the versions' names on their results.
+// Only closing reads the key to the codes. Only that and later analyses put the versions' names on
+// their results.
 claim never uses mask.Mask.key except [state.State.close]
-claim never uses findings.Findings.new except [state.State.prepare_closing]
+claim never uses findings.Findings.new except [state.State.prepare_closing, state.State.explore]
 
 fn add_routes(edit router: http.Router<Text>) {
   accounts.add_routes(edit router)
   experiments.add_routes(edit router)
   uploads.add_routes(edit router)
   reports.add_routes(edit router)
+  explorations.add_routes(edit router)
   router.health("/healthz", () => true)
 }
 

@@ -332,6 +332,52 @@ test "a close that races with a reopening is about the data that's stored" with 
   })
 }
 
+test "a later analysis is labeled exploratory, and leaves the verdict alone" with scenarios {
+  with_server(() => {
+    team = Team("cleo")
+    team.collect()
+    expect team.report([("v99-0", 900)]).status() == 200
+    expect team.finish().status() == 200
+    question = `{"title":"With bulk orders","measures":["spent"],"exclusions":[],"alpha":0.9}`
+    expect is_refused(team.explore(question), 409, "not_closed")
+    closed = team.close()
+
+    explored = team.explore(question)
+    expect explored.status() == 201 and explored.text_at("label") == "exploratory"
+    expect not explored.contains("verdict") and not explored.contains("winner")
+    expect explored.int_at("findings.visitors.counted") == 80
+    expect explored.int_at("findings.comparisons.size") == 1
+    expect explored.json_at("findings.comparisons.0.gain") == "-18.050000"
+    expect explored.json_at("findings.comparisons.0.significant") == "true"
+
+    rerun = team.explore(`{"title":"As sealed","measures":["bought","spent"]}`)
+    expect rerun.json_at("findings") == closed.json_at("findings")
+
+    listed = team.client.get("{team.path}/analyses")
+    expect listed.int_at("analyses.size") == 2
+    expect listed.text_at("analyses.1.label") == "exploratory"
+    expect listed.text_at("analyses.1.question.title") == "As sealed"
+    expect team.readout().body == closed.body
+  })
+}
+
+test "a later analysis can't pick its label, or use data that was never collected" with scenarios {
+  with_server(() => {
+    team = Team("cleo")
+    team.collect()
+    expect team.finish().status() == 200 and team.close().status() == 200
+    for rest in [
+      `"measures":["spent"],"label":"confirmatory"`,
+      `"measures":[]`,
+      `"measures":["clicks"]`,
+      `"measures":["spent"],"exclusions":[{"type":"flag","reason":"staff"}]`,
+      `"measures":["spent"],"exclusions":[{"type":"outside","reason":"r","measure":"clicks","max":1}]`,
+    ] {
+      expect team.explore("\{\"title\":\"T\",{rest}}").status() == 400
+    }
+  })
+}
+
 fn set_up_customer(name: Str) -> Customer {
   (analyst, spare) = (sign_up("{name}analyst"), sign_up("{name}spare"))
   versions = `[{"name":"current","weight":1},{"name":"redesign"}]`
@@ -344,6 +390,9 @@ fn set_up_customer(name: Str) -> Customer {
   done = team.with_new_experiment()
   expect done.seal().status() == 201 and done.finish().status() == 200
   expect done.close().status() == 200
+  exclusions = `[{"type":"flag","reason":"bot"},{"type":"outside","reason":"odd","measure":"spent","min":1,"max":9}]`
+  question = "\{\"title\":\"For {name}\",\"measures\":[\"spent\"],\"alpha\":0.1,"
+  expect done.explore("{question}\"exclusions\":{exclusions}}").status() == 201
   without_spare = json.object().put("analysts", [analyst.name]).finish()
   removal = team.client.new_request("PUT", "{team.path}/analysts", without_spare)
   Customer { people: [team.client, team.analyst], leavers: [(spare, removal)] }

@@ -8,6 +8,7 @@ import server/saved_state { Tx }
 import server/store
 import ./design { Version }
 import ./experiment { Experiment, Person, Role, SealedPlan, Stage }
+import ./exploration { Exploration, Question }
 import ./findings { Findings }
 import ./mask { MaskedReport }
 import ./plan { Plan, Value }
@@ -30,6 +31,7 @@ pub type State {
   plans: store.Table<Text, SealedPlan> = store.Table(),
   visitors: store.Table<(Text, Text), Visitor> = store.Table(),  // by experiment and visitor
   readouts: store.Table<Text, Readout> = store.Table(),
+  explorations: store.Table<(Text, Int), Exploration> = store.Table(),  // in the order added
 }
 
 pub State is store.Tables
@@ -83,7 +85,7 @@ pub State is saved_state.Stored {
   // This runs after every change. If a rule is broken, nothing is saved.
   fn rules(before: State, after: State, edit tx: Tx) {
     // A new table won't compile until it's listed here.
-    State { experiments, plans, visitors, readouts } = after
+    State { experiments, plans, visitors, readouts, explorations } = after
 
     allowed_change = experiments.all_changes(before.experiments, (_, was, now) => match (was, now) {
       (none, some(created)) => created.is_new_for(tx.user_id)
@@ -131,5 +133,13 @@ pub State is saved_state.Stored {
     })
 
     tx.guard_rule("a readout accounts for every stored visitor", covers_all)
+
+    only_added = explorations.all_changes(before.explorations, ((id, _), was, _) => {
+      was is none and before.stage_of(id) == some(:closed)
+    })
+
+    kept_only_added =
+      tx.keeps_rule("an analysis is added after closing, and never changes", only_added)
+    proved require kept_only_added
   }
 }

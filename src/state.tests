@@ -28,6 +28,7 @@ fn state_at(stage: Stage) -> State {
   state.visitors.insert(("e", "v1"), Visitor {})
   if stage is :closed {
     state.readouts.insert("e", readout_from(state, Moment.epoch()))
+    state.explorations.insert(("e", 0), exploration())
   }
 
   state
@@ -141,4 +142,27 @@ test "findings from before a reopening can't close the experiment" {
     status: 409,
     ..,
   }
+}
+
+fn exploration() -> Exploration {
+  Exploration {
+    question: Question { title: "Spending", measures: ["spent"], exclusions: none, alpha: none },
+    added_by: "ana",
+    added_at: Moment.epoch(),
+    findings: readout_from(State {}, Moment.epoch()).findings,
+  }
+}
+
+test "an analysis is added only after closing, and can't be withdrawn" {
+  stage = each(Stage.all)
+  is_added = is_allowed(stage, "ana", state => state.explorations.put(("e", 1), exploration()))
+  expect is_added == (stage is :closed)
+  expect not is_allowed(:closed, "ana", state => state.explorations.remove(("e", 0)))
+}
+
+test "an experiment has at most 200 analyses" {
+  var state = state_at(:closed)
+  tx = saved_state.fake_tx("ana", Moment.epoch())
+  for _ in 1..200 { state.add_exploration(tx, "e", exploration()) }
+  expect state.add_exploration(tx, "e", exploration()) fails error.Error { status: 409, .. }
 }

@@ -1,4 +1,4 @@
-// Closing an experiment, which unmasks it.
+// Closing an experiment, which unmasks it, and the analyses that may follow.
 part of state
 
 // Adding up a million visitors would hold up every other change, so it's done in a read first. The
@@ -46,3 +46,35 @@ fn State.readout_of(self, id: Str) -> Readout {
 }
 
 spec fn State.is_closed(self, id: Str) -> Bool { @experiments.row(id)?.stage == some(:closed) }
+
+pub fn State.explore(self, caller: SignedIn<Text>, id: Str, question: Question) -> Findings {
+  claim if succeeds { @is_closed(id) }
+
+  row = @find(caller.id, id)
+  require_stage(row, :closed)
+  plan = question.vary(@plan_of(id).plan)
+  Findings(row.versions, plan, question.measures.map(name => name), @tally(id, row, plan))
+}
+
+const max_explorations = 200
+
+pub fn State.add_exploration(edit self, tx: Tx, id: Str, take added: Exploration) {
+  require_stage(@find(tx.user_id, id), :closed)
+  earlier = @explorations.count_under(id)
+  if earlier >= max_explorations {
+    fail error.conflict("The experiment has too many analyses.", code: "over_quota")
+  }
+
+  @explorations.insert((id, earlier), added)
+}
+
+pub fn State.explorations_of(
+  self,
+  caller: SignedIn<Text>,
+  id: Str,
+  cursor: Str,
+  limit: Int,
+) -> store.Page<Exploration> {
+  _ = @find(caller.id, id)
+  @explorations.all().under(id).page(cursor, limit, (_, row) => row)
+}

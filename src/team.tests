@@ -75,6 +75,7 @@ pub fn Team.finish(self) -> Reply { @analyst.post("{@path}/finish", "") }
 pub fn Team.reopen(self) -> Reply { @client.post("{@path}/reopen", "") }
 pub fn Team.close(self) -> Reply { @client.post("{@path}/close", "") }
 pub fn Team.readout(self) -> Reply { @analyst.get("{@path}/readout") }
+pub fn Team.explore(self, question: Str) -> Reply { @analyst.post("{@path}/analyses", question) }
 pub fn Team.visitors(self) -> Reply { @analyst.get("{@path}/visitors") }
 
 // Seals the usual plan, and uploads a test that the redesign wins.

@@ -3,7 +3,7 @@ import json
 import tasks
 import server/access_test { Customer }
 import server/request_search
-import server/scenarios { anonymous }
+import server/scenarios { anonymous, kill, start }
 import ./team { Team, even_split, is_refused, sign_up, usual_plan }
 
 fn with_server(scenario: fn()) { scenarios.run(main, scenario) }
@@ -374,6 +374,54 @@ test "a later analysis can't pick its label, or use data that was never collecte
       `"measures":["spent"],"exclusions":[{"type":"outside","reason":"r","measure":"clicks","max":1}]`,
     ] {
       expect team.explore("\{\"title\":\"T\",{rest}}").status() == 400
+    }
+  })
+}
+
+test "the codes and the readout are the same after a restart" with scenarios {
+  with_server(() => {
+    team = Team("cleo")
+    team.collect()
+    expect team.finish().status() == 200
+    (masked, closed) = (team.analyst.get("{team.path}/report"), team.close())
+    kill()
+    start([])
+    expect team.analyst.get("{team.path}/report").body == masked.body
+    expect team.readout().body == closed.body
+  })
+}
+
+// Each of these runs many times, with a crash, a power loss, a full disk or a failed sync at each
+// write in turn.
+test "whatever fails, a batch is saved whole or not at all, and a retry doesn't double it"
+    with scenarios {
+  with_server(() => {
+    team = Team("cleo")
+    expect team.seal().status() == 201
+    batch: List<(Text, Text)> = [("v1", "current"), ("v2", "redesign"), ("v3", "current")]
+    reply = simulate(() => team.expose(batch))
+    saved = team.visitors().int_at("visitors.size")
+    expect saved == 3 or (saved == 0 and reply.end is not :status(200))
+
+    expect team.expose(batch).status() == 200
+    report = team.analyst.get("{team.path}/report")
+    expect report.int_at("visitors.total") == 3
+      and report.int_at("checks.crossover.saw_several") == 0
+  })
+}
+
+test "whatever fails, a test is unmasked only with its readout, and has just one" with scenarios {
+  with_server(() => {
+    team = Team("cleo")
+    team.collect()
+    expect team.finish().status() == 200
+    replies = simulate(() => tasks.map_index(2, _ => team.close()))
+    expect team.visitors().contains("redesign") == (team.readout().status() == 200)
+
+    closed = team.close()
+    expect closed.text_at("verdict.version") == "redesign"
+    for reply in replies {
+      if reply.end is :status(200) { expect reply.body == closed.body }
     }
   })
 }

@@ -426,6 +426,36 @@ test "whatever fails, a test is unmasked only with its readout, and has just one
   })
 }
 
+test "an outsider can't tell a closed experiment from one that doesn't exist" with scenarios {
+  with_server(() => {
+    (team, otto) = (Team("cleo"), sign_up("otto"))
+    question = `{"title":"Spending","measures":["spent"]}`
+    team.collect()
+    expect team.finish().status() == 200 and team.close().status() == 200
+    expect team.explore(question).status() == 201
+
+    missing = otto.get("/experiments/unknown")
+    expect missing.status() == 404
+    for page in ["", "/plan", "/visitors", "/report", "/readout", "/analyses"] {
+      expect otto.get("{team.path}{page}").body == missing.body
+    }
+
+    intruder = Team { ..team, client: otto, analyst: otto }
+    for reply in [
+      intruder.seal(),
+      intruder.expose([("v1", "no such version")]),
+      intruder.report([("v1", 5)]),
+      intruder.flag("v1"),
+      intruder.finish(),
+      intruder.reopen(),
+      intruder.close(),
+      intruder.explore(question),
+    ] {
+      expect reply.body == missing.body
+    }
+  })
+}
+
 fn set_up_customer(name: Str) -> Customer {
   (analyst, spare) = (sign_up("{name}analyst"), sign_up("{name}spare"))
   versions = `[{"name":"current","weight":1},{"name":"redesign"}]`

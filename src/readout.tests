@@ -1,0 +1,64 @@
+// These run the whole analysis, from visitors to verdict.
+import random
+import ./design { Version }
+import ./experiment { Person }
+import ./mask { Mask }
+import ./plan { Measure, Number, Thresholds, Value }
+import ./tally { Tally }
+import ./verdict { Winner }
+import ./visitor { Visitor }
+
+// Each of three versions has 200 visitors. `values` gives one's spending, purchase and scrolling,
+// from the positions of their version and of the visitor in it.
+fn verdict_of(min_gain: Value, values: fn(Int, Int) -> List<Int>) -> Verdict {
+  plan = Plan {
+    measures: [
+      Measure { name: "spent", kind: :amount, purpose: :guardrail },
+      Measure { name: "bought", kind: :rate, purpose: :primary },
+      Measure { name: "scrolled", kind: :amount, purpose: :recorded },
+    ],
+    thresholds: Thresholds { min_gain },
+  }
+
+  versions: List<Version> = [Version { name: "a" }, Version { name: "b" }, Version { name: "c" }]
+  var tally = Tally(3, plan.measures, plan.exclusions)
+  for version in 0..3 {
+    for at in 0..200 {
+      recorded = values(version, at).map(whole => Value(Number.units(whole * 1_000_000)))
+      tally.add(Visitor { seen: :one(version), values: recorded })
+    }
+  }
+
+  client = Person { id: "cleo", name: "cleo" }
+  closed = Experiment { title: "Checkout", versions, mask: Mask.draw(3), client, analysts: [] }
+  findings = Findings(versions, plan, plan.tested_measures(), tally)
+  Readout(closed, plan, findings, Moment.epoch()).verdict
+}
+
+// A tenth of the visitors buy, but half of the best version's do.
+fn bought(best: Int, version: Int, at: Int) -> Int {
+  Int(at < if version == best { 100 } else { 20 })
+}
+
+test "the primary measure and its sealed threshold pick the winner" {
+  (best, name) = each((0, "a"), (1, "b"), (2, "c"))
+  won = verdict_of(0.4, (version, at) => [at, bought(best, version, at), 0])
+  expect won == :winner(Winner { version: name })
+  expect verdict_of(0.400001, (version, at) => [at, bought(best, version, at), 0]) is :inconclusive
+}
+
+test "a guardrail can stop a winner, and a measure that's only recorded can't" {
+  expect verdict_of(0, (version, at) => [at - 99 * version, bought(1, version, at), 0])
+    is :inconclusive
+  expect verdict_of(0, (version, at) => [at, bought(1, version, at), at - 99 * version])
+    is :winner(_)
+}
+
+test "where the versions are all alike, a winner is declared less often than alpha" {
+  var rng = random.new(1), winners = 0
+  for _ in 0..1_000 {
+    if verdict_of(0, (_, _) => [rng.below(100), rng.below(2), 0]) is :winner(_) { winners += 1 }
+  }
+
+  expect 0 < winners <= 50
+}

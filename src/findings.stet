@@ -31,6 +31,7 @@ pub Findings is Json
 
 // `tested` names the measures to compare. All of their comparisons are corrected as one family.
 pub fn Findings.new(versions: [Version], plan: Plan, tested: [Text], tally: Tally) -> Findings {
+  claim result.visitors.covers(tally.visitors)
   claim follow_holm(result.comparisons, plan.thresholds.alpha)
 
   var groups = List<NamedGroup>()

@@ -42,6 +42,7 @@ pub MaskedReport is Json
 // In an uneven split, a group's size would name its version. So would the way that a check moves
 // when an analyst flags one visitor, so the checks that cleaning can move are withheld too.
 pub fn Mask.report(self, versions: [Version], plan: Plan, tally: Tally) -> MaskedReport {
+  claim result.visitors.covers(tally.visitors)
   claim (result.groups is not none)
     == every version in versions { version.weight == versions[0].weight }
   claim if result.groups is none {

@@ -27,6 +27,18 @@ pub fn Readout.new(
   take findings: Findings,
   now: Moment,
 ) -> Readout {
+  // A challenger wins only on the plan's own primary measure, by the plan's own threshold.
+  claim if result.verdict is :winner(won) and won.version != closed.versions[0].name {
+    any it in result.findings.comparisons {
+      it.version == won.version
+        and it.significant
+        and it.gain >= plan.thresholds.min_gain
+        and any measure in plan.measures {
+          measure.name == it.measure and measure.purpose is :primary
+        }
+    }
+  }
+
   contest = Contest {
     control: closed.versions[0].name,
     primary: plan.primary().name,

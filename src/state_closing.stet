@@ -6,6 +6,10 @@ part of state
 pub type Closing { id: Text, times_reopened: Size, findings: Findings }
 
 pub fn State.prepare_closing(self, caller: SignedIn<Text>, id: Str) -> Closing {
+  claim if succeeds {
+    result.findings.visitors.covers(@visitors.count_in(:under(id)))
+  }
+
   row = @find_as(:client, caller.id, id)
   if row.stage is not :closed { require_stage(row, :cleaned) }
   plan = @plan_of(id).plan
@@ -48,7 +52,9 @@ fn State.readout_of(self, id: Str) -> Readout {
 spec fn State.is_closed(self, id: Str) -> Bool { @experiments.row(id)?.stage == some(:closed) }
 
 pub fn State.explore(self, caller: SignedIn<Text>, id: Str, question: Question) -> Findings {
-  claim if succeeds { @is_closed(id) }
+  claim if succeeds {
+    @is_closed(id) and result.visitors.covers(@visitors.count_in(:under(id)))
+  }
 
   row = @find(caller.id, id)
   require_stage(row, :closed)

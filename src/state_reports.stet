@@ -13,6 +13,8 @@ pub fn State.visitors_of(
 }
 
 pub fn State.masked_report(self, caller: SignedIn<Text>, id: Str) -> MaskedReport {
+  claim if succeeds { result.visitors.covers(@visitors.count_in(:under(id))) }
+
   (row, plan) = (@find(caller.id, id), @plan_of(id).plan)
   row.mask.report(row.versions, plan, @tally(id, row, plan))
 }

@@ -38,6 +38,12 @@ pub fn Tally.new(versions: Size, measures: [Measure], exclusions: [Exclusion]) -
 pub fn Tally.add(edit self, visitor: Visitor) {
   claim @visitors == old @visitors + 1
 
+  // Only the version that the visitor saw can gain from them.
+  claim @groups.size == old @groups.size
+  claim every version in 0..@groups.size {
+    visitor.seen == :one(version) or @groups[version] == (old @groups)[version]
+  }
+
   @visitors += 1
   if visitor.is_corrected { @corrected += 1 }
   match visitor.seen {
@@ -76,9 +82,12 @@ pub data Excluded { reason: Text, visitors: Int }
 pub data Accounting { total: Int, counted: Int, excluded: List<Excluded>, corrected: Int }
 pub Accounting is Json
 
+pub spec fn Accounting.covers(self, visitors: Int) -> Bool {
+  @total == visitors and @counted + @excluded.sum(line => line.visitors) == visitors
+}
+
 pub fn Tally.accounting(self) -> Accounting {
-  claim result.total == @visitors
-  claim result.total == result.counted + result.excluded.sum(line => line.visitors)
+  claim result.covers(@visitors)
 
   var excluded = List<Excluded>()
   for at, visitors in @excluded {

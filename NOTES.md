@@ -10,6 +10,10 @@
   its version. So such a test shows nothing by code until it's closed.
 - **Is the check for visitors who saw several versions part of "the traffic check"?** It's reported
   separately, and failing either one rules out a winner.
+- **How far does the masking go?** It covers what the service says. It can't stop an analyst who
+  learns a visitor's version elsewhere, as by visiting the site, from flagging that visitor and
+  seeing which code's count drops. Nor can it hide a client's uploading one version at a time, or
+  tell that two accounts are one person. The client has the exposures, so they can work the key out.
 
 ## Rules that must always hold
 1. Our plan is sealed before any data comes in, and nobody can change it afterward.
@@ -21,3 +25,30 @@
 6. Nothing that's done after unmasking alters the verdict, and any later analysis is labeled
    exploratory.
 7. Only a test's client and its analysts can see it or change it.
+
+## Other rules
+- Anyone may sign up, and a client may name any other member as an analyst, without their consent.
+  An analyst who is replaced loses access at once.
+- Nothing is deleted: no account, experiment, visitor or analysis. An exposure can't be withdrawn,
+  so a mistake in one, or in a sealed plan, takes a new experiment.
+- A batch is saved whole or not at all, and sending it again changes nothing. A batch of results or
+  flags that names a visitor twice is refused. Visitors' ids are compared exactly.
+- A result has every measure of the plan, and no others. A different result replaces the earlier
+  one, keeps the visitor's flag, and marks them as `corrected`. Reports say how many are.
+- A visitor has at most one flag, and has to be uploaded before they're flagged.
+- An `outside` exclusion keeps a value that equals its `min` or its `max`.
+- Values are exact, with at most 6 decimal places, and within a billion of zero. Others are refused.
+  Means and gains are cut to 6 places, and p-values are rounded up to 9.
+- A comparison is significant if its adjusted p-value is at most `alpha`. Fisher's test doubles its
+  one-sided tail. An amount that doesn't vary within either version gets Fisher's test too.
+- Nothing is compared unless every version has two counted visitors, so `min_visitors` is at least 2.
+- Versions are compared only with the control. So a winner among several had the largest gain, but
+  wasn't shown to beat the others.
+- The masked report has no comparisons. For an uneven split it also leaves out the groups, the split
+  after exclusions and whether there are enough visitors. It stays masked after closing.
+- Closing a closed test returns the same readout.
+- An exploratory analysis may test any measure in the plan, and use only the flags in it. Holm's
+  correction is applied within that one analysis.
+- The limits: 20 versions, 20 measures, 50 exclusions, 50 analysts, 200 analyses and 1,000,000
+  visitors for an experiment; 1,000 experiments and 5,000,000 visitors for a client; 10,000 rows and
+  24 MiB for a batch; 64 bytes for a name, 128 for a visitor's id and 200 for a title.

@@ -426,21 +426,23 @@ test "whatever fails, a test is unmasked only with its readout, and has just one
   })
 }
 
-test "an outsider can't tell a closed experiment from one that doesn't exist" with scenarios {
+test "to an outsider or a replaced analyst, a closed experiment doesn't exist" with scenarios {
   with_server(() => {
-    (team, otto) = (Team("cleo"), sign_up("otto"))
+    (team, stranger, _) = (Team("cleo"), sign_up("otto"), sign_up("nina"))
     question = `{"title":"Spending","measures":["spent"]}`
     team.collect()
     expect team.finish().status() == 200 and team.close().status() == 200
     expect team.explore(question).status() == 201
 
-    missing = otto.get("/experiments/unknown")
+    expect team.client.put("{team.path}/analysts", `{"analysts":["nina"]}`).status() == 200
+    outsider = if each(true, false) { stranger } else { team.analyst }
+    missing = outsider.get("/experiments/unknown")
     expect missing.status() == 404
     for page in ["", "/plan", "/visitors", "/report", "/readout", "/analyses"] {
-      expect otto.get("{team.path}{page}").body == missing.body
+      expect outsider.get("{team.path}{page}").body == missing.body
     }
 
-    intruder = Team { ..team, client: otto, analyst: otto }
+    intruder = Team { ..team, client: outsider, analyst: outsider }
     for reply in [
       intruder.seal(),
       intruder.expose([("v1", "no such version")]),
@@ -456,6 +458,20 @@ test "an outsider can't tell a closed experiment from one that doesn't exist" wi
   })
 }
 
+// Gives the team one experiment that's closed and explored.
+fn add_closed_experiment(team: Team) {
+  closed = team.with_new_experiment()
+  expect closed.seal().status() == 201 and closed.finish().status() == 200
+  expect closed.close().status() == 200
+
+  flag = `{"type":"flag","reason":"bot"}`
+  range = `{"type":"outside","reason":"odd","measure":"spent","min":1,"max":9}`
+  for exclusions in ["{flag},{range}", "{range}"] {
+    question = "\{\"title\":\"For {team.client.name}\",\"measures\":[\"spent\"],\"alpha\":0.1,"
+    expect closed.explore("{question}\"exclusions\":[{exclusions}]}").status() == 201
+  }
+}
+
 fn set_up_customer(name: Str) -> Customer {
   (analyst, spare) = (sign_up("{name}analyst"), sign_up("{name}spare"))
   versions = `[{"name":"current","weight":1},{"name":"redesign"}]`
@@ -465,12 +481,10 @@ fn set_up_customer(name: Str) -> Customer {
   expect team.report([("{name}1", 0), ("{name}2", 5)]).status() == 200
   expect team.flag("{name}1").status() == 200
   expect team.finish().status() == 200 and team.reopen().status() == 200
-  done = team.with_new_experiment()
-  expect done.seal().status() == 201 and done.finish().status() == 200
-  expect done.close().status() == 200
-  exclusions = `[{"type":"flag","reason":"bot"},{"type":"outside","reason":"odd","measure":"spent","min":1,"max":9}]`
-  question = "\{\"title\":\"For {name}\",\"measures\":[\"spent\"],\"alpha\":0.1,"
-  expect done.explore("{question}\"exclusions\":{exclusions}}").status() == 201
+
+  // This comes second, as the access test tries its own changes of analysts on the first
+  // experiment, and `removal` takes the spare off only one.
+  add_closed_experiment(team)
   without_spare = json.object().put("analysts", [analyst.name]).finish()
   removal = team.client.new_request("PUT", "{team.path}/analysts", without_spare)
   Customer { people: [team.client, team.analyst], leavers: [(spare, removal)] }
@@ -491,5 +505,6 @@ test "each route keeps customers apart" with scenarios {
 // This sends thousands of generated requests, and fails if one breaks a rule in state.stet, causes
 // a panic or gets a 500.
 test "no sequence of requests breaks a rule" (seed: request_search.Seed) with scenarios {
+  set_time_limit(120s)
   request_search.run(with_server, seed, set_up_customer)
 }

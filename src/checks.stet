@@ -10,12 +10,11 @@ pub data SplitCheck { p_value: PValue, passed: Bool }
 pub SplitCheck is Json
 
 // Pearson's chi-square test of each version's visitors against its planned share.
-pub fn check_split(versions: [Version], counts: [Int], alpha: Alpha) -> SplitCheck {
+pub fn split_p_value(versions: [Version], counts: [Int]) -> PValue {
   require counts.size == versions.size >= 2
-  claim result.passed == (result.p_value.units > alpha.units * 1_000)
 
   (visitors, weights) = (counts.sum(), versions.sum(version => Int(version.weight)))
-  if visitors == 0 { return SplitCheck { p_value: 1, passed: true } }
+  if visitors == 0 { return 1 }
 
   // An exact sum doesn't depend on the versions' order, which is masked.
   var statistic = math.ExactSum()
@@ -24,12 +23,30 @@ pub fn check_split(versions: [Version], counts: [Int], alpha: Alpha) -> SplitChe
     statistic.add((F64(counts[at]) - expected).powi(2) / expected)
   }
 
-  p = p_value(chi_square_tail(statistic.value(), versions.size - 1))
+  p_value(chi_square_tail(statistic.value(), versions.size - 1))
+}
+
+// It's the test of these counts, and it failed just if its p-value is at or below `alpha`.
+pub spec fn SplitCheck.judges(self, versions: [Version], counts: [Int], alpha: Alpha) -> Bool {
+  @p_value == split_p_value(versions, counts) and @passed == (@p_value.units > alpha.units * 1_000)
+}
+
+pub fn check_split(versions: [Version], counts: [Int], alpha: Alpha) -> SplitCheck {
+  claim result.judges(versions, counts, alpha)
+
+  p = split_p_value(versions, counts)
   SplitCheck { p_value: p, passed: not is_at_most(p, alpha) }
 }
 
 pub data CrossoverCheck { saw_several: Int, exposed: Int, passed: Bool }
 pub CrossoverCheck is Json
+
+// It passed just if those who saw several versions are at most that share of all who saw any.
+pub spec fn CrossoverCheck.judges(self, saw_one: Int, saw_several: Int, most: Share) -> Bool {
+  @saw_several == saw_several
+    and @exposed == saw_one + saw_several
+    and @passed == (saw_several * 1_000_000 <= (saw_one + saw_several) * most.units)
+}
 
 pub fn check_crossover(saw_several: Int, exposed: Int, most: Share) -> CrossoverCheck {
   CrossoverCheck { saw_several, exposed, passed: saw_several * 1_000_000 <= exposed * most.units }
@@ -48,7 +65,30 @@ pub Checks is Json
 
 pub fn Checks.passes_traffic(self) -> Bool { @assigned_split.passed and @counted_split.passed }
 
+// Each check judges its own counts by its own threshold. `assigned` and `counted` have a number of
+// visitors for each version.
+pub spec fn Checks.judge(
+  self,
+  versions: [Version],
+  thresholds: Thresholds,
+  assigned: [Int],
+  counted: [Int],
+  saw_several: Int,
+) -> Bool {
+  @assigned_split.judges(versions, assigned, thresholds.traffic_alpha)
+    and @counted_split.judges(versions, counted, thresholds.traffic_alpha)
+    and @crossover.judges(assigned.sum(), saw_several, thresholds.max_crossover)
+    and @enough_visitors == every visitors in counted { visitors >= thresholds.min_visitors }
+}
+
 pub fn run(versions: [Version], thresholds: Thresholds, tally: Tally) -> Checks {
+  claim result.judge(
+    versions,
+    thresholds,
+    tally.groups.map(group => Int(group.assigned)),
+    tally.groups.map(group => Int(group.counted)),
+    tally.crossovers,
+  )
   claim result.enough_visitors
     == every group in tally.groups { group.counted >= thresholds.min_visitors }
 

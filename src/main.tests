@@ -314,6 +314,65 @@ test "a landslide has no winner if the traffic wasn't split as planned" with sce
   })
 }
 
+// The verdict on `Team.collect`'s data and whatever `add_data` uploads, under one more threshold.
+fn verdict_under(team: Team, threshold: Str, add_data: fn(Team)) -> Text {
+  fresh = team.with_new_experiment()
+  fresh.collect(usual_plan.replace(`"min_visitors":2`, `"min_visitors":2,` + threshold))
+  add_data(fresh)
+  masked = fresh.analyst.get("{fresh.path}/report")
+  expect fresh.finish().status() == 200
+  closed = fresh.close()
+
+  // The analysts were shown the same checks that decide the verdict.
+  expect masked.json_at("checks") == closed.json_at("findings.checks")
+  closed.text_at("verdict.outcome")
+}
+
+test "the sealed traffic_alpha decides each check of the split" with scenarios {
+  with_server(() => {
+    (team, is_before_exclusions) = (Team("cleo"), each(true, false))
+
+    // Twenty more saw the redesign. Either they aren't counted, or the control was assigned as many
+    // who aren't. So one split is 40 to 60, whose p-value is 0.045500264, and the other is even.
+    for (threshold, verdict) in [("0.0455", "winner"), ("0.045501", "failed_traffic_check")] {
+      expect verdict == verdict_under(team, `"traffic_alpha":` + threshold, it => {
+        silent = if is_before_exclusions { "redesign" } else { "current" }
+        expect it.expose(List.filled_by(20, at => ("silent{at}", "{silent}"))).status() == 200
+        if not is_before_exclusions { it.load("redesign", 20, 10, prefix: "more") }
+      })
+    }
+  })
+}
+
+test "the sealed max_crossover decides the crossover check" with scenarios {
+  with_server(() => {
+    team = Team("cleo")
+    for (threshold, verdict) in [("0.2", "winner"), ("0.199999", "too_many_crossovers")] {
+      expect verdict == verdict_under(team, `"max_crossover":` + threshold, it => {
+        for version in ["current", "redesign"] {
+          expect it.expose(List.filled_by(20, at => ("both{at}", "{version}"))).status() == 200
+        }
+      })
+    }
+  })
+}
+
+test "the sealed alpha and min_gain decide whether a gain wins" with scenarios {
+  with_server(() => {
+    team = Team("cleo")
+
+    // The redesign gains 0.4, and the adjusted p-value of that is 0.000172425.
+    for (threshold, verdict) in [
+      (`"alpha":0.000173`, "winner"),
+      (`"alpha":0.000172`, "inconclusive"),
+      (`"min_gain":0.4`, "winner"),
+      (`"min_gain":0.400001`, "inconclusive"),
+    ] {
+      expect verdict_under(team, threshold, _ => {}) == verdict
+    }
+  })
+}
+
 test "a close that races with a reopening is about the data that's stored" with scenarios {
   with_server(() => {
     team = Team("cleo")

@@ -78,9 +78,9 @@ pub fn Team.readout(self) -> Reply { @analyst.get("{@path}/readout") }
 pub fn Team.explore(self, question: Str) -> Reply { @analyst.post("{@path}/analyses", question) }
 pub fn Team.visitors(self) -> Reply { @analyst.get("{@path}/visitors") }
 
-// Seals the usual plan, and uploads a test that the redesign wins.
-pub fn Team.collect(self) {
-  expect @seal().status() == 201
+// Seals a plan, and uploads a test that the redesign wins under the usual one.
+pub fn Team.collect(self, plan: Str = usual_plan) {
+  expect @seal(plan).status() == 201
   @load("current", 40, 4)
   @load("redesign", 40, 20)
 }

@@ -100,7 +100,9 @@ exact test for a rate and Welch's t-test for an amount. The verdict is the first
 1. `failed_traffic_check`, `too_many_crossovers` or `too_few_visitors`.
 2. `winner`: a version is significantly better on the primary measure, by at least `min_gain`, and
    not significantly worse on any guardrail. Among several the largest gain wins, or it's a `tie`.
-3. `winner`, for the control, if it beats every other version on the primary measure in that way.
+3. `winner`, for the control, if it's significantly better than every other version on the primary
+   measure, each time by at least `min_gain`. Guardrails don't count here, so the control can win
+   though it's significantly worse on one.
 4. `inconclusive`.
 
 ## What's proved, and what's tested

@@ -36,9 +36,76 @@ fn Contest.control_beats_all(self, comparisons: [Comparison]) -> Bool {
     and comparisons.all(it => it.measure != @primary or (it.significant and @is_enough(-it.gain)))
 }
 
+// These specs say what README.md does. They share no code with `decide`, which is proved to agree.
+spec fn Contest.is_contender(self, comparisons: [Comparison], one: Comparison) -> Bool {
+  one.measure == @primary
+    and one.significant
+    and one.gain > 0
+    and one.gain >= @min_gain
+    and every it in comparisons {
+      if it.version == one.version and it.significant { it.gain >= 0 }
+    }
+}
+
+// A contender of another version gained at least as much.
+spec fn Contest.is_matched(self, comparisons: [Comparison], one: Comparison) -> Bool {
+  any rival in comparisons {
+    rival.version != one.version and rival.gain >= one.gain and @is_contender(comparisons, rival)
+  }
+}
+
+spec fn Contest.is_led_by(self, comparisons: [Comparison], version: Str) -> Bool {
+  any one in comparisons {
+    one.version == version and @is_contender(comparisons, one) and not @is_matched(comparisons, one)
+  }
+}
+
+spec fn Contest.is_tied(self, comparisons: [Comparison]) -> Bool {
+  any one in comparisons {
+    @is_contender(comparisons, one)
+      and @is_matched(comparisons, one)
+      and every rival in comparisons {
+        if @is_contender(comparisons, rival) { rival.gain <= one.gain }
+      }
+  }
+}
+
+// Guardrails have no say in this.
+spec fn Contest.is_held_by_control(self, comparisons: [Comparison]) -> Bool {
+  (any it in comparisons { it.measure == @primary }) and every it in comparisons {
+    if it.measure == @primary { it.significant and it.gain < 0 and it.gain <= -@min_gain }
+  }
+}
+
+// What it takes to get each verdict.
+pub spec fn Contest.calls_for(
+  self,
+  verdict: Verdict,
+  checks: Checks,
+  comparisons: [Comparison],
+) -> Bool {
+  is_split_as_planned = checks.assigned_split.passed and checks.counted_split.passed
+  is_sound = is_split_as_planned and checks.crossover.passed and checks.enough_visitors
+  match verdict {
+    :failed_traffic_check => not is_split_as_planned
+    :too_many_crossovers => is_split_as_planned and not checks.crossover.passed
+    :too_few_visitors =>
+      is_split_as_planned and checks.crossover.passed and not checks.enough_visitors
+    :winner(won) => is_sound
+      and (@is_led_by(comparisons, won.version)
+        or (won.version == @control and @is_held_by_control(comparisons)))
+    :tie => is_sound and @is_tied(comparisons)
+    :inconclusive => is_sound
+      and not @is_held_by_control(comparisons)
+      and every one in comparisons { not @is_contender(comparisons, one) }
+  }
+}
+
 pub fn Contest.decide(self, checks: Checks, comparisons: [Comparison]) -> Verdict {
   spec is_split_as_planned = checks.assigned_split.passed and checks.counted_split.passed
   spec is_sound = is_split_as_planned and checks.crossover.passed and checks.enough_visitors
+
+  claim @calls_for(result, checks, comparisons)
 
   // Data that fails a check never has a winner.
   claim (result is :failed_traffic_check) == not is_split_as_planned
@@ -68,6 +135,13 @@ pub fn Contest.decide(self, checks: Checks, comparisons: [Comparison]) -> Verdic
       (result is :winner(won) and won.version == one.version) or any rival in comparisons {
         rival.version != one.version and rival.gain >= one.gain and @qualifies(comparisons, rival)
       }
+    }
+  }
+
+  // The control never wins while some challenger may be as good on the primary measure.
+  claim if result is :winner(won) and every it in comparisons { it.version != won.version } {
+    won.version == @control and every it in comparisons {
+      if it.measure == @primary { it.significant and it.gain < 0 }
     }
   }
 

@@ -51,6 +51,11 @@ test "the control wins only by beating every challenger" {
   expect outcome([shown("b", -0.1), shown("c", -0.01)]) == "inconclusive"
 }
 
+test "a guardrail neither stops the control from winning, nor wins for it" {
+  expect outcome([shown("b", -0.1), shown("b", 9, "spent")]) == "current"
+  expect outcome([unsure("b", -0.1), shown("b", -9, "spent")]) == "inconclusive"
+}
+
 test "the first check that failed is the verdict, however large the gain" {
   comparisons = [shown("b", each(0.9, -0.9))]
   var checks = passing_checks()

@@ -10,7 +10,7 @@ fn findings_of(outcomes: [(Int, Int)], tested: [Text], visitors: Int = 100) -> F
     ],
   }
 
-  var tally = Tally(outcomes.size, plan.measures, plan.exclusions)
+  var tally = Tally(outcomes.size, plan)
   for version, (bought, left) in outcomes {
     for at in 0..visitors {
       values: List<Value> = [if at < bought { 1 } else { 0 }, if at < left { 1 } else { 0 }]

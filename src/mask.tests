@@ -9,7 +9,7 @@ type Spent = u16 where it < 600
 fn report(mask: Mask, weights: [Weight], order: [Size], visits: [(Shown, Spent)]) -> Text {
   plan = json.decode<Plan>(usual_plan)
   versions = List.filled_by(3, at => Version { name: "version {at}", weight: weights[at] })
-  var tally = Tally(3, plan.measures, plan.exclusions)
+  var tally = Tally(3, plan)
   for (shown, spent) in visits {
     var visitor = Visitor { seen: :one(order[shown]) }
     visitor.record([1, Number.units(spent * 1_000_000)])

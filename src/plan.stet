@@ -54,7 +54,17 @@ pub fn Exclusion.reason(self) -> Str {
 // The reasons for which every plan excludes a visitor, before any of its own.
 pub type BuiltInReason = no_exposure | saw_several_versions | no_result
 
+pub spec fn are_reasons_of(reasons: [Text], exclusions: [Exclusion]) -> Bool {
+  reasons.size == 3 + exclusions.size
+    and reasons[0] == "no_exposure"
+    and reasons[1] == "saw_several_versions"
+    and reasons[2] == "no_result"
+    and every at, exclusion in exclusions { reasons[3 + at] == exclusion.reason() }
+}
+
 pub fn all_reasons(exclusions: [Exclusion]) -> List<Text> {
+  claim are_reasons_of(result, exclusions)
+
   var reasons: List<Text> = BuiltInReason.all.map(reason => "{reason.name}")
   for exclusion in exclusions { reasons.push(exclusion.reason()) }
   reasons

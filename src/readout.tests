@@ -21,7 +21,7 @@ fn verdict_of(min_gain: Value, values: fn(Int, Int) -> List<Int>) -> Verdict {
   }
 
   versions: List<Version> = [Version { name: "a" }, Version { name: "b" }, Version { name: "c" }]
-  var tally = Tally(3, plan.measures, plan.exclusions)
+  var tally = Tally(3, plan)
   for version in 0..3 {
     for at in 0..200 {
       recorded = values(version, at).map(whole => Value(Number.units(whole * 1_000_000)))

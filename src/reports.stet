@@ -7,7 +7,7 @@ import ./mask { MaskedReport }
 import ./paging { Wanted }
 import ./plan { Plan, Value }
 import ./readout { Readout }
-import ./screening { Screen }
+import ./screening { Screen, first_reason }
 import ./state { database }
 import ./visitor { Visitor }
 
@@ -48,14 +48,19 @@ fn list_visitors(caller: SignedIn<Text>, request: Request, id: Str, wanted: Want
   database.read(request, state => {
     (shown, plan) = (state.experiment(caller, id), state.sealed_plan(caller, id).plan)
     page = state.visitors_of(caller, id, wanted.from, wanted.limit)
-    screen = Screen(plan.measures, plan.exclusions)
+    screen = Screen(plan)
     visitors = page.items.map(((name, row)) => view(shown, plan, screen, name, row))
     VisitorList { visitors, next: page.next }
   })
 }
 
 fn view(shown: Experiment, plan: Plan, screen: Screen, name: Str, row: Visitor) -> VisitorView {
+  proved require screen.plan == plan
   claim if shown.stage is not :closed { result.version is none }
+
+  // A visitor's line has the first reason that applies, and they're counted just if there's none.
+  claim result.reason == first_reason(plan, row)
+  claim result.counted == (result.reason is none)
 
   fate = screen.fate(row)
   VisitorView {

@@ -1,5 +1,5 @@
 // Decides whether a visitor is counted, or else the one reason for which they're excluded.
-import ./plan { BuiltInReason, Exclusion, Measure, Value, all_reasons, has_measures_for }
+import ./plan { BuiltInReason, Exclusion, Measure, Plan, Value, all_reasons, are_reasons_of }
 import ./visitor { Visitor }
 
 // A reason is a position in `Screen.reasons`, and a version one in the experiment's list.
@@ -8,20 +8,59 @@ pub type Fate = counted(version: Size) | excluded(reason: Size)
 // An exclusion whose measure has been looked up, so that it isn't for each of a million visitors.
 type Criterion = flagged(Text) | outside(column: Size, low: Value?, high: Value?)
 
-pub type Screen { pub readonly reasons: List<Text>, criteria: List<Criterion> }
+// The rule as README.md gives it, in the plan's own terms. It's none for a visitor who is counted.
+pub spec fn first_reason(plan: Plan, visitor: Visitor) -> Str? {
+  if visitor.seen is :nothing { return "no_exposure" }
+  if visitor.seen is :several { return "saw_several_versions" }
+  values = visitor.values else return "no_result"
+  at = try plan.exclusions.find_where(it => rules_out(plan.measures, it, visitor.flag, values))
+  plan.exclusions[at].reason()
+}
 
-pub fn Screen.new(measures: [Measure], exclusions: [Exclusion]) -> Screen {
-  require has_measures_for(measures, exclusions)
+spec fn rules_out(measures: [Measure], exclusion: Exclusion, flag: Text?, values: [Value]) -> Bool {
+  match exclusion {
+    :flag(sealed) => flag is some(given) and given == sealed.reason
+    :outside(range) => measures.find_where(it => it.name == range.measure) is some(column)
+      and values.get(column) is some(value)
+      and not (range.min else value) <= value <= (range.max else value)
+  }
+}
 
-  criteria = exclusions.map(exclusion => match exclusion {
+spec fn Criterion.stands_for(self, measures: [Measure], exclusion: Exclusion) -> Bool {
+  match (self, exclusion) {
+    (:flagged(reason), :flag(flag)) => reason == flag.reason
+    (:outside(column, low, high), :outside(range)) => measures.find_where(
+      it => it.name == range.measure
+    ) == some(column)
+      and low == range.min
+      and high == range.max
+    else => false
+  }
+}
+
+pub type Screen {
+  pub readonly reasons: List<Text>,
+  criteria: List<Criterion>,
+  pub readonly plan: ProofOnly<Plan>,
+}
+  claim are_reasons_of(@reasons, @plan.exclusions)
+  claim @criteria.size == @plan.exclusions.size
+  claim every at, criterion in @criteria {
+    criterion.stands_for(@plan.measures, @plan.exclusions[at])
+  }
+
+pub fn Screen.new(plan: Plan) -> Screen {
+  claim result.plan == plan
+
+  criteria = plan.exclusions.map(exclusion => match exclusion {
     :flag(flag) => Criterion.flagged(flag.reason)
     :outside(range) => {
-      column = measures.find_where(it => it.name == range.measure) else panic("it's required")
+      column = plan.measures.find_where(it => it.name == range.measure) else panic("a plan has it")
       :outside(column, range.min, range.max)
     }
   })
 
-  Screen { reasons: all_reasons(exclusions), criteria }
+  Screen { reasons: all_reasons(plan.exclusions), criteria, plan: proof_only(plan) }
 }
 
 spec fn applies(criterion: Criterion, flag: Text?, values: [Value]) -> Bool {
@@ -47,6 +86,12 @@ fn Criterion.excludes(self, flag: Text?, values: [Value]) -> Bool {
 
 // Where several reasons apply, the first is the one that's recorded.
 pub fn Screen.fate(self, visitor: Visitor) -> Fate {
+  claim match result {
+    :counted(_) => first_reason(@plan, visitor) is none
+    :excluded(at) =>
+      at < @reasons.size and first_reason(@plan, visitor) is some(reason) and reason == @reasons[at]
+  }
+
   // A visitor is counted only under the one version that they saw.
   claim if result is :counted(version) { visitor.seen == :one(version) }
 

@@ -2,17 +2,18 @@ import ./plan { Flag, Range }
 import ./visitor { Seen }
 
 fn outcome(seen: Seen, spent: Value?, flag: Text? = none) -> Text {
-  measures = [
+  measures: List<Measure> = [
     Measure { name: "bought", kind: :rate, purpose: :primary },
     Measure { name: "spent", kind: :amount, purpose: :recorded },
   ]
 
-  screen = Screen(measures, [
+  exclusions: List<Exclusion> = [
     :flag(Flag { reason: "bot" }),
     :outside(Range { reason: "odd", measure: "spent", min: 0, max: 500 }),
     :flag(Flag { reason: "staff" }),
-  ])
+  ]
 
+  screen = Screen(Plan { measures, exclusions })
   var visitor = Visitor { seen, flag }
   if spent is some(amount) { visitor.record([1, amount]) }
   match screen.fate(visitor) {

@@ -23,7 +23,7 @@ fn State.tally(self, id: Str, tallied: Experiment, plan: Plan) -> Tally {
   // Each stored visitor is added once.
   claim result.visitors == @visitors.count_in(:under(id))
 
-  var tally = Tally(tallied.versions.size, plan.measures, plan.exclusions)
+  var tally = Tally(tallied.versions.size, plan)
   for row in @visitors.all().under(id) {
     invariant tally.visitors + _rest.rows_left().size() == @visitors.count_in(:under(id))
 

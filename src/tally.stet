@@ -1,6 +1,6 @@
 // Adds up an experiment's visitors, one at a time.
 import json { Json }
-import ./plan { Exclusion, Measure, Number, has_measures_for }
+import ./plan { Measure, Number, Plan }
 import ./sample { Sample }
 import ./screening { Screen }
 import ./visitor { Visitor }
@@ -23,13 +23,12 @@ pub type Tally {
   // Nobody is lost, and nobody is in two places.
   claim @visitors == @groups.sum(group => group.counted) + @excluded.sum()
 
-pub fn Tally.new(versions: Size, measures: [Measure], exclusions: [Exclusion]) -> Tally {
-  require has_measures_for(measures, exclusions)
+pub fn Tally.new(versions: Size, plan: Plan) -> Tally {
   claim result.visitors == 0
 
-  screen = Screen(measures, exclusions)
+  screen = Screen(plan)
   Tally {
-    groups: List.filled(versions, Group { samples: List.filled(measures.size, Sample()) }),
+    groups: List.filled(versions, Group { samples: List.filled(plan.measures.size, Sample()) }),
     excluded: List.filled(screen.reasons.size, 0),
     screen,
   }

@@ -20,15 +20,15 @@ fn tally_of(events: [Event]) -> Tally {
     }
   }
 
-  var tally = Tally(
-    3,
-    [Measure { name: "spent", kind: :amount, purpose: :primary }],
-    [
+  plan = Plan {
+    measures: [Measure { name: "spent", kind: :amount, purpose: :primary }],
+    exclusions: [
       :flag(Flag { reason: "bot" }),
       :outside(Range { reason: "large", measure: "spent", max: Number.units(7) }),
     ],
-  )
+  }
 
+  var tally = Tally(3, plan)
   for _, visitor in visitors { tally.add(visitor) }
   tally
 }

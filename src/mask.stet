@@ -43,6 +43,7 @@ pub MaskedReport is Json
 // when an analyst flags one visitor, so the checks that cleaning can move are withheld too.
 pub fn Mask.report(self, versions: [Version], plan: Plan, tally: Tally) -> MaskedReport {
   claim result.visitors.covers(tally.visitors)
+  claim result.visitors.is_of(tally.screen.plan, tally.added)
   claim (result.groups is not none)
     == every version in versions { version.weight == versions[0].weight }
   claim if result.groups is none {

@@ -44,6 +44,7 @@ pub type Screen {
   pub readonly plan: ProofOnly<Plan>,
 }
   claim are_reasons_of(@reasons, @plan.exclusions)
+  claim @reasons.all_distinct(reason => reason)
   claim @criteria.size == @plan.exclusions.size
   claim every at, criterion in @criteria {
     criterion.stands_for(@plan.measures, @plan.exclusions[at])

@@ -12,7 +12,20 @@ pub fn State.visitors_of(
   @visitors.all().under(id).page(cursor, limit, ((_, name), row) => (name, row))
 }
 
+type VisitorRow = ((Text, Text), Visitor)
+
+spec fn State.rows_in(self, id: Str) -> [VisitorRow] {
+  @visitors.entries().filter(entry => entry.0.0 == id)
+}
+
+// An experiment's visitors, in the order of their ids.
+spec fn State.visitors_in(self, id: Str) -> [Visitor] { @rows_in(id).map(entry => entry.1) }
+
 pub fn State.masked_report(self, caller: SignedIn<Text>, id: Str) -> MaskedReport {
+  claim if succeeds {
+    @plans.row(id) is some(sealed) and result.visitors.is_of(sealed.plan, @visitors_in(id))
+  }
+
   claim if succeeds { result.visitors.covers(@visitors.count_in(:under(id))) }
 
   (row, plan) = (@find(caller.id, id), @plan_of(id).plan)
@@ -22,13 +35,47 @@ pub fn State.masked_report(self, caller: SignedIn<Text>, id: Str) -> MaskedRepor
 fn State.tally(self, id: Str, tallied: Experiment, plan: Plan) -> Tally {
   // Each stored visitor is added once.
   claim result.visitors == @visitors.count_in(:under(id))
+  claim is_permutation(result.added, @visitors_in(id))
+  claim result.screen.plan == plan and result.groups.size == tallied.versions.size
 
   var tally = Tally(tallied.versions.size, plan)
+  spec var walked: [VisitorRow] = []
   for row in @visitors.all().under(id) {
+    invariant tally.added == walked.map(entry => entry.1)
+    invariant walked.all_distinct(entry => entry.0)
+    invariant every entry in walked {
+      entry.0.0 == id
+        and @visitors.row(entry.0) == some(entry.1)
+        and not _rest.rows_left().has(entry.0)
+    }
+
+    invariant every entry in @rows_in(id) { _rest.rows_left().has(entry.0) or walked.has(entry) }
     invariant tally.visitors + _rest.rows_left().size() == @visitors.count_in(:under(id))
 
     tally.add(row.value())
+    spec walked = walked + [(row.key(), row.value())]
   }
 
+  prove @visitors.entries().all_distinct(entry => entry.0)
+  prove @rows_in(id).all_distinct(entry => entry.0)
+  prove every entry in walked { @rows_in(id).has(entry) }
+  proof same_rows_in_any_order(walked, @rows_in(id))
+  proof permutation_map(walked, @rows_in(id), entry => entry.1)
   tally
+}
+
+proof fn same_rows_in_any_order(a: [VisitorRow], b: [VisitorRow]) {
+  require a.all_distinct(entry => entry.0), b.all_distinct(entry => entry.0)
+  require every entry in a { b.has(entry) }, every entry in b { a.has(entry) }
+  claim is_permutation(a, b)
+
+  prove every entry in a + b { a.count_of(entry) == b.count_of(entry) } by {
+    row_comes_once(a, entry)
+    row_comes_once(b, entry)
+  }
+}
+
+proof fn row_comes_once(rows: [VisitorRow], row: VisitorRow) {
+  require rows.all_distinct(entry => entry.0)
+  claim rows.count_of(row) == Int(rows.has(row))
 }

@@ -1,8 +1,8 @@
 // Adds up an experiment's visitors, one at a time.
 import json { Json }
-import ./plan { Measure, Number, Plan }
+import ./plan { Measure, Number, Plan, are_reasons_of }
 import ./sample { Sample }
-import ./screening { Screen }
+import ./screening { Screen, first_reason }
 import ./visitor { Visitor }
 
 // One version's visitors.
@@ -12,8 +12,21 @@ pub data Group {
   samples: List<Sample>,  // of the counted visitors, for each measure
 }
 
+pub spec fn assigned_to(version: Int, visitors: [Visitor]) -> Int {
+  visitors.count(it => it.seen is :one(seen) and seen == version)
+}
+
+pub spec fn counted_in(version: Int, plan: Plan, visitors: [Visitor]) -> Int {
+  visitors.count(it => it.seen is :one(seen) and seen == version and first_reason(plan, it) is none)
+}
+
+pub spec fn excluded_for(reason: Str, plan: Plan, visitors: [Visitor]) -> Int {
+  visitors.count(it => first_reason(plan, it) is some(first) and first == reason)
+}
+
 pub type Tally {
-  screen: Screen,
+  pub readonly screen: Screen,
+  pub readonly added: ProofOnly<List<Visitor>> = proof_only([]),
   pub readonly groups: List<Group>,
   pub readonly crossovers: Size = 0,  // saw several versions
   pub readonly visitors: Size = 0,
@@ -23,8 +36,23 @@ pub type Tally {
   // Nobody is lost, and nobody is in two places.
   claim @visitors == @groups.sum(group => group.counted) + @excluded.sum()
 
+  // Each number is a count of just the visitors that it stands for.
+  claim @groups.sum(group => group.counted)
+    == @added.count(it => first_reason(@screen.plan, it) is none)
+  claim @visitors == @added.size
+  claim @crossovers == @added.count(it => it.seen is :several)
+  claim @corrected == @added.count(it => it.is_corrected)
+  claim every version, group in @groups { group.assigned == assigned_to(version, @added) }
+  claim every version, group in @groups {
+    group.counted == counted_in(version, @screen.plan, @added)
+  }
+  claim @excluded.size == @screen.reasons.size
+  claim every at, visitors in @excluded {
+    visitors == excluded_for(@screen.reasons[at], @screen.plan, @added)
+  }
+
 pub fn Tally.new(versions: Size, plan: Plan) -> Tally {
-  claim result.visitors == 0
+  claim result.visitors == 0 and result.groups.size == versions and result.screen.plan == plan
 
   screen = Screen(plan)
   Tally {
@@ -36,6 +64,7 @@ pub fn Tally.new(versions: Size, plan: Plan) -> Tally {
 
 pub fn Tally.add(edit self, visitor: Visitor) {
   claim @visitors == old @visitors + 1
+  claim @added == old @added + [visitor] and @screen.plan == old @screen.plan
 
   // Only the version that the visitor saw can gain from them.
   claim @groups.size == old @groups.size
@@ -44,6 +73,7 @@ pub fn Tally.add(edit self, visitor: Visitor) {
   }
 
   @visitors += 1
+  @added = proof_only(@added + [visitor])
   if visitor.is_corrected { @corrected += 1 }
   match visitor.seen {
     :nothing => {}
@@ -85,8 +115,18 @@ pub spec fn Accounting.covers(self, visitors: Int) -> Bool {
   @total == visitors and @counted + @excluded.sum(line => line.visitors) == visitors
 }
 
+// There's one line for each of the plan's reasons, and it counts those whose first reason that is.
+pub spec fn Accounting.is_of(self, plan: Plan, visitors: [Visitor]) -> Bool {
+  @covers(visitors.size)
+    and @counted == visitors.count(it => first_reason(plan, it) is none)
+    and @corrected == visitors.count(it => it.is_corrected)
+    and are_reasons_of(@excluded.map(line => line.reason), plan.exclusions)
+    and every line in @excluded { line.visitors == excluded_for(line.reason, plan, visitors) }
+}
+
 pub fn Tally.accounting(self) -> Accounting {
   claim result.covers(@visitors)
+  claim result.is_of(@screen.plan, @added)
 
   var excluded = List<Excluded>()
   for at, visitors in @excluded {

@@ -3,9 +3,11 @@ import json { Json }
 import ./checks { Checks }
 import ./design { Version }
 import ./holm
-import ./plan { Alpha, Number, Plan }
+import ./plan { Alpha, Direction, Measure, Number, Plan, are_reasons_of }
 import ./probability { PValue, is_at_most }
-import ./tally { Accounting, Tally }
+import ./sample { mean_gap }
+import ./tally { Accounting, Tally, assigned_to, counted_in, values_in }
+import ./visitor { Visitor }
 
 // One version against the control, on one measure. `gain` is positive if the version did better,
 // whichever direction that is for the measure.
@@ -29,8 +31,73 @@ pub data Findings {
 
 pub Findings is Json
 
+// The checks and the comparisons are the ones that the plan asks for, held to its thresholds.
+pub spec fn Findings.follow(self, versions: [Version], plan: Plan, tested: [Text]) -> Bool {
+  versions.size >= 2
+    and @groups.map(group => group.version) == versions.map(version => version.name)
+    and are_reasons_of(@visitors.excluded.map(line => line.reason), plan.exclusions)
+    and @checks.judge(
+      versions,
+      plan.thresholds,
+      @groups.map(group => group.assigned),
+      @groups.map(group => group.counted),
+      @checks.crossover.saw_several,
+    )
+    and follow_holm(@comparisons, plan.thresholds.alpha)
+    and @comparisons.map(it => (it.version, it.measure))
+      == if @groups.any(group => group.counted < 2) {
+        []
+      } else {
+        pairs(versions[1..], plan.measures, tested)
+      }
+}
+
+// Each challenger, with each tested measure.
+spec fn pairs(challengers: [Version], measures: [Measure], tested: [Text]) -> [(Text, Text)] {
+  challengers.flat_map(challenger => pairs_of(challenger, measures, tested))
+}
+
+spec fn pairs_of(challenger: Version, measures: [Measure], tested: [Text]) -> [(Text, Text)] {
+  measures.filter(it => tested.has(it.name)).map(it => (challenger.name, it.name))
+}
+
+// The counts and the gains are those of these visitors, once the plan's exclusions are applied.
+pub spec fn Findings.are_of(self, versions: [Version], plan: Plan, visitors: [Visitor]) -> Bool {
+  @visitors.is_of(plan, visitors)
+    and @checks.crossover.saw_several == visitors.count(it => it.seen is :several)
+    and (every version, group in @groups {
+      group.assigned == assigned_to(version, visitors)
+        and group.counted == counted_in(version, plan, visitors)
+    })
+    and every one in @comparisons { one.is_of(versions, plan, visitors) }
+}
+
+pub spec fn Comparison.is_of(self, versions: [Version], plan: Plan, visitors: [Visitor]) -> Bool {
+  any at in 1..versions.size {
+    @version == versions[at].name and any column, measure in plan.measures {
+      @measure == measure.name
+        and @gain.units == gain_of(at, column, measure.better, plan, visitors)
+    }
+  }
+}
+
+spec fn gain_of(
+  version: Int,
+  column: Int,
+  better: Direction,
+  plan: Plan,
+  visitors: [Visitor],
+) -> Int {
+  (own, control) =
+    (values_in(version, column, plan, visitors), values_in(0, column, plan, visitors))
+  if better is :higher { mean_gap(own, control) } else { mean_gap(control, own) }
+}
+
 // `tested` names the measures to compare. All of their comparisons are corrected as one family.
 pub fn Findings.new(versions: [Version], plan: Plan, tested: [Text], tally: Tally) -> Findings {
+  proved require tally.screen.plan == plan and tally.groups.size == versions.size >= 2
+  claim result.follow(versions, plan, tested)
+  claim result.are_of(versions, plan, tally.added)
   claim result.visitors.covers(tally.visitors)
   claim follow_holm(result.comparisons, plan.thresholds.alpha)
 
@@ -54,27 +121,67 @@ pub fn Findings.new(versions: [Version], plan: Plan, tested: [Text], tally: Tall
 }
 
 fn compare(versions: [Version], plan: Plan, tested: [Text], tally: Tally) -> List<Comparison> {
+  proved require tally.screen.plan == plan and tally.groups.size == versions.size >= 2
+  claim result.map(it => (it.version, it.measure))
+    == if tally.groups.any(group => group.counted < 2) {
+      []
+    } else {
+      pairs(versions[1..], plan.measures, tested)
+    }
+
+  claim every one in result { one.is_of(versions, plan, tally.added) }
+
   // A variance takes two visitors, and leaving out just that version would soften the correction.
   if tally.groups.any(group => group.counted < 2) { return [] }
 
   var comparisons = List<Comparison>()
   for at in 1..versions.size {
+    invariant every one in comparisons { one.is_of(versions, plan, tally.added) }
+    invariant comparisons.map(it => (it.version, it.measure))
+      == pairs(versions[1..at], plan.measures, tested)
+
     for column, measure in plan.measures {
-      if not tested.has(measure.name) { continue }
-      (challenger, control) = (tally.groups[at].samples[column], tally.groups[0].samples[column])
-      comparisons.push(Comparison {
-        version: versions[at].name,
-        measure: measure.name,
-        gain: match measure.better {
-          :higher => challenger.mean_above(control)
-          :lower => control.mean_above(challenger)
-        },
-        p_value: challenger.test_against(control, measure.kind),
-      })
+      invariant every one in comparisons { one.is_of(versions, plan, tally.added) }
+      invariant comparisons.map(it => (it.version, it.measure))
+        == pairs(versions[1..at], plan.measures, tested)
+          + pairs_of(versions[at], plan.measures[..column], tested)
+
+      if tested.has(measure.name) {
+        comparisons.push(compare_one(versions, plan, tally, at, column))
+      }
     }
   }
 
   comparisons
+}
+
+fn compare_one(
+  versions: [Version],
+  plan: Plan,
+  tally: Tally,
+  at: Size,
+  column: Size,
+) -> Comparison {
+  proved require tally.screen.plan == plan and at >= 1
+  claim result.version == versions[at].name and result.measure == plan.measures[column].name
+  claim result.is_of(versions, plan, tally.added)
+
+  measure = plan.measures[column]
+  (challenger, control) = (tally.groups[at].samples[column], tally.groups[0].samples[column])
+  prove challenger.is_of(values_in(at, column, plan, tally.added))
+  prove control.is_of(values_in(0, column, plan, tally.added))
+  gain = match measure.better {
+    :higher => challenger.mean_above(control)
+    :lower => control.mean_above(challenger)
+  }
+
+  prove gain.units == gain_of(at, column, measure.better, plan, tally.added)
+  Comparison {
+    version: versions[at].name,
+    measure: measure.name,
+    gain,
+    p_value: challenger.test_against(control, measure.kind),
+  }
 }
 
 // Just those are marked significant that Holm's procedure, run on them all, gets past.
@@ -87,6 +194,14 @@ pub spec fn follow_holm(comparisons: [Comparison], alpha: Alpha) -> Bool {
 
 fn corrected(comparisons: [Comparison], alpha: Alpha) -> List<Comparison> {
   claim follow_holm(result, alpha)
+  claim result.size == comparisons.size
+  claim every at, one in result {
+    one == Comparison {
+      ..comparisons[at],
+      adjusted_p_value: one.adjusted_p_value,
+      significant: one.significant,
+    }
+  }
 
   family = comparisons.map(it => it.p_value)
   var marked = List<Comparison>()

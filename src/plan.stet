@@ -97,6 +97,10 @@ pub fn Plan.primary(self) -> Measure {
 }
 
 pub fn Plan.tested_measures(self) -> List<Text> {
+  claim every measure in @measures {
+    result.has(measure.name) == (measure.purpose is not :recorded)
+  }
+
   @measures.filter(measure => measure.purpose is not :recorded).map(measure => measure.name)
 }
 

@@ -7,6 +7,23 @@ pub type Sample { pub readonly size: Size = 0, total: i128 = 0, squares: i128 = 
 
 pub fn Sample.new() -> Sample { Sample {} }
 
+pub spec fn Sample.is_of(self, values: [Value]) -> Bool {
+  @size == values.size
+    and @total == values.sum(value => value.units)
+    and @squares == values.sum(value => value.units * value.units)
+}
+
+pub spec fn Sample.is_one_more(self, earlier: Sample, value: Value) -> Bool {
+  @size == earlier.size + 1
+    and @total == earlier.total + value.units
+    and @squares == earlier.squares + value.units * value.units
+}
+
+pub proof fn Sample.ignores_order(self, values: [Value], reordered: [Value]) {
+  require @is_of(values), is_permutation(values, reordered)
+  claim @is_of(reordered)
+}
+
 pub fn Sample.add(edit self, value: Value) {
   units = i128(value.units)
   @size += 1
@@ -17,6 +34,13 @@ pub fn Sample.add(edit self, value: Value) {
 // Rounded toward zero.
 pub fn Sample.mean(self) -> Number? {
   if @size == 0 { none } else { Number.units(Int(@total / @size)) }
+}
+
+// How far the first mean is above the second, in millionths, rounded toward zero.
+pub spec fn mean_gap(first: [Value], second: [Value]) -> Int {
+  if first.is_empty() or second.is_empty() { return 0 }
+  (first.sum(it => it.units) * second.size - second.sum(it => it.units) * first.size)
+    / (first.size * second.size)
 }
 
 // How far this sample's mean is above the other's, rounded toward zero.

@@ -35,7 +35,7 @@ pub fn State.masked_report(self, caller: SignedIn<Text>, id: Str) -> MaskedRepor
 fn State.tally(self, id: Str, tallied: Experiment, plan: Plan) -> Tally {
   // Each stored visitor is added once.
   claim result.visitors == @visitors.count_in(:under(id))
-  claim is_permutation(result.added, @visitors_in(id))
+  claim result.added == @visitors_in(id)
   claim result.screen.plan == plan and result.groups.size == tallied.versions.size
 
   var tally = Tally(tallied.versions.size, plan)
@@ -61,6 +61,7 @@ fn State.tally(self, id: Str, tallied: Experiment, plan: Plan) -> Tally {
   prove every entry in walked { @rows_in(id).has(entry) }
   proof same_rows_in_any_order(walked, @rows_in(id))
   proof permutation_map(walked, @rows_in(id), entry => entry.1)
+  tally.reorder(proof_only(@visitors_in(id)))
   tally
 }
 

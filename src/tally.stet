@@ -1,6 +1,6 @@
 // Adds up an experiment's visitors, one at a time.
 import json { Json }
-import ./plan { Measure, Number, Plan, are_reasons_of }
+import ./plan { Measure, Number, Plan, Value, are_reasons_of }
 import ./sample { Sample }
 import ./screening { Screen, first_reason }
 import ./visitor { Visitor }
@@ -16,8 +16,27 @@ pub spec fn assigned_to(version: Int, visitors: [Visitor]) -> Int {
   visitors.count(it => it.seen is :one(seen) and seen == version)
 }
 
+pub spec fn is_counted_in(version: Int, plan: Plan, visitor: Visitor) -> Bool {
+  visitor.seen is :one(seen) and seen == version and first_reason(plan, visitor) is none
+}
+
 pub spec fn counted_in(version: Int, plan: Plan, visitors: [Visitor]) -> Int {
-  visitors.count(it => it.seen is :one(seen) and seen == version and first_reason(plan, it) is none)
+  visitors.count(it => is_counted_in(version, plan, it))
+}
+
+// What the visitors who are counted in a version had for the measure in this column.
+pub spec fn values_in(version: Int, column: Int, plan: Plan, visitors: [Visitor]) -> [Value] {
+  visitors.filter(it => has_value_in(version, column, plan, it)).map(it => value_at(column, it))
+}
+
+spec fn has_value_in(version: Int, column: Int, plan: Plan, visitor: Visitor) -> Bool {
+  is_counted_in(version, plan, visitor)
+    and visitor.values is some(values)
+    and 0 <= column < values.size
+}
+
+spec fn value_at(column: Int, visitor: Visitor) -> Value {
+  if visitor.values is some(values) and 0 <= column < values.size { values[column] } else { 0 }
 }
 
 pub spec fn excluded_for(reason: Str, plan: Plan, visitors: [Visitor]) -> Int {
@@ -46,6 +65,12 @@ pub type Tally {
   claim every version, group in @groups {
     group.counted == counted_in(version, @screen.plan, @added)
   }
+  claim every group in @groups { group.samples.size == @screen.plan.measures.size }
+  claim every version, group in @groups {
+    every column, sample in group.samples {
+      sample.is_of(values_in(version, column, @screen.plan, @added))
+    }
+  }
   claim @excluded.size == @screen.reasons.size
   claim every at, visitors in @excluded {
     visitors == excluded_for(@screen.reasons[at], @screen.plan, @added)
@@ -72,6 +97,7 @@ pub fn Tally.add(edit self, visitor: Visitor) {
     visitor.seen == :one(version) or @groups[version] == (old @groups)[version]
   }
 
+  spec (plan, earlier, groups) = (@screen.plan, @added, @groups)
   @visitors += 1
   @added = proof_only(@added + [visitor])
   if visitor.is_corrected { @corrected += 1 }
@@ -85,6 +111,70 @@ pub fn Tally.add(edit self, visitor: Visitor) {
     :excluded(reason) => @excluded[reason] += 1
     :counted(version) => @groups[version].count(visitor)
   }
+
+  // Just the samples that should have gained the visitor's value did.
+  prove every version, group in @groups {
+    every column, sample in group.samples { sample.is_of(values_in(version, column, plan, @added)) }
+  } by {
+    prove if has_value_in(version, column, plan, visitor) {
+      sample.is_one_more(groups[version].samples[column], value_at(column, visitor))
+    } else {
+      sample == groups[version].samples[column]
+    }
+
+    sample_follows(version, column, plan, earlier, visitor, groups[version].samples[column], sample)
+  }
+}
+
+// Only proofs see the order in which the visitors were added, and no count depends on it.
+pub fn Tally.reorder(edit self, visitors: ProofOnly<List<Visitor>>) {
+  proved require is_permutation(@added, visitors)
+  claim identical(self, Tally { ..old self, added: visitors })
+
+  prove every version, group in @groups {
+    every column, sample in group.samples {
+      sample.is_of(values_in(version, column, @screen.plan, visitors))
+    }
+  } by {
+    values_ignore_order(version, column, @screen.plan, @added, visitors)
+    sample.ignores_order(
+      values_in(version, column, @screen.plan, @added),
+      values_in(version, column, @screen.plan, visitors),
+    )
+  }
+
+  @added = visitors
+}
+
+proof fn sample_follows(
+  version: Int,
+  column: Int,
+  plan: Plan,
+  earlier: [Visitor],
+  next: Visitor,
+  was: Sample,
+  now: Sample,
+) {
+  require was.is_of(values_in(version, column, plan, earlier))
+  require if has_value_in(version, column, plan, next) {
+    now.is_one_more(was, value_at(column, next))
+  } else {
+    now == was
+  }
+
+  claim now.is_of(values_in(version, column, plan, earlier + [next]))
+}
+
+proof fn values_ignore_order(version: Int, column: Int, plan: Plan, a: [Visitor], b: [Visitor]) {
+  require is_permutation(a, b)
+  claim is_permutation(values_in(version, column, plan, a), values_in(version, column, plan, b))
+
+  permutation_filter(a, b, it => has_value_in(version, column, plan, it))
+  permutation_map(
+    a.filter(it => has_value_in(version, column, plan, it)),
+    b.filter(it => has_value_in(version, column, plan, it)),
+    it => value_at(column, it),
+  )
 }
 
 fn Group.count(edit self, visitor: Visitor) {

@@ -10,7 +10,7 @@ pub data SplitCheck { p_value: PValue, passed: Bool }
 pub SplitCheck is Json
 
 // Pearson's chi-square test of each version's visitors against its planned share.
-pub fn split_p_value(versions: [Version], counts: [Int]) -> PValue {
+fn split_p_value(versions: [Version], counts: [Int]) -> PValue {
   require counts.size == versions.size >= 2
 
   (visitors, weights) = (counts.sum(), versions.sum(version => Int(version.weight)))
@@ -26,9 +26,15 @@ pub fn split_p_value(versions: [Version], counts: [Int]) -> PValue {
   p_value(chi_square_tail(statistic.value(), versions.size - 1))
 }
 
+// To a proof this is none if the test panics, so a claim that uses it can't panic itself.
+fn known_p_value(versions: [Version], counts: [Int]) -> PValue? { split_p_value(versions, counts) }
+
 // It's the test of these counts, and it failed just if its p-value is at or below `alpha`.
 pub spec fn SplitCheck.judges(self, versions: [Version], counts: [Int], alpha: Alpha) -> Bool {
-  @p_value == split_p_value(versions, counts) and @passed == (@p_value.units > alpha.units * 1_000)
+  counts.size == versions.size
+    and 2 <= versions.size <= Size.max_items()
+    and known_p_value(versions, counts) == some(@p_value)
+    and @passed == (@p_value.units > alpha.units * 1_000)
 }
 
 pub fn check_split(versions: [Version], counts: [Int], alpha: Alpha) -> SplitCheck {

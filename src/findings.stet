@@ -61,6 +61,41 @@ spec fn pairs_of(challenger: Version, measures: [Measure], tested: [Text]) -> [(
   measures.filter(it => tested.has(it.name)).map(it => (challenger.name, it.name))
 }
 
+// If anything is compared, no challenger or tested measure is left out, and the control is never
+// compared with itself.
+pub proof fn Findings.compare_all(self, versions: [Version], plan: Plan, tested: [Text]) {
+  require @follow(versions, plan, tested)
+  claim every one in @comparisons {
+    any challenger in versions[1..] { challenger.name == one.version }
+  }
+
+  claim every challenger in versions[1..] {
+    every measure in plan.measures {
+      if tested.has(measure.name) and not @comparisons.is_empty() {
+        any one in @comparisons {
+          one.version == challenger.name and one.measure == measure.name
+        }
+      }
+    }
+  }
+
+  pairs_are_all(versions[1..], plan.measures, tested)
+}
+
+proof fn pairs_are_all(challengers: [Version], measures: [Measure], tested: [Text]) {
+  claim every pair in pairs(challengers, measures, tested) {
+    any challenger in challengers { challenger.name == pair.0 }
+  }
+
+  claim every challenger in challengers {
+    every measure in measures {
+      if tested.has(measure.name) {
+        pairs(challengers, measures, tested).has((challenger.name, measure.name))
+      }
+    }
+  }
+}
+
 // The counts and the gains are those of these visitors, once the plan's exclusions are applied.
 pub spec fn Findings.are_of(self, versions: [Version], plan: Plan, visitors: [Visitor]) -> Bool {
   @visitors.is_of(plan, visitors)

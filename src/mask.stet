@@ -84,7 +84,15 @@ fn Mask.coded_groups(self, plan: Plan, tally: Tally) -> List<CodedGroup> {
 pub data KeyLine { code: Text, version: Text }
 pub KeyLine is Json
 
+pub spec fn Mask.has_key(self, versions: [Version], key: [KeyLine]) -> Bool {
+  key.size == versions.size <= @codes.size and every at, line in key {
+    line.code == @codes[at] and line.version == versions[at].name
+  }
+}
+
 // main.stet limits who may call this.
 pub fn Mask.key(self, versions: [Version]) -> List<KeyLine> {
+  claim @has_key(versions, result)
+
   List.filled_by(versions.size, at => KeyLine { code: @codes[at], version: versions[at].name })
 }

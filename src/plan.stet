@@ -96,7 +96,12 @@ pub fn Plan.primary(self) -> Measure {
   @measures.first_where(measure => measure.purpose is :primary) else panic("a plan has one")
 }
 
+pub spec fn Plan.tested_names(self) -> [Text] {
+  @measures.filter(it => it.purpose is :primary or it.purpose is :guardrail).map(it => it.name)
+}
+
 pub fn Plan.tested_measures(self) -> List<Text> {
+  claim result == @tested_names()
   claim every measure in @measures {
     result.has(measure.name) == (measure.purpose is not :recorded)
   }

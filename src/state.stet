@@ -6,7 +6,7 @@ import error
 import server/http { SignedIn }
 import server/saved_state { Tx }
 import server/store
-import ./design { Version }
+import ./design { Version, Versions }
 import ./experiment { Experiment, Person, Role, SealedPlan, Stage }
 import ./exploration { Exploration, Question }
 import ./findings { Findings }
@@ -126,6 +126,17 @@ pub State is saved_state.Stored {
     kept_issued_once =
       tx.keeps_rule("a readout is issued on closing, and never changes", issued_once)
     proved require kept_issued_once
+
+    // Every readout that's saved follows its experiment's sealed plan. This one is only proved.
+    if not tx.skips_proof {
+      proved require every id: Text {
+        if before.readouts.row(id) is none and readouts.row(id) is some(issued) {
+          experiments.row(id) is some(closed)
+            and plans.row(id) is some(sealed)
+            and issued.follows(closed, sealed.plan)
+        }
+      }
+    }
 
     // The findings come from an earlier read, which a proof can't follow, so this is only guarded.
     covers_all = readouts.all_changes(before.readouts, (id, _, now) => {

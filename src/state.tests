@@ -36,7 +36,12 @@ fn state_at(stage: Stage) -> State {
 
 fn readout_from(state: State, now: Moment) -> Readout {
   (row, plan) = (new_experiment(), sealed("ana").plan)
-  Readout(row, plan, Findings(row.versions, plan, [], state.tally("e", row, plan)), now)
+  Readout(
+    row,
+    plan,
+    Findings(row.versions, plan, plan.tested_measures(), state.tally("e", row, plan)),
+    now,
+  )
 }
 
 fn is_allowed(stage: Stage, user_id: Str, make_edit: fn(edit State)) -> Bool {
@@ -131,17 +136,24 @@ test "a readout can't leave a visitor out" {
   })
 }
 
+fn closing_of(state: State) -> Closing {
+  Closing {
+    id: "e",
+    times_reopened: 0,
+    versions: new_experiment().versions,
+    plan: sealed("ana").plan,
+    findings: readout_from(state, Moment.epoch()).findings,
+  }
+}
+
 test "findings from before a reopening can't close the experiment" {
   var state = state_at(:cleaned)
-  findings = readout_from(state, Moment.epoch()).findings
+  closing = closing_of(state)
   (client, analyst) =
     (saved_state.fake_tx("cleo", Moment.epoch()), saved_state.fake_tx("ana", Moment.epoch()))
   _ = state.reopen(client, "e")
   _ = state.finish_cleaning(analyst, "e")
-  expect state.close(client, Closing { id: "e", times_reopened: 0, findings }) fails error.Error {
-    status: 409,
-    ..,
-  }
+  expect state.close(client, closing) fails error.Error { status: 409, .. }
 }
 
 fn exploration() -> Exploration {

@@ -3,24 +3,47 @@ part of state
 
 // Adding up a million visitors would hold up every other change, so it's done in a read first. The
 // fields are private, so nothing can be shown from one until `close` has accepted it.
-pub type Closing { id: Text, times_reopened: Size, findings: Findings }
+pub type Closing {
+  id: Text,
+  times_reopened: Size,
+  versions: Versions,
+  plan: Plan,
+  findings: Findings,
+}
+  claim @findings.follow(@versions, @plan, @plan.tested_names())
 
 pub fn State.prepare_closing(self, caller: SignedIn<Text>, id: Str) -> Closing {
   claim if succeeds {
     result.findings.visitors.covers(@visitors.count_in(:under(id)))
   }
 
+  claim if succeeds {
+    result.id == id
+      and @experiments.row(id) is some(row)
+      and (row.stage is :cleaned or row.stage is :closed)
+      and result.times_reopened == row.times_reopened
+      and result.versions == row.versions
+      and @plans.row(id)?.plan == some(result.plan)
+      and result.findings.are_of(result.versions, result.plan, @visitors_in(id))
+  }
+
   row = @find_as(:client, caller.id, id)
   if row.stage is not :closed { require_stage(row, :cleaned) }
   plan = @plan_of(id).plan
   findings = Findings(row.versions, plan, plan.tested_measures(), @tally(id, row, plan))
-  Closing { id, times_reopened: row.times_reopened, findings }
+  Closing { id, times_reopened: row.times_reopened, versions: row.versions, plan, findings }
 }
 
 // Closing again returns the same readout, so a client that got no reply can retry.
 pub fn State.close(edit self, tx: Tx, take closing: Closing) -> Readout {
   claim if succeeds {
     @is_closed(closing.id) and @readouts.row(closing.id) == some(result)
+  }
+
+  // A new readout has just the findings that were prepared, and none from before a reopening.
+  claim if succeeds and not (old self).is_closed(closing.id) {
+    identical(result.findings, closing.findings)
+      and @experiments.row(closing.id)?.times_reopened == some(closing.times_reopened)
   }
 
   id = closing.id
@@ -31,8 +54,14 @@ pub fn State.close(edit self, tx: Tx, take closing: Closing) -> Readout {
     fail error.conflict("It was reopened while it was being closed. Try again.", code: "reopened")
   }
 
+  // A proof can't follow the findings from one request's read to its write, so this tells it.
+  plan = @plan_of(id).plan
+  if closing.plan != plan or closing.versions != row.versions {
+    panic("a sealed plan and its versions never change")
+  }
+
   row.stage = :closed
-  readout = Readout(row, @plan_of(id).plan, closing.findings, tx.now)
+  readout = Readout(row, plan, closing.findings, tx.now)
   @experiments.put(id, row)
   @readouts.insert(id, readout)
   readout

@@ -3,6 +3,7 @@ import json { Json }
 import ./design { Title, Versions }
 import ./mask { Mask }
 import ./plan { Plan }
+import ./visitor { Visitor }
 
 pub data Person { id: Text, name: Text }
 pub type Role = client | analyst
@@ -49,11 +50,23 @@ pub fn Experiment.may_become(self, next: Experiment, member_id: Str) -> Bool {
     and next.mask == @mask
     and next.client == @client
   may_move = mover(@stage, next.stage) is some(role) and @role_of(member_id) == some(role)
+
+  // Closing goes by this count to tell whether the data may have changed since it was read.
+  is_reopened = @stage is :cleaned and next.stage is :collecting
   same_design
+    and next.times_reopened - @times_reopened == Int(is_reopened)
     and (next.analysts == @analysts or member_id == @client.id)
     and (next.stage == @stage or may_move)
 }
 
-pub fn Experiment.takes_data_from(self, member_id: Str) -> Bool {
-  @stage is :collecting and @role_of(member_id) is not none
+// An analyst who could change what a visitor saw would learn a code by it.
+pub fn Experiment.takes_data_from(self, member_id: Str, was: Visitor, now: Visitor) -> Bool {
+  @stage is :collecting and match @role_of(member_id) {
+    some(:client) => now == Visitor { ..was, seen: now.seen }
+      and (now.seen == was.seen or was.seen is :nothing or now.seen is :several)
+    some(:analyst) => now.seen == was.seen
+      and (now.is_corrected
+        or (not was.is_corrected and (was.values is none or now.values == was.values)))
+    none => false
+  }
 }

@@ -97,6 +97,20 @@ pub State is saved_state.Stored {
       tx.keeps_rule("an experiment changes only as its roles allow", allowed_change)
     proved require kept_allowed_change
 
+    nothing_skipped = experiments.all_changes(before.experiments, (id, was, now) => {
+      match (was?.stage, now?.stage) {
+        (some(:planning), some(:collecting)) => plans.has(id)
+        (some(:cleaned), some(:closed)) => readouts.has(id)
+        else => true
+      }
+    })
+
+    kept_nothing_skipped = tx.keeps_rule(
+      "collecting starts only with a plan, and closing only with a readout",
+      nothing_skipped,
+    )
+    proved require kept_nothing_skipped
+
     sealed_once = plans.all_changes(before.plans, (id, was, _) => {
       was is none
         and before.stage_of(id) == some(:planning)
@@ -107,14 +121,14 @@ pub State is saved_state.Stored {
       tx.keeps_rule("a plan is sealed before collecting starts, and never changes", sealed_once)
     proved require kept_sealed_once
 
-    while_collecting = visitors.all_changes(before.visitors, ((id, _), _, now) => {
-      now is not none
+    while_collecting = visitors.all_changes(before.visitors, ((id, _), was, now) => {
+      now is some(saved)
         and before.experiments.get(id) is some(row)
-        and row.takes_data_from(tx.user_id)
+        and row.takes_data_from(tx.user_id, was else Visitor {}, saved)
     })
 
     kept_while_collecting = tx.keeps_rule(
-      "the team changes visitors only while collecting, and removes none",
+      "each role changes only its own part of a visitor, only while collecting, and removes none",
       while_collecting,
     )
     proved require kept_while_collecting

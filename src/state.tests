@@ -5,6 +5,7 @@ import ./design { Version }
 import ./mask { Mask }
 import ./plan { Plan }
 import ./team { usual_plan }
+import ./visitor { Seen }
 
 fn sealed(by: Str) -> SealedPlan {
   SealedPlan { plan: json.decode<Plan>(usual_plan), sealed_by: by, sealed_at: Moment.epoch() }
@@ -91,7 +92,29 @@ test "each move between stages belongs to one role" {
     "cleo: cleaned to closed",
   ]
   expected = from == to or moves.has("{user}: {from} to {to}")
-  expect is_allowed(from, user, state => change(edit state, row => row.stage = to)) == expected
+  expect is_allowed(from, user, state => move(edit state, from, to)) == expected
+}
+
+// Makes a move along with all that has to go with it.
+fn move(edit state: State, from: Stage, to: Stage) {
+  change(edit state, row => row.stage = to)
+  match (from, to) {
+    (:planning, :collecting) => state.plans.insert("e", sealed("ana"))
+    (:cleaned, :collecting) => change(edit state, row => row.times_reopened += 1)
+    (:cleaned, :closed) => state.readouts.insert("e", readout_from(state, Moment.epoch()))
+    else => {}
+  }
+}
+
+test "no move leaves out its plan, its readout or its count of reopenings" {
+  (from, to, user) = each(
+    (Stage.planning, Stage.collecting, "ana"),
+    (Stage.cleaned, Stage.collecting, "cleo"),
+    (Stage.cleaned, Stage.closed, "cleo"),
+  )
+
+  expect not is_allowed(from, user, state => change(edit state, row => row.stage = to))
+  expect not is_allowed(from, user, state => change(edit state, row => row.times_reopened += 1))
 }
 
 test "a client has at most 1,000 experiments" {
@@ -100,12 +123,32 @@ test "a client has at most 1,000 experiments" {
   expect state.create(edit tx, new_experiment()) fails error.Error { status: 409, .. }
 }
 
-test "only the team changes visitors, and only while collecting" {
+test "each role changes only its own part of a visitor, and only while collecting" {
   (stage, user, name) = (each(Stage.all), each("cleo", "ana", "otto"), each("v1", "v2"))
-  expected = stage is :collecting and user != "otto"
-  changed = Visitor { seen: :several }
+  (changed, owner) = each(
+    (Visitor { seen: :several }, "cleo"),
+    (Visitor { values: some([1, 5]) }, "ana"),
+    (Visitor { flag: "bot" }, "ana"),
+  )
+
+  expected = stage is :collecting and user == owner
   expect is_allowed(stage, user, state => state.visitors.put(("e", name), changed)) == expected
   expect not is_allowed(stage, user, state => state.visitors.remove(("e", "v1")))
+}
+
+test "an exposure is never withdrawn, and a result is never changed unmarked" {
+  (row, result) =
+    (Experiment { ..new_experiment(), stage: :collecting }, Visitor { values: some([1, 5]) })
+  seen = each(Seen.one(0), Seen.several)
+  for other in [Seen.nothing, :one(1)] {
+    expect not row.takes_data_from("cleo", Visitor { seen }, Visitor { seen: other })
+  }
+
+  marked = Visitor { values: some([1, 6]), is_corrected: true }
+  expect row.takes_data_from("ana", result, marked)
+  for was in [result, marked] {
+    expect not row.takes_data_from("ana", was, Visitor { ..marked, is_corrected: false })
+  }
 }
 
 test "the quotas count an experiment's visitors, and all of its client's" {

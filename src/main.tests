@@ -6,7 +6,7 @@ import server/request_search
 import server/scenarios { anonymous, kill, start }
 import ./team { Team, even_split, is_refused, sign_up, usual_plan }
 
-fn with_server(scenario: fn()) { scenarios.run(main, scenario) }
+pub fn with_server(scenario: fn()) { scenarios.run(main, scenario) }
 
 test "an experiment is seen by its client and its analysts, and nobody else" with scenarios {
   with_server(() => {
@@ -231,6 +231,8 @@ test "the versions appear only under codes, and in an uneven split not at all" w
 
     report = team.analyst.get("{team.path}/report")
     expect report.contains("groups") == is_even and report.contains("counted_split") == is_even
+    expect report.contains("p_value") == is_even
+    expect report.json_at("checks.assigned_split.passed") == "true"
     if is_even {
       expect report.text_at("groups.0.code") < report.text_at("groups.1.code")
       expect report.contains(

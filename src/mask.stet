@@ -5,6 +5,7 @@ import server/store
 import ./checks { CrossoverCheck, SplitCheck }
 import ./design { Version }
 import ./plan { Number, Plan }
+import ./probability { PValue }
 import ./tally { Accounting, Tally }
 
 pub type Mask { codes: List<Text> }  // in the order of the experiment's versions
@@ -29,8 +30,10 @@ pub fn Mask.draw(versions: Size) -> Mask {
 
 pub data CodedGroup { code: Text, assigned: Int, counted: Int, means: Map<Text, Number> }
 
+pub data MaskedSplit { p_value: PValue?, passed: Bool }
+
 pub data MaskedChecks {
-  assigned_split: SplitCheck,
+  assigned_split: MaskedSplit,
   counted_split: SplitCheck?,
   crossover: CrossoverCheck,
   enough_visitors: Bool?,
@@ -40,14 +43,17 @@ pub data MaskedReport { visitors: Accounting, checks: MaskedChecks, groups: List
 pub MaskedReport is Json
 
 // In an uneven split, a group's size would name its version. So would the way that a check moves
-// when an analyst flags one visitor, so the checks that cleaning can move are withheld too.
+// when an analyst flags one visitor, so the checks that cleaning can move are withheld too. So is
+// the p-value before exclusions, whose change after a batch says how many in it saw each version.
 pub fn Mask.report(self, versions: [Version], plan: Plan, tally: Tally) -> MaskedReport {
   claim result.visitors.covers(tally.visitors)
   claim result.visitors.is_of(tally.screen.plan, tally.added)
   claim (result.groups is not none)
     == every version in versions { version.weight == versions[0].weight }
   claim if result.groups is none {
-    result.checks.counted_split is none and result.checks.enough_visitors is none
+    result.checks.assigned_split.p_value is none
+      and result.checks.counted_split is none
+      and result.checks.enough_visitors is none
   }
 
   is_even = versions.all(version => version.weight == versions[0].weight)
@@ -55,7 +61,10 @@ pub fn Mask.report(self, versions: [Version], plan: Plan, tally: Tally) -> Maske
   MaskedReport {
     visitors: tally.accounting(),
     checks: MaskedChecks {
-      assigned_split: all.assigned_split,
+      assigned_split: MaskedSplit {
+        p_value: if is_even { all.assigned_split.p_value } else { none },
+        passed: all.assigned_split.passed,
+      },
       counted_split: if is_even { all.counted_split } else { none },
       crossover: all.crossover,
       enough_visitors: if is_even { all.enough_visitors } else { none },

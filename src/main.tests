@@ -195,6 +195,82 @@ test "the report accounts for every visitor, whatever order the uploads land in"
   })
 }
 
+type Who = u8 where it < 6
+type Upload = saw(Who, is_redesign: Bool) | spent(Who, is_bulk: Bool) | flagged(Who, is_bot: Bool)
+type Uploads = List<Upload> where it.size <= 24
+type PageSize = u8 where 1 <= it <= 4
+
+// Where a visitor belongs, straight from what was sent. It's none if nothing was.
+fn place_of(visitor: Int, uploads: [Upload]) -> Text? {
+  var seen = Set<Bool>(), is_last_bulk: Bool? = none, is_flagged = false
+  for upload in uploads {
+    is_known = not seen.is_empty() or is_last_bulk is not none
+    match upload {
+      :saw(who, is_redesign) if who == visitor => seen.add(is_redesign)
+      :spent(who, is_bulk) if who == visitor => is_last_bulk = is_bulk
+      :flagged(who, is_bot) if who == visitor and is_known => is_flagged = is_bot
+      else => {}
+    }
+  }
+
+  if seen.is_empty() { return is_last_bulk.map(_ => "no_exposure") }
+  if seen.size > 1 { return "saw_several_versions" }
+  is_bulk = is_last_bulk else return "no_result"
+  if is_flagged { "bot" } else if is_bulk { "bulk_order" } else { "counted" }
+}
+
+// Each visitor with their reason, from every page of the list.
+fn listed_places(team: Team, limit: PageSize) -> List<(Text, Text)> {
+  var places = List<(Text, Text)>(), from = ""
+  loop {
+    page = json.parse(team.analyst.get("{team.path}/visitors?limit={limit}&from={from}").body)
+    for line in page.at("visitors").items() {
+      expect line.at("counted").bool() == (line.at("reason").opt_text() is none)
+      places.push((line.at("visitor").text(), line.at("reason").opt_text() else "counted"))
+    }
+
+    from = page.at("next").opt_text() else return places
+  }
+}
+
+test "the pages of the list, the report and the readout agree with what was uploaded" (
+  uploads: Uploads,
+  limit: PageSize,
+) with scenarios {
+  set_time_limit(120s)
+  with_server(() => {
+    // The same people have another experiment, with a visitor of the same id.
+    other = Team("cleo")
+    team = other.with_new_experiment()
+    expect other.seal().status() == 201 and team.seal().status() == 201
+    expect other.expose([("v0", "current"), ("v0", "redesign")]).status() == 200
+    for upload in uploads {
+      _ = match upload {
+        :saw(who, is_redesign) =>
+          team.expose([("v{who}", if is_redesign { "redesign" } else { "current" })])
+        :spent(who, is_bulk) => team.report([("v{who}", if is_bulk { 501 } else { 500 })])
+        :flagged(who, is_bot) => team.flag("v{who}", if is_bot { `"bot"` } else { "null" })
+      }
+    }
+
+    places =
+      [0, 1, 2, 3, 4, 5].filter_map(who => place_of(who, uploads).map(place => ("v{who}", place)))
+    expect listed_places(team, limit) == places
+
+    report = team.analyst.get("{team.path}/report")
+    expect report.int_at("visitors.total") == places.size
+    expect report.int_at("visitors.counted") == places.count(((_, place)) => place == "counted")
+    for at in 0..5 {
+      reason = report.text_at("visitors.excluded.{at}.reason")
+      expect report.int_at("visitors.excluded.{at}.visitors")
+        == places.count(((_, place)) => place == reason)
+    }
+
+    expect team.finish().status() == 200
+    expect team.close().json_at("findings.visitors") == report.json_at("visitors")
+  })
+}
+
 test "the report checks the split before and after exclusions, and the crossovers" with scenarios {
   with_server(() => {
     team = Team("cleo")

@@ -64,3 +64,85 @@ test "in an uneven split, no route tells an analyst who saw which version" {
   versions = `[{"name":"current","weight":2},{"name":"redesign"}]`
   two_worlds.run(with_server, worlds => clean_blind(edit worlds, versions, false))
 }
+
+type Who = u8 where it < 5
+type Shown = u8 where it < 3
+type Spent = nothing | some_money | too_much
+
+type Step =
+  | saw(Who, Shown)
+  | saw_two(Who, Shown, Who, Shown)
+  | spent(Who, Spent)
+  | flagged(Who, is_bot: Bool)
+  | finished
+  | reopened
+
+// Each other way to give three versions their codes.
+type Order = u8 where it < 5
+
+fn places_in(order: Order) -> [Int; 3] {
+  [[0, 2, 1], [1, 0, 2], [1, 2, 0], [2, 0, 1], [2, 1, 0]][order]
+}
+
+type Steps = List<Step> where it.size <= 14
+
+// `behind` has the version behind each of the three codes.
+fn Team.play(self, step: Step, behind: [Text]) -> Reply {
+  match step {
+    :saw(who, shown) => @expose([("v{who}", behind[shown])])
+    :saw_two(who, shown, other, also) =>
+      @expose([("v{who}", behind[shown]), ("v{other}", behind[also])])
+    :spent(who, spent) => @report([("v{who}", [0, 10 + Int(who), 501][Int(spent)])])
+    :flagged(who, is_bot) => @flag("v{who}", if is_bot { `"bot"` } else { "null" })
+    :finished => @finish()
+    :reopened => @reopen()
+  }
+}
+
+// The reply to a step, and all that either role can read after it, less the experiment's id.
+fn Team.transcript(self, reply: Reply) -> List<Text> {
+  var replies: List<Reply> = [reply]
+  for member in [@client, @analyst] {
+    for page in ["", "/visitors", "/report", "/readout", "/analyses"] {
+      replies.push(member.get("{@path}{page}"))
+    }
+  }
+
+  id = @path.trim_prefix("/experiments/")
+  replies.map(it => "{it.status()} {it.body.replace(id, "")}")
+}
+
+test "whatever is uploaded, neither role is told anything that depends on the key" (
+  steps: Steps,
+  order: Order,
+) {
+  set_time_limit(120s)
+  with_server(() => {
+    (people, names) = (
+      Team { client: sign_up("cleo"), analyst: sign_up("ana") },
+      ["x", "y", "z"].map(name => "{name}"),
+    )
+    versions = `[{"name":"x"},{"name":"y"},{"name":"z"}]`
+    (plain, moved) =
+      (people.with_codes(versions, [0, 1, 2]), people.with_codes(versions, places_in(order)))
+    var behind = copy names
+    for version, place in places_in(order) { behind[place] = names[version] }
+
+    // Most visitors start out counted, so that the steps have something to move.
+    start: List<Step> = [
+      :saw_two(0, 0, 1, 1),
+      :saw_two(2, 2, 3, 0),
+      :spent(0, :some_money),
+      :spent(1, :some_money),
+      :spent(2, :nothing),
+    ]
+
+    for step in start + steps {
+      expect plain.transcript(plain.play(step, names)) == moved.transcript(moved.play(step, behind))
+    }
+
+    // The keys did differ.
+    for team in [plain, moved] { _ = team.finish() }
+    expect plain.close().json_at("key") != moved.close().json_at("key")
+  })
+}

@@ -13,17 +13,45 @@ pub SplitCheck is Json
 fn split_p_value(versions: [Version], counts: [Int]) -> PValue {
   require counts.size == versions.size >= 2
 
-  (visitors, weights) = (counts.sum(), versions.sum(version => Int(version.weight)))
+  // Sorting drops the versions' order, which is masked.
+  pearson_p_value(shares(versions, counts).sorted())
+}
+
+// Each version's weight, and its number of visitors.
+fn shares(versions: [Version], counts: [Int]) -> List<(Int, Int)> {
+  List.filled_by(versions.size, at => (Int(versions[at].weight), counts[at]))
+}
+
+fn pearson_p_value(groups: [(Int, Int)]) -> PValue {
+  (weights, visitors) = (groups.sum(group => group.0), groups.sum(group => group.1))
   if visitors == 0 { return 1 }
 
-  // An exact sum doesn't depend on the versions' order, which is masked.
   var statistic = math.ExactSum()
-  for at, version in versions {
-    expected = F64(visitors * version.weight) / F64(weights)
-    statistic.add((F64(counts[at]) - expected).powi(2) / expected)
+  for (weight, count) in groups {
+    expected = F64(visitors * weight) / F64(weights)
+    statistic.add((F64(count) - expected).powi(2) / expected)
   }
 
-  p_value(chi_square_tail(statistic.value(), versions.size - 1))
+  p_value(chi_square_tail(statistic.value(), groups.size - 1))
+}
+
+// If two versions have the same weight, a check can't tell which of them had which visitors.
+pub proof fn SplitCheck.ignores_swap(
+  self,
+  other: SplitCheck,
+  versions: [Version],
+  counts: [Int],
+  alpha: Alpha,
+  i: Size,
+  j: Size,
+) {
+  require i < versions.size, j < versions.size, versions[i].weight == versions[j].weight
+  require @judges(versions, counts, alpha), other.judges(versions, counts.swapped(i, j), alpha)
+  claim self == other
+
+  prove shares(versions, counts.swapped(i, j)) == shares(versions, counts).swapped(i, j)
+  prove is_permutation(shares(versions, counts.swapped(i, j)), shares(versions, counts))
+  prove shares(versions, counts.swapped(i, j)).sorted() == shares(versions, counts).sorted()
 }
 
 // To a proof this is none if the test panics, so a claim that uses it can't panic itself.

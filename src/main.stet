@@ -22,6 +22,10 @@ import ./uploads
 claim never uses mask.Mask.key except [state.State.close]
 claim never uses findings.Findings.new except [state.State.prepare_closing, state.State.explore]
 
+// A stored visitor says which version they saw. They leave the state only for the list, whose lines
+// are proved not to show that.
+claim never uses state.State.visitors_of except [reports.list_visitors]
+
 fn add_routes(edit router: http.Router<Text>) {
   accounts.add_routes(edit router)
   experiments.add_routes(edit router)

@@ -1,12 +1,14 @@
 // The scrambled codes, and the report that shows the versions only under them. Which code stands
 // for which version is private to this module.
+part mask_proofs
+
 import json { Json }
 import server/store
 import ./checks { CrossoverCheck, SplitCheck }
 import ./design { Version }
 import ./plan { Number, Plan }
 import ./probability { PValue }
-import ./tally { Accounting, Tally }
+import ./tally { Accounting, Group, Tally }
 
 pub type Mask { codes: List<Text> }  // in the order of the experiment's versions
 pub Mask is store.Row
@@ -15,9 +17,16 @@ pub Mask is store.Row
 const code_letters = "BCDFGHJKLMNPQRSTVWXZ"
 const code_size = 6
 
+// It has a code of its own for each version.
+pub spec fn Mask.suits(self, versions: Int) -> Bool {
+  @codes.size == versions and @codes.all_distinct(code => code)
+}
+
 // Every code is drawn in the same way, so neither a code nor its place among the sorted codes says
 // anything about its version.
 pub fn Mask.draw(versions: Size) -> Mask {
+  claim result.suits(versions)
+
   var codes = List<Text>()
   while codes.size < versions {
     var code = ""
@@ -46,6 +55,8 @@ pub MaskedReport is Json
 // when an analyst flags one visitor, so the checks that cleaning can move are withheld too. So is
 // the p-value before exclusions, whose change after a batch says how many in it saw each version.
 pub fn Mask.report(self, versions: [Version], plan: Plan, tally: Tally) -> MaskedReport {
+  proved require tally.screen.plan == plan
+  claim @shows(result, versions, tally)
   claim result.visitors.covers(tally.visitors)
   claim result.visitors.is_of(tally.screen.plan, tally.added)
   claim (result.groups is not none)
@@ -74,20 +85,27 @@ pub fn Mask.report(self, versions: [Version], plan: Plan, tally: Tally) -> Maske
 }
 
 fn Mask.coded_groups(self, plan: Plan, tally: Tally) -> List<CodedGroup> {
-  var groups = List<CodedGroup>()
-  for at, group in tally.groups {
-    means = group.means(plan.measures)
-    groups.push(CodedGroup {
-      code: @codes[at],
-      assigned: group.assigned,
-      counted: group.counted,
-      means,
-    })
-  }
+  claim @lists(result, plan, tally.groups)
+
+  groups = List.filled_by(tally.groups.size, at => coded(@codes[at], plan, tally.groups[at]))
+
+  // Making the list shows that each call of `coded` returns.
+  prove identical(groups, @label(plan, tally.groups))
+  prove groups.map(group => group.code) == @codes[..groups.size]
 
   // In the versions' order, the first would be the control.
-  groups.sort_by(group => group.code[..])
-  groups
+  groups.sorted_by(group => group.code[..])
+}
+
+fn coded(code: Str, plan: Plan, group: Group) -> CodedGroup {
+  claim result.code == code
+
+  CodedGroup {
+    code,
+    assigned: group.assigned,
+    counted: group.counted,
+    means: group.means(plan.measures),
+  }
 }
 
 pub data KeyLine { code: Text, version: Text }

@@ -3,7 +3,7 @@ import json { Json }
 import server/http { Request, Response, SignedIn }
 import server/verbs { Verbs }
 import ./experiment { Experiment }
-import ./mask { MaskedReport }
+import ./mask { Mask, MaskedReport }
 import ./paging { Wanted }
 import ./plan { Plan, Value }
 import ./readout { Readout }
@@ -82,4 +82,21 @@ fn by_name(plan: Plan, values: [Value]) -> Map<Text, Value> {
   var named = Map<Text, Value>()
   for column, measure in plan.measures { named[measure.name] = values[column] }
   named
+}
+
+// Until the test is closed, a visitor's line depends neither on the key nor on their version.
+pub proof fn line_is_blind(
+  shown: Experiment,
+  mask: Mask,
+  plan: Plan,
+  screen: Screen,
+  name: Str,
+  row: Visitor,
+  other: Visitor,
+) {
+  require shown.stage is not :closed, screen.plan == plan, row.blinded() == other.blinded()
+  claim if view(shown, plan, screen, name, row) returns line
+      and view(Experiment { ..shown, mask }, plan, screen, name, other) returns other_line {
+    identical(line, other_line)
+  }
 }

@@ -1,6 +1,6 @@
 // The stored data, and the rules that it follows. The tables are private to this module, and each
 // method checks who is asking, so a route can't reach a row without that check.
-part state_setup, state_uploads, state_reports, state_closing
+part state_setup, state_uploads, state_reports, state_closing, state_masking
 
 import error
 import server/http { SignedIn }
@@ -10,7 +10,7 @@ import ./design { Version, Versions }
 import ./experiment { Experiment, Person, Role, SealedPlan, Stage }
 import ./exploration { Exploration, Question }
 import ./findings { Findings }
-import ./mask { MaskedReport }
+import ./mask { MaskedReport, even_report_is_blind, is_even_split, uneven_report_is_blind }
 import ./plan { Plan, Value }
 import ./readout { Readout }
 import ./tally { Tally }
@@ -141,8 +141,16 @@ pub State is saved_state.Stored {
       tx.keeps_rule("a readout is issued on closing, and never changes", issued_once)
     proved require kept_issued_once
 
-    // Every readout that's saved follows its experiment's sealed plan. This one is only proved.
+    // These two are only proved, since they use spec functions.
     if not tx.skips_proof {
+      // Each version of a new experiment has a code of its own, which the proofs of masking need.
+      proved require every id: Text {
+        if before.experiments.row(id) is none and experiments.row(id) is some(created) {
+          created.mask.suits(created.versions.size)
+        }
+      }
+
+      // Every readout that's saved follows its experiment's sealed plan.
       proved require every id: Text {
         if before.readouts.row(id) is none and readouts.row(id) is some(issued) {
           experiments.row(id) is some(closed)

@@ -28,6 +28,10 @@ pub fn State.masked_report(self, caller: SignedIn<Text>, id: Str) -> MaskedRepor
 
   claim if succeeds { result.visitors.covers(@visitors.count_in(:under(id))) }
 
+  claim if succeeds {
+    any tally: Tally { @is_reported_from(id, tally, result) }
+  }
+
   (row, plan) = (@find(caller.id, id), @plan_of(id).plan)
   row.mask.report(row.versions, plan, @tally(id, row, plan))
 }

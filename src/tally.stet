@@ -1,4 +1,6 @@
 // Adds up an experiment's visitors, one at a time.
+part tally_masking
+
 import json { Json }
 import ./plan { Measure, Number, Plan, Value, are_reasons_of }
 import ./sample { Sample }
@@ -60,6 +62,7 @@ pub type Tally {
     == @added.count(it => first_reason(@screen.plan, it) is none)
   claim @visitors == @added.size
   claim @crossovers == @added.count(it => it.seen is :several)
+  claim @groups.sum(group => group.assigned) == @added.count(it => it.seen is :one(_))
   claim @corrected == @added.count(it => it.is_corrected)
   claim every version, group in @groups { group.assigned == assigned_to(version, @added) }
   claim every version, group in @groups {

@@ -30,3 +30,14 @@ pub fn Visitor.record(edit self, take values: List<Value>) {
   if @values is some(earlier) and earlier != values { @is_corrected = true }
   @values = values
 }
+
+// The visitor as an analyst may know them, with no sign of which one version they saw.
+pub spec fn Visitor.blinded(self) -> Visitor {
+  if @seen is :one(_) { Visitor { ..self, seen: :one(0) } } else { self }
+}
+
+// The visitor as they'd be stored if two versions changed places.
+pub spec fn Visitor.with_swap(self, i: Size, j: Size) -> Visitor {
+  if @seen == :one(i) { return Visitor { ..self, seen: :one(j) } }
+  if @seen == :one(j) { Visitor { ..self, seen: :one(i) } } else { self }
+}

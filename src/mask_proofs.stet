@@ -1,0 +1,142 @@
+// Proves that a masked report doesn't depend on which version is which.
+part of mask
+
+// All that's in a report, and where it comes from. Each check is held to its sealed threshold.
+pub spec fn Mask.shows(self, report: MaskedReport, versions: [Version], tally: Tally) -> Bool {
+  thresholds = tally.screen.plan.thresholds
+  assigned = tally.groups.map(group => Int(group.assigned))
+  counted = tally.groups.map(group => Int(group.counted))
+  MaskedChecks { assigned_split, counted_split, crossover, enough_visitors } = report.checks
+  report.visitors.is_of(tally.screen.plan, tally.added)
+    and crossover.judges(assigned.sum(), tally.crossovers, thresholds.max_crossover)
+    and if is_even_split(versions) {
+      assigned_split.p_value is some(p_value)
+        and SplitCheck { p_value, passed: assigned_split.passed }.judges(
+          versions, assigned, thresholds.traffic_alpha,
+        )
+        and counted_split is some(split)
+        and split.judges(versions, counted, thresholds.traffic_alpha)
+        and enough_visitors == some(counted.all(visitors => visitors >= thresholds.min_visitors))
+        and report.groups is some(groups)
+        and @lists(groups, tally.screen.plan, tally.groups)
+    } else {
+      (any p_value: PValue {
+        SplitCheck { p_value, passed: assigned_split.passed }.judges(
+          versions, assigned, thresholds.traffic_alpha,
+        )
+      })
+        and assigned_split.p_value is none
+        and counted_split is none
+        and enough_visitors is none
+        and report.groups is none
+    }
+}
+
+pub spec fn is_even_split(versions: [Version]) -> Bool {
+  every version in versions { version.weight == versions[0].weight }
+}
+
+// It has each group under its code, in the order of the codes.
+spec fn Mask.lists(self, listed: [CodedGroup], plan: Plan, groups: [Group]) -> Bool {
+  groups.size <= @codes.size
+    and @label(plan, groups).map(group => group.code) == @codes[..groups.size]
+    and is_permutation(listed, @label(plan, groups))
+    and listed.sorted((a, b) => a.code < b.code)
+}
+
+spec fn Mask.label(self, plan: Plan, groups: [Group]) -> [CodedGroup] {
+  range_list(0, min(groups.size, @codes.size)).map(at => coded(@codes[at], plan, groups[at]))
+}
+
+pub spec fn Mask.is_swap_of(self, other: Mask, i: Size, j: Size) -> Bool {
+  i < other.codes.size and j < other.codes.size and @codes == other.codes.swapped(i, j)
+}
+
+// In an even split, two versions can trade their codes and their visitors, and the report is the
+// same. Any key can be reached from any other by such swaps.
+pub proof fn even_report_is_blind(
+  versions: [Version],
+  i: Size,
+  j: Size,
+  mask: Mask,
+  tally: Tally,
+  report: MaskedReport,
+  other_mask: Mask,
+  other_tally: Tally,
+  other_report: MaskedReport,
+) {
+  require is_even_split(versions), mask.suits(versions.size), tally.groups.size == versions.size
+  require other_mask.is_swap_of(mask, i, j), other_tally.is_swap_of(tally, i, j)
+  require mask.shows(report, versions, tally), other_mask.shows(other_report, versions, other_tally)
+  claim identical(report, other_report)
+
+  spec (plan, alpha) = (tally.screen.plan, tally.screen.plan.thresholds.traffic_alpha)
+  spec assigned = tally.groups.map(group => Int(group.assigned))
+  spec counted = tally.groups.map(group => Int(group.counted))
+  other_tally.groups_just_swap(tally, i, j)
+  other_tally.totals_are_blind(tally, other_report.visitors, report.visitors)
+  prove other_tally.groups.map(group => Int(group.assigned)) == assigned.swapped(i, j)
+  prove other_tally.groups.map(group => Int(group.counted)) == counted.swapped(i, j)
+  if report.checks.assigned_split.p_value is some(p)
+      and other_report.checks.assigned_split.p_value is some(other_p) {
+    SplitCheck { p_value: p, passed: report.checks.assigned_split.passed }.ignores_swap(
+      SplitCheck { p_value: other_p, passed: other_report.checks.assigned_split.passed },
+      versions,
+      assigned,
+      alpha,
+      i,
+      j,
+    )
+  }
+
+  if report.checks.counted_split is some(split)
+      and other_report.checks.counted_split is some(other_split) {
+    split.ignores_swap(other_split, versions, counted, alpha, i, j)
+  }
+
+  if report.groups is some(listed) and other_report.groups is some(other_listed) {
+    mask.lists_alike(other_mask, plan, tally.groups, i, j, listed, other_listed)
+  }
+}
+
+proof fn Mask.lists_alike(
+  self,
+  other: Mask,
+  plan: Plan,
+  groups: [Group],
+  i: Size,
+  j: Size,
+  listed: [CodedGroup],
+  other_listed: [CodedGroup],
+) {
+  require @suits(groups.size), other.is_swap_of(self, i, j)
+  require @lists(listed, plan, groups), other.lists(other_listed, plan, groups.swapped(i, j))
+  claim identical(listed, other_listed)
+
+  prove identical(other.label(plan, groups.swapped(i, j)), @label(plan, groups).swapped(i, j))
+  prove @label(plan, groups).all_distinct(group => group.code)
+  prove listed.all_distinct(group => group.code)
+  prove is_permutation(other_listed, listed)
+
+  permutation_sorted(other_listed, listed, (a, b) => a.code < b.code)
+}
+
+// In an uneven split, the visitors may have seen any versions under any codes. All that can differ
+// is whether the traffic check passes.
+pub proof fn uneven_report_is_blind(
+  versions: [Version],
+  mask: Mask,
+  tally: Tally,
+  report: MaskedReport,
+  other_mask: Mask,
+  other_tally: Tally,
+  other_report: MaskedReport,
+) {
+  require not is_even_split(versions), other_tally.looks_like(tally)
+  require mask.shows(report, versions, tally), other_mask.shows(other_report, versions, other_tally)
+  claim if report.checks.assigned_split.passed == other_report.checks.assigned_split.passed {
+    identical(report, other_report)
+  }
+
+  other_tally.totals_are_blind(tally, other_report.visitors, report.visitors)
+}

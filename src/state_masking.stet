@@ -1,0 +1,110 @@
+// Proves that the masked report of what's stored, or its refusal, doesn't depend on the key.
+// Nothing calls this code.
+part of state
+
+type Outcome = replied(MaskedReport) | refused(error.Error)
+
+fn State.report_outcome(self, caller: SignedIn<Text>, id: Str) -> Outcome {
+  :replied(@masked_report(caller, id) catch refusal { return :refused(refusal) })
+}
+
+// It's the report of the stored visitors, under the experiment's own codes and sealed plan.
+spec fn State.is_reported_from(self, id: Str, tally: Tally, report: MaskedReport) -> Bool {
+  @experiments.row(id) is some(row)
+    and @plans.row(id)?.plan == some(tally.screen.plan)
+    and tally.added == @visitors_in(id)
+    and tally.groups.size == row.versions.size
+    and row.mask.shows(report, row.versions, tally)
+}
+
+// Both have the experiment, with the same people, stage, versions and plan.
+spec fn State.has_same_setup(self, other: State, id: Str) -> Bool {
+  @experiments.row(id) is some(row)
+    and other.experiments.row(id) is some(other_row)
+    and other_row == Experiment { ..row, mask: other_row.mask }
+    and other.plans.row(id) == @plans.row(id)
+}
+
+// In an even split, let two versions trade their codes and their visitors. Whoever asks for the
+// report gets the same answer.
+pub fn swap_changes_no_report(
+  state: State,
+  swapped: State,
+  caller: SignedIn<Text>,
+  id: Str,
+  i: Size,
+  j: Size,
+) -> ProofOnly<Bool> fails nothing {
+  proved require state.has_same_setup(swapped, id)
+  proved require state.experiments.row(id) is some(row)
+    and is_even_split(row.versions)
+    and row.mask.suits(row.versions.size)
+    and swapped.experiments.row(id) is some(other_row)
+    and other_row.mask.is_swap_of(row.mask, i, j)
+  proved require swapped.visitors_in(id) == state.visitors_in(id).map(it => it.with_swap(i, j))
+  claim result
+
+  (one, other) = (state.report_outcome(caller, id), swapped.report_outcome(caller, id))
+  proof {
+    if one is :replied(report)
+        and other is :replied(other_report)
+        and state.experiments.row(id) is some(row)
+        and swapped.experiments.row(id) is some(other_row) {
+      prove every tally: Tally {
+        every other_tally: Tally {
+          if state.is_reported_from(id, tally, report)
+              and swapped.is_reported_from(id, other_tally, other_report) {
+            identical(report, other_report)
+          }
+        }
+      } by {
+        even_report_is_blind(
+          row.versions, i, j, row.mask, tally, report, other_row.mask, other_tally, other_report,
+        )
+      }
+    }
+  }
+
+  proof_only(identical(one, other))
+}
+
+// In an uneven split, let the visitors have seen any other versions, under any other codes. Whoever
+// asks for the report gets the same answer, unless the traffic check now goes the other way.
+pub fn versions_seen_change_no_report(
+  state: State,
+  changed: State,
+  caller: SignedIn<Text>,
+  id: Str,
+) -> ProofOnly<Bool> fails nothing {
+  proved require state.has_same_setup(changed, id)
+  proved require state.experiments.row(id) is some(row) and not is_even_split(row.versions)
+  proved require changed.visitors_in(id).map(it => it.blinded())
+    == state.visitors_in(id).map(it => it.blinded())
+  claim result
+
+  (one, other) = (state.report_outcome(caller, id), changed.report_outcome(caller, id))
+  if one is :replied(report) and other is :replied(other_report) {
+    if report.checks.assigned_split.passed != other_report.checks.assigned_split.passed {
+      return proof_only(true)
+    }
+
+    proof {
+      if state.experiments.row(id) is some(row) and changed.experiments.row(id) is some(other_row) {
+        prove every tally: Tally {
+          every other_tally: Tally {
+            if state.is_reported_from(id, tally, report)
+                and changed.is_reported_from(id, other_tally, other_report) {
+              identical(report, other_report)
+            }
+          }
+        } by {
+          uneven_report_is_blind(
+            row.versions, row.mask, tally, report, other_row.mask, other_tally, other_report,
+          )
+        }
+      }
+    }
+  }
+
+  proof_only(identical(one, other))
+}

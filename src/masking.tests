@@ -112,11 +112,7 @@ fn Team.transcript(self, reply: Reply) -> List<Text> {
   replies.map(it => "{it.status()} {it.body.replace(id, "")}")
 }
 
-test "whatever is uploaded, neither role is told anything that depends on the key" (
-  steps: Steps,
-  order: Order,
-) {
-  set_time_limit(120s)
+fn expect_blind(steps: [Step], order: Order) {
   with_server(() => {
     (people, names) = (
       Team { client: sign_up("cleo"), analyst: sign_up("ana") },
@@ -145,4 +141,29 @@ test "whatever is uploaded, neither role is told anything that depends on the ke
     for team in [plain, moved] { _ = team.finish() }
     expect plain.close().json_at("key") != moved.close().json_at("key")
   })
+}
+
+test "whatever is uploaded, neither role is told anything that depends on the key" (
+  steps: Steps,
+  order: Order,
+) {
+  set_time_limit(120s)
+  expect_blind(steps, order)
+}
+
+// Generated steps seldom reach every kind of visitor, so this sends each write to each kind.
+test "no receipt or refusal depends on the version that its visitor saw" {
+  set_time_limit(120s)
+  who: Who = each(0, 1, 2, 3, 4)
+  writes: List<Step> = [
+    :flagged(who, true),
+    :spent(who, :nothing),
+    :flagged(who, false),
+    :spent(who, :too_much),
+    :flagged(who, true),
+    :saw(who, 0),
+    :saw(who, 1),
+  ]
+
+  expect_blind(writes + writes + [Step.finished] + writes, each(3, 4))
 }

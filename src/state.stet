@@ -38,6 +38,11 @@ pub State is store.Tables
 
 pub const database = saved_state.Database<State>.new()
 
+spec fn State.is_on_team(self, member_id: Str, id: Str) -> Bool {
+  @experiments.row(id) is some(row)
+    and (row.client.id == member_id or any analyst in row.analysts { analyst.id == member_id })
+}
+
 // An outsider gets 404, as if the experiment didn't exist.
 fn State.find(self, member_id: Str, id: Str) -> Experiment {
   claim succeeds == (@experiments.row(id) is some(row) and row.role_of(member_id) is not none)
@@ -168,11 +173,14 @@ pub State is saved_state.Stored {
     tx.guard_rule("a readout accounts for every stored visitor", covers_all)
 
     only_added = explorations.all_changes(before.explorations, ((id, _), was, _) => {
-      was is none and before.stage_of(id) == some(:closed)
+      was is none
+        and before.experiments.get(id) is some(row)
+        and row.stage is :closed
+        and row.role_of(tx.user_id) is not none
     })
 
     kept_only_added =
-      tx.keeps_rule("an analysis is added after closing, and never changes", only_added)
+      tx.keeps_rule("the team adds an analysis after closing, and it never changes", only_added)
     proved require kept_only_added
   }
 }

@@ -208,10 +208,10 @@ fn exploration() -> Exploration {
   }
 }
 
-test "an analysis is added only after closing, and can't be withdrawn" {
-  stage = each(Stage.all)
-  is_added = is_allowed(stage, "ana", state => state.explorations.put(("e", 1), exploration()))
-  expect is_added == (stage is :closed)
+test "only the team adds an analysis, only after closing, and it can't be withdrawn" {
+  (stage, user) = (each(Stage.all), each("cleo", "ana", "otto"))
+  is_added = is_allowed(stage, user, state => state.explorations.put(("e", 1), exploration()))
+  expect is_added == (stage is :closed and user != "otto")
   expect not is_allowed(:closed, "ana", state => state.explorations.remove(("e", 0)))
 }
 

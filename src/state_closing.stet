@@ -37,6 +37,10 @@ pub fn State.prepare_closing(self, caller: SignedIn<Text>, id: Str) -> Closing {
 // Closing again returns the same readout, so a client that got no reply can retry.
 pub fn State.close(edit self, tx: Tx, take closing: Closing) -> Readout {
   claim if succeeds {
+    @experiments.row(closing.id) is some(row) and row.client.id == tx.user_id
+  }
+
+  claim if succeeds {
     @is_closed(closing.id) and @readouts.row(closing.id) == some(result)
   }
 
@@ -68,7 +72,7 @@ pub fn State.close(edit self, tx: Tx, take closing: Closing) -> Readout {
 }
 
 pub fn State.readout(self, caller: SignedIn<Text>, id: Str) -> Readout {
-  claim if succeeds { @is_closed(id) }
+  claim succeeds == (@is_on_team(caller.id, id) and @is_closed(id))
 
   require_stage(@find(caller.id, id), :closed)
   @readout_of(id)
@@ -81,6 +85,7 @@ fn State.readout_of(self, id: Str) -> Readout {
 spec fn State.is_closed(self, id: Str) -> Bool { @experiments.row(id)?.stage == some(:closed) }
 
 pub fn State.explore(self, caller: SignedIn<Text>, id: Str, question: Question) -> Findings {
+  claim if succeeds { @is_on_team(caller.id, id) }
   claim if succeeds {
     @is_closed(id) and result.visitors.covers(@visitors.count_in(:under(id)))
   }
@@ -110,6 +115,8 @@ pub fn State.explorations_of(
   cursor: Str,
   limit: Int,
 ) -> store.Page<Exploration> {
+  claim succeeds == @is_on_team(caller.id, id)
+
   _ = @find(caller.id, id)
   @explorations.all().under(id).page(cursor, limit, (_, row) => row)
 }

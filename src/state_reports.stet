@@ -8,6 +8,8 @@ pub fn State.visitors_of(
   cursor: Str,
   limit: Int,
 ) -> store.Page<(Text, Visitor)> {
+  claim succeeds == @is_on_team(caller.id, id)
+
   _ = @find(caller.id, id)
   @visitors.all().under(id).page(cursor, limit, ((_, name), row) => (name, row))
 }
@@ -22,6 +24,7 @@ spec fn State.rows_in(self, id: Str) -> [VisitorRow] {
 spec fn State.visitors_in(self, id: Str) -> [Visitor] { @rows_in(id).map(entry => entry.1) }
 
 pub fn State.masked_report(self, caller: SignedIn<Text>, id: Str) -> MaskedReport {
+  claim succeeds == (@is_on_team(caller.id, id) and @plans.row(id) is not none)
   claim if succeeds {
     @plans.row(id) is some(sealed) and result.visitors.is_of(sealed.plan, @visitors_in(id))
   }

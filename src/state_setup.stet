@@ -4,6 +4,8 @@ part of state
 const max_experiments_per_client = 1_000
 
 pub fn State.experiment(self, caller: SignedIn<Text>, id: Str) -> Experiment {
+  claim succeeds == @is_on_team(caller.id, id)
+
   @find(caller.id, id)
 }
 
@@ -58,6 +60,8 @@ pub fn State.seal(edit self, tx: Tx, id: Str, take sealed: SealedPlan) {
 }
 
 pub fn State.sealed_plan(self, caller: SignedIn<Text>, id: Str) -> SealedPlan {
+  claim if succeeds { @is_on_team(caller.id, id) }
+
   _ = @find(caller.id, id)
   @plan_of(id)
 }

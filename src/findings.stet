@@ -171,12 +171,10 @@ fn compare(versions: [Version], plan: Plan, tested: [Text], tally: Tally) -> Lis
 
   var comparisons = List<Comparison>()
   for at in 1..versions.size {
-    invariant every one in comparisons { one.is_of(versions, plan, tally.added) }
     invariant comparisons.map(it => (it.version, it.measure))
       == pairs(versions[1..at], plan.measures, tested)
 
     for column, measure in plan.measures {
-      invariant every one in comparisons { one.is_of(versions, plan, tally.added) }
       invariant comparisons.map(it => (it.version, it.measure))
         == pairs(versions[1..at], plan.measures, tested)
           + pairs_of(versions[at], plan.measures[..column], tested)

@@ -91,7 +91,6 @@ fn Mask.coded_groups(self, plan: Plan, tally: Tally) -> List<CodedGroup> {
 
   // Making the list shows that each call of `coded` returns.
   prove identical(groups, @label(plan, tally.groups))
-  prove groups.map(group => group.code) == @codes[..groups.size]
 
   // In the versions' order, the first would be the control.
   groups.sorted_by(group => group.code[..])

@@ -117,8 +117,6 @@ proof fn Mask.lists_alike(
   prove @label(plan, groups).all_distinct(group => group.code)
   prove listed.all_distinct(group => group.code)
   prove is_permutation(other_listed, listed)
-
-  permutation_sorted(other_listed, listed, (a, b) => a.code < b.code)
 }
 
 // In an uneven split, the visitors may have seen any versions under any codes. All that can differ

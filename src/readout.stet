@@ -80,7 +80,6 @@ pub fn Readout.new(
   }
 
   proof findings.compare_all(closed.versions, plan, plan.tested_names())
-  prove every challenger in closed.versions[1..] { challenger.name != contest.control }
   prove every it in findings.comparisons { it.version != contest.control }
   prove plan.tested_names().has(contest.primary)
   verdict = contest.decide(findings.checks, findings.comparisons)

@@ -19,11 +19,6 @@ pub spec fn Sample.is_one_more(self, earlier: Sample, value: Value) -> Bool {
     and @squares == earlier.squares + value.units * value.units
 }
 
-pub proof fn Sample.ignores_order(self, values: [Value], reordered: [Value]) {
-  require @is_of(values), is_permutation(values, reordered)
-  claim @is_of(reordered)
-}
-
 pub fn Sample.add(edit self, value: Value) {
   units = i128(value.units)
   @size += 1

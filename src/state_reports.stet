@@ -76,14 +76,4 @@ proof fn same_rows_in_any_order(a: [VisitorRow], b: [VisitorRow]) {
   require a.all_distinct(entry => entry.0), b.all_distinct(entry => entry.0)
   require every entry in a { b.has(entry) }, every entry in b { a.has(entry) }
   claim is_permutation(a, b)
-
-  prove every entry in a + b { a.count_of(entry) == b.count_of(entry) } by {
-    row_comes_once(a, entry)
-    row_comes_once(b, entry)
-  }
-}
-
-proof fn row_comes_once(rows: [VisitorRow], row: VisitorRow) {
-  require rows.all_distinct(entry => entry.0)
-  claim rows.count_of(row) == Int(rows.has(row))
 }

@@ -119,12 +119,6 @@ pub fn Tally.add(edit self, visitor: Visitor) {
   prove every version, group in @groups {
     every column, sample in group.samples { sample.is_of(values_in(version, column, plan, @added)) }
   } by {
-    prove if has_value_in(version, column, plan, visitor) {
-      sample.is_one_more(groups[version].samples[column], value_at(column, visitor))
-    } else {
-      sample == groups[version].samples[column]
-    }
-
     sample_follows(version, column, plan, earlier, visitor, groups[version].samples[column], sample)
   }
 }
@@ -140,10 +134,6 @@ pub fn Tally.reorder(edit self, visitors: ProofOnly<List<Visitor>>) {
     }
   } by {
     values_ignore_order(version, column, @screen.plan, @added, visitors)
-    sample.ignores_order(
-      values_in(version, column, @screen.plan, @added),
-      values_in(version, column, @screen.plan, visitors),
-    )
   }
 
   @added = visitors
@@ -171,13 +161,6 @@ proof fn sample_follows(
 proof fn values_ignore_order(version: Int, column: Int, plan: Plan, a: [Visitor], b: [Visitor]) {
   require is_permutation(a, b)
   claim is_permutation(values_in(version, column, plan, a), values_in(version, column, plan, b))
-
-  permutation_filter(a, b, it => has_value_in(version, column, plan, it))
-  permutation_map(
-    a.filter(it => has_value_in(version, column, plan, it)),
-    b.filter(it => has_value_in(version, column, plan, it)),
-    it => value_at(column, it),
-  )
 }
 
 fn Group.count(edit self, visitor: Visitor) {

@@ -24,7 +24,6 @@ pub proof fn Tally.totals_are_blind(
   prove totals.excluded.map(line => line.reason) == other_totals.excluded.map(line => line.reason)
   prove every at, line in totals.excluded { line == other_totals.excluded[at] } by {
     reason_is_blind(line.reason, @screen.plan, @added)
-    reason_is_blind(line.reason, @screen.plan, other.added)
   }
 }
 

@@ -13,6 +13,8 @@
   guess what those visitors saw. Should that be withheld too?
 - **Is the check for visitors who saw several versions part of "the traffic check"?** It's reported
   separately, and failing either one rules out a winner.
+- **Should a guardrail be able to stop the control from winning?** Today it can't. Guardrails rule
+  out only a challenger, since keeping the control changes nothing.
 - **How far does the masking go?** It covers what the service says. It can't stop an analyst who
   learns a visitor's version elsewhere, as by visiting the site, from flagging that visitor and
   seeing which code's count drops. Nor can it hide a client's uploading one version at a time, or
@@ -28,6 +30,7 @@
 6. Nothing that's done after unmasking alters the verdict, and any later analysis is labeled
    exploratory.
 7. Only a test's client and its analysts can see it or change it.
+8. Only the client says what a visitor saw, and only the analysts what they did.
 
 ## Other rules
 - Anyone may sign up, and a client may name any other member as an analyst, without their consent.
@@ -41,7 +44,8 @@
 - A visitor has at most one flag, and has to be uploaded before they're flagged.
 - An `outside` exclusion keeps a value that equals its `min` or its `max`.
 - Values are exact, with at most 6 decimal places, and within a billion of zero. Others are refused.
-  Means and gains are cut to 6 places, and p-values are rounded up to 9.
+  Means and gains are cut to 6 places, and p-values are rounded up to 9. So a difference of under a
+  millionth neither wins nor trips a guardrail, even if it's significant.
 - A comparison is significant if its adjusted p-value is at most `alpha`. Fisher's test doubles its
   one-sided tail. An amount that doesn't vary within either version gets Fisher's test too.
 - Nothing is compared unless every version has two counted visitors, so `min_visitors` is at least 2.

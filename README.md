@@ -106,18 +106,68 @@ exact test for a rate and Welch's t-test for an amount. The verdict is the first
 4. `inconclusive`.
 
 ## What's proved, and what's tested
-The proofs take the store and sign-in on trust. The rules about stored rows are also checked on
-every change.
+The proofs take the store and sign-in on trust, and say nothing of a call that panics or of how long
+one takes. Those about replies stop at the value that a route is given. That the route passes the
+real caller, and sends that value as JSON, is tested. No route skips a proof.
 
-| Rule | Proved | Only tested |
-|-|-|-|
-| The plan is locked | No route changes a sealed plan, the versions or their weights, or saves a visitor outside the collecting stage. A test changes stage only by the moves above, each by its own role | That the analysis is given the sealed plan |
-| The versions are masked | A readout is returned, and a later analysis run, only for a closed test. A visitor's line has no version before then. An uneven split's report has nothing by code | That the masked report is the same whichever version each code stands for, and that no other reply gives the key away |
-| Each visitor counts once | Whenever a report or findings are worked out, the counted and the excluded add up to the visitors stored. None is ever removed. A visitor is counted only under the one version that they saw. (That a saved readout covers them all is checked on closing) | That the reason recorded is the first that applies, and the reading of uploads |
-| Bad traffic has no winner | No readout names a winner if either split check failed | The chi-square p-value, and the counts that it's given |
-| Winners meet the plan | Just those comparisons are significant that Holm's procedure accepts. A version beats the control only with a significant gain of at least `min_gain`, and no significant loss | The gains and p-values, against mpmath. Which comparisons are made, ties, and when the control wins |
-| The verdict is final | No route changes a readout, or the visitors of a closed test. An analysis is added only after closing, and its type has no verdict and no other label | Closing during a race, a crash or a disk fault |
-| Outsiders are kept out | Only the team changes a test's visitors, and only its client its analysts | Every other refusal, including all reads |
+### The plan is locked
+- **Proved:** No route changes a sealed plan, the versions, their weights or their codes, or saves a
+  visitor outside the collecting stage. A test changes stage only by the moves above, each by its own
+  role, and never starts collecting without a plan. These are also checked on every change.
+- **Proved:** Every readout that's saved has the sealed plan's reasons, comparisons and thresholds,
+  and the verdict that its findings call for.
+- **Checked on closing:** The findings are worked out in a read before the write, which a proof can't
+  follow. So closing checks that they were made from the stored plan and versions, which the proof
+  above relies on, that the test wasn't reopened since, and that they cover every stored visitor.
+
+### The versions are masked
+- **Proved:** A readout is returned, and a later analysis run, only for a closed test. Until then, a
+  visitor's line is the same whichever one version they saw, and whatever the codes are.
+- **Proved:** In an even split, the report or its refusal is the same if any two versions trade their
+  codes and their visitors. In an uneven split, it's the same whichever version each visitor saw,
+  except for whether the traffic check passes. That's all that it shows of that check.
+- **Only tested:** Every other reply, including the list's order, pages and cursors, and the receipts
+  and refusals of writes. The server is run with the versions swapped behind the codes, and the
+  replies are compared: byte for byte on every route for an analyst, and by status and body on
+  generated uploads for both roles. That the control's code is as likely to sort last as first is
+  tested too. NOTES.md says what masking can't hide.
+
+### Each visitor counts once
+- **Proved:** A visitor's line has the first reason that applies, or says that they're counted if
+  none does. The report's number for each reason is the number of stored visitors whose line would
+  have it, and so is the number counted. The same goes for the findings that closing works out.
+- **Proved, and checked on every change:** No visitor is removed, no exposure is withdrawn, and a
+  result isn't changed without being marked. Only the client changes what a visitor saw, and only an
+  analyst their result or flag.
+- **Only tested:** Reading uploads, and that the list's pages have each visitor once.
+
+### Bad traffic has no winner
+- **Proved:** No readout names a winner if either split check failed, or the crossover check, or a
+  version has too few visitors. In the report and the readout, each check is given the stored
+  visitors' counts, and passes or fails by its own sealed threshold.
+- **Only tested:** The chi-square p-value that's worked out from those counts and the weights.
+
+### Winners meet the plan
+- **Proved:** Each challenger is compared with the control on each primary or guardrail measure, once
+  every version has two counted visitors. Each gain is the difference of the counted visitors' means.
+  Just those comparisons are significant that Holm's procedure accepts at the sealed `alpha`.
+- **Proved:** The verdict is the one in the list above, including a tie and the control's win. So a
+  challenger needs a significant gain of at least `min_gain` and no significant loss, and the control
+  needs every challenger to have lost by that much on the primary measure.
+- **Only tested:** The p-values, against mpmath, and the means and adjusted p-values that are shown.
+
+### The verdict is final
+- **Proved, and checked on every change:** No route changes a readout, or the visitors of a closed
+  test, or closes one without its readout. An analysis is added only after closing. Its type has no
+  verdict and no other label.
+- **Only tested:** Closing during a race, a crash or a disk fault, and that a later analysis uses its
+  own exclusions and `alpha`.
+
+### Outsiders are kept out
+- **Proved:** An experiment, its plan, visitors, report, readout and analyses are read only for its
+  team. Only the team changes it, and only its client its analysts.
+- **Only tested:** `GET /experiments`, which status each refusal has, and that valid writes are
+  accepted.
 
 `test/largest.py` takes the widest experiment through the built server. `slow/million.sh` does that
 with a million visitors, where a report or a close takes about 0.2 s.

@@ -40,6 +40,11 @@ test "a guardrail rules out only the version that's significantly worse on it" {
   expect outcome([shown("b", 0.1), shown("b", -1, "spent"), shown("c", 0.05)]) == "c"
 }
 
+test "a loss of under a millionth is cut to nothing, so it doesn't trip a guardrail" {
+  expect outcome([shown("b", 0.1), shown("b", 0, "spent")]) == "b"
+  expect outcome([shown("b", 0.1), shown("b", -0.000001, "spent")]) == "inconclusive"
+}
+
 test "the largest gain wins, and equal ones tie" {
   expect outcome([shown("b", 0.05), shown("c", 0.1), shown("d", 0.05)]) == "c"
   expect outcome([shown("b", 0.1), shown("c", 0.05), shown("d", 0.1)]) == "tie"

@@ -112,23 +112,24 @@ real caller, and sends that value as JSON, is tested. No route skips a proof.
 
 ### The plan is locked
 - **Proved:** No route changes a sealed plan, the versions, their weights or their codes, or saves a
-  visitor outside the collecting stage. A test changes stage only by the moves above, each by its own
-  role, and never starts collecting without a plan. These are also checked on every change.
+  visitor outside the collecting stage. A test changes stage only by the moves above, each by its
+  own role, and never starts collecting without a plan. These are also checked on every change.
 - **Proved:** Every readout that's saved has the sealed plan's reasons, comparisons and thresholds,
   and the verdict that its findings call for.
-- **Checked on closing:** The findings are worked out in a read before the write, which a proof can't
-  follow. So closing checks that they were made from the stored plan and versions, which the proof
-  above relies on, that the test wasn't reopened since, and that they cover every stored visitor.
+- **Checked on closing:** The findings are worked out in a read before the write, which a proof
+  can't follow. So closing checks that they were made from the stored plan and versions, which the
+  proof above relies on, that the test wasn't reopened since, and that they cover every stored
+  visitor.
 
 ### The versions are masked
 - **Proved:** A readout is returned, and a later analysis run, only for a closed test. Until then, a
   visitor's line is the same whichever one version they saw, and whatever the codes are.
-- **Proved:** In an even split, the report or its refusal is the same if any two versions trade their
-  codes and their visitors. In an uneven split, it's the same whichever version each visitor saw,
-  except for whether the traffic check passes. That's all that it shows of that check.
-- **Only tested:** Every other reply, including the list's order, pages and cursors, and the receipts
-  and refusals of writes. The server is run with the versions swapped behind the codes, and the
-  replies are compared: byte for byte on every route for an analyst, and by status and body on
+- **Proved:** In an even split, the report or its refusal is the same if any two versions trade
+  their codes and their visitors. In an uneven split, it's the same whichever version each visitor
+  saw, except for whether the traffic check passes. That's all that it shows of that check.
+- **Only tested:** Every other reply, including the list's order, pages and cursors, and the
+  receipts and refusals of writes. The server is run with the versions swapped behind the codes, and
+  the replies are compared: byte for byte on every route for an analyst, and by status and body on
   generated uploads for both roles. That the control's code is as likely to sort last as first is
   tested too. NOTES.md says what masking can't hide.
 
@@ -143,25 +144,25 @@ real caller, and sends that value as JSON, is tested. No route skips a proof.
 
 ### Bad traffic has no winner
 - **Proved:** No readout names a winner if either split check failed, or the crossover check, or a
-  version has too few visitors. In the report and the readout, each check is given the stored
-  visitors' counts, and passes or fails by its own sealed threshold.
+  version has too few visitors. In the report, and in the findings that closing works out, each
+  check is given the stored visitors' counts, and passes or fails by its own sealed threshold.
 - **Only tested:** The chi-square p-value that's worked out from those counts and the weights.
 
 ### Winners meet the plan
-- **Proved:** Each challenger is compared with the control on each primary or guardrail measure, once
-  every version has two counted visitors. Each gain is the difference of the counted visitors' means.
-  Just those comparisons are significant that Holm's procedure accepts at the sealed `alpha`.
+- **Proved:** Each challenger is compared with the control on each primary or guardrail measure,
+  once every version has two counted visitors. Each gain is the difference of the counted visitors'
+  means. Just those comparisons are significant that Holm's procedure accepts at the sealed `alpha`.
 - **Proved:** The verdict is the one in the list above, including a tie and the control's win. So a
-  challenger needs a significant gain of at least `min_gain` and no significant loss, and the control
-  needs every challenger to have lost by that much on the primary measure.
+  challenger needs a significant gain of at least `min_gain` and no significant loss, and the
+  control needs every challenger to have lost by that much on the primary measure.
 - **Only tested:** The p-values, against mpmath, and the means and adjusted p-values that are shown.
 
 ### The verdict is final
 - **Proved, and checked on every change:** No route changes a readout, or the visitors of a closed
   test, or closes one without its readout. An analysis is added only after closing. Its type has no
   verdict and no other label.
-- **Only tested:** Closing during a race, a crash or a disk fault, and that a later analysis uses its
-  own exclusions and `alpha`.
+- **Only tested:** Closing during a race, a crash or a disk fault, and that a later analysis uses
+  its own exclusions and `alpha`.
 
 ### Outsiders are kept out
 - **Proved:** An experiment, its plan, visitors, report, readout and analyses are read only for its

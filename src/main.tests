@@ -392,6 +392,20 @@ test "a landslide has no winner if the traffic wasn't split as planned" with sce
   })
 }
 
+test "a version doesn't win on an amount just because a small group had no buyers" with scenarios {
+  with_server(() => {
+    team = Team("cleo", `[{"name":"current","weight":1},{"name":"redesign","weight":9}]`)
+    plan = usual_plan.replace("primary", "recorded").replace("guardrail", "primary")
+    expect team.seal(plan).status() == 201
+
+    // If one visitor in a hundred buys, a hundred of them include no buyer 37% of the time.
+    team.load("current", 100, 0)
+    team.load("redesign", 900, 9)
+    expect team.finish().status() == 200
+    expect team.close().json_at("verdict") == `{"outcome":"inconclusive"}`
+  })
+}
+
 // The verdict on `Team.collect`'s data and whatever `add_data` uploads, under one more threshold.
 fn verdict_under(team: Team, threshold: Str, add_data: fn(Team)) -> Text {
   fresh = team.with_new_experiment()

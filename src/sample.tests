@@ -49,3 +49,38 @@ test "any two samples can be tested, in either order" (first: List<Value>, secon
   (one, other) = (sample_of(first), sample_of(second))
   expect one.test_against(other, :amount) == other.test_against(one, :amount)
 }
+
+// Each sample that `size` visitors are at all likely to give, with its chance, if each has the
+// value 1 at this rate and 0 otherwise.
+fn likely_samples(size: Size, rate: F64) -> List<(Sample, F64)> {
+  var samples = List<(Sample, F64)>(), ln_chance = F64(size) * (1 - rate).ln()
+  for ones in 0..=size {
+    if ln_chance > -20 {
+      sample = sample_of(List.filled_by(size, at => if at < ones { 1 } else { 0 }))
+      samples.push((sample, ln_chance.exp()))
+    }
+
+    ln_chance += (F64(size - ones) / F64(ones + 1) * rate / (1 - rate)).ln()
+  }
+
+  samples
+}
+
+// This adds up the chance of every outcome that would be called significant. A t-test is only
+// approximate where the values aren't normal, so an amount gets some slack, and needs ten visitors.
+test "versions that are alike differ significantly about as seldom as alpha, in any split" {
+  (kind, slack) = each((Kind.rate, 1.0), (Kind.amount, 1.25))
+  (small, large) = each((2, 100), (10, 90), (100, 100), (100, 200), (100, 900), (300, 2_700))
+  (rate, alpha) = (each(0.002, 0.01, 0.04, 0.1, 0.3, 0.5, 0.99), each(0.05, 0.001))
+  if kind is :amount and small < 10 { return }
+  others = likely_samples(large, rate)
+  var risk = 0.0
+  for (one, chance) in likely_samples(small, rate) {
+    for (other, other_chance) in others {
+      p = F64(one.test_against(other, kind).units) / 1e9
+      if p <= alpha { risk += chance * other_chance }
+    }
+  }
+
+  expect risk <= alpha * slack
+}

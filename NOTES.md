@@ -48,6 +48,8 @@
   millionth neither wins nor trips a guardrail, even if it's significant.
 - A comparison is significant if its adjusted p-value is at most `alpha`. Fisher's test doubles its
   one-sided tail. An amount that doesn't vary within either version gets Fisher's test too.
+- An amount's p-value is approximate. It can be too small if a version has under ten visitors. In an
+  uneven split it errs on the large side when the smaller group varies less.
 - Nothing is compared unless every version has two counted visitors, so `min_visitors` is at least 2.
 - Versions are compared only with the control. So a winner among several had the largest gain, but
   wasn't shown to beat the others.

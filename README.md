@@ -95,7 +95,8 @@ including those who bought nothing.
 
 The traffic check is a chi-square test against the planned weights, both before and after the
 exclusions. Each version is compared with the control on each tested measure, two-sided, by Fisher's
-exact test for a rate and Welch's t-test for an amount. The verdict is the first of these that applies:
+exact test for a rate. An amount gets both Welch's t-test and the pooled one, and the larger p-value
+counts. The verdict is the first of these that applies:
 
 1. `failed_traffic_check`, `too_many_crossovers` or `too_few_visitors`.
 2. `winner`: a version is significantly better on the primary measure, by at least `min_gain`, and
@@ -155,7 +156,8 @@ real caller, and sends that value as JSON, is tested. No route skips a proof.
 - **Proved:** The verdict is the one in the list above, including a tie and the control's win. So a
   challenger needs a significant gain of at least `min_gain` and no significant loss, and the
   control needs every challenger to have lost by that much on the primary measure.
-- **Only tested:** The p-values, against mpmath, and the means and adjusted p-values that are shown.
+- **Only tested:** The p-values, against mpmath and by how often alike versions differ
+  significantly, and the means and adjusted p-values that are shown.
 
 ### The verdict is final
 - **Proved, and checked on every change:** No route changes a readout, or the visitors of a closed

@@ -56,36 +56,50 @@ pub fn Sample.test_against(self, other: Sample, kind: Kind) -> PValue {
 
   p_value(match kind {
     :rate => fisher_tails(@successes(), other.successes())
-    :amount => @welch_tails(other)
+    :amount => @t_tails(other)
   })
 }
 
 fn Sample.successes(self) -> Successes { Successes { count: Int(@total / 1_000_000), of: @size } }
 
-fn Sample.welch_tails(self, other: Sample) -> F64 {
+// Each t-test can be fooled where the samples' sizes differ: Welch's by a small sample that missed
+// the rare large values, and the pooled one by a small sample that varies more. So a difference has
+// to pass both.
+fn Sample.t_tails(self, other: Sample) -> F64 {
   difference = F64(@scaled_difference(other)) / F64(@size * other.size)
   if difference == 0 { return 1 }
-  (own, others) = (@variance_of_mean(), other.variance_of_mean())
 
   // If neither sample varies, t is infinite even for two visitors each. But then there are only two
   // values, so the exact test for a rate applies.
-  if own + others == 0 {
+  if @deviations() + other.deviations() == 0 {
     return fisher_tails(
       Successes { count: @size, of: @size },
       Successes { count: 0, of: other.size },
     )
   }
 
+  max(@welch_tails(other, difference), @pooled_tails(other, difference))
+}
+
+fn Sample.welch_tails(self, other: Sample, difference: F64) -> F64 {
+  (own, others) = (@variance_of_mean(), other.variance_of_mean())
   freedom =
     (own + others).powi(2) / (own * own / F64(@size - 1) + others * others / F64(other.size - 1))
   student_tails(difference / (own + others).sqrt(), freedom)
 }
 
-// The squares are first taken around the rounded mean, in integers, so that large values with a
-// small spread don't cancel each other out in a float.
-fn Sample.variance_of_mean(self) -> F64 {
+fn Sample.pooled_tails(self, other: Sample, difference: F64) -> F64 {
+  freedom = F64(@size + other.size - 2)
+  variance = (@deviations() + other.deviations()) / freedom
+  student_tails(difference / (variance / F64(@size) + variance / F64(other.size)).sqrt(), freedom)
+}
+
+fn Sample.variance_of_mean(self) -> F64 { @deviations() / F64(@size * (@size - 1)) }
+
+// The sum of the squared deviations from the mean. They're first taken around the rounded mean, in
+// integers, so that large values with a small spread don't cancel each other out in a float.
+fn Sample.deviations(self) -> F64 {
   (rounded_mean, remainder) = (@total / @size, @total % @size)
   around_rounded = @squares - rounded_mean * (@total + remainder)
-  deviations = F64(around_rounded) - F64(remainder * remainder) / F64(@size)
-  deviations / F64(@size * (@size - 1))
+  F64(around_rounded) - F64(remainder * remainder) / F64(@size)
 }

@@ -8,12 +8,18 @@ fn sample_of(values: [Value], times: Int = 1) -> Sample {
 }
 
 // The expected p-values were worked out to 40 digits with mpmath.
-test "an amount gets Welch's test" {
+test "an amount gets Welch's test where the smaller sample varies more" {
   steady = sample_of([19.8, 20.4, 19.6, 17.8, 18.5, 18.9, 18.3, 18.9, 19.5, 22])
   varied = sample_of([28.2, 26.6, 20.1, 23.3, 25.2, 22.1, 17.7, 27.6])
   expect steady.test_against(varied, :amount) == 0.011199717
   expect varied.test_against(steady, :amount) == 0.011199717
   expect varied.mean_above(steady) == 4.48 and steady.mean_above(varied) == -4.48
+}
+
+test "an amount gets the pooled test where the smaller sample varies less" {
+  // Welch's test would give 0.016212465.
+  (steady, varied) = (sample_of([10, 11, 12]), sample_of([1, 30, 25, 18, 40, 9, 22, 35, 14, 28]))
+  expect steady.test_against(varied, :amount) == 0.144963269
 }
 
 test "a tiny spread is found, however large the values are" {

@@ -406,6 +406,27 @@ test "a version doesn't win on an amount just because a small group had no buyer
   })
 }
 
+test "a significant loss trips a guardrail, even if it's under a millionth" with scenarios {
+  with_server(() => {
+    team = Team("cleo")
+    expect team.seal().status() == 201
+    team.load("current", 40, 0)
+    team.load("redesign", 40, 0)
+
+    // Half of the redesign's visitors bought, and each of those lost a millionth.
+    buyers = List.filled_by(20, at => {
+      "\{\"visitor\":\"v114-{at}\",\"values\":\{\"bought\":1,\"spent\":-0.000001}}"
+    })
+
+    body = "\{\"results\":[{buyers.join(",")}]}"
+    expect team.analyst.post("{team.path}/results", body).status() == 200
+    expect team.finish().status() == 200
+    closed = team.close()
+    expect closed.json_at("findings.comparisons.1.significant") == "true"
+    expect closed.json_at("verdict") == `{"outcome":"inconclusive"}`
+  })
+}
+
 // The verdict on `Team.collect`'s data and whatever `add_data` uploads, under one more threshold.
 fn verdict_under(team: Team, threshold: Str, add_data: fn(Team)) -> Text {
   fresh = team.with_new_experiment()

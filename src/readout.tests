@@ -3,7 +3,7 @@ import random
 import ./design { Version }
 import ./experiment { Person }
 import ./mask { Mask }
-import ./plan { Measure, Number, Thresholds, Value }
+import ./plan { Direction, Measure, Number, Thresholds, Value }
 import ./tally { Tally }
 import ./verdict { Winner }
 import ./visitor { Visitor }
@@ -29,8 +29,12 @@ fn verdict_of(min_gain: Value, values: fn(Int, Int) -> List<Int>) -> Verdict {
     }
   }
 
-  client = Person { id: "cleo", name: "cleo" }
-  closed = Experiment { title: "Checkout", versions, mask: Mask.draw(3), client, analysts: [] }
+  verdict_on(versions, plan, tally)
+}
+
+fn verdict_on(versions: List<Version>, plan: Plan, tally: Tally) -> Verdict {
+  (client, mask) = (Person { id: "cleo", name: "cleo" }, Mask.draw(versions.size))
+  closed = Experiment { title: "Checkout", versions, mask, client, analysts: [] }
   findings = Findings(versions, plan, plan.tested_measures(), tally)
   Readout(closed, plan, findings, Moment.epoch()).verdict
 }
@@ -61,4 +65,36 @@ test "where the versions are all alike, a winner is declared less often than alp
   }
 
   expect 0 < winners <= 50
+}
+
+// In each of two versions, these many of the 100 visitors had one unit of the measure.
+type Visitors = u8 where it <= 100
+data Amount { in_control: Visitors, in_challenger: Visitors, better: Direction }
+
+fn verdict_in(unit: Value, primary: Amount, guardrail: Amount) -> Verdict {
+  plan = Plan {
+    measures: [
+      Measure { name: "spent", kind: :amount, purpose: :primary, better: primary.better },
+      Measure { name: "refunded", kind: :amount, purpose: :guardrail, better: guardrail.better },
+    ],
+  }
+
+  var tally = Tally(2, plan)
+  for version in 0..2 {
+    counts = [primary, guardrail].map(it => [it.in_control, it.in_challenger][version])
+    for at in 0..100 {
+      values: List<Value> = counts.map(count => if at < count { unit } else { 0 })
+      tally.add(Visitor { seen: :one(version), values })
+    }
+  }
+
+  verdict_on([Version { name: "a" }, Version { name: "b" }], plan, tally)
+}
+
+test "with no min_gain, the verdict is the same whatever unit the amounts are in" (
+  primary: Amount,
+  guardrail: Amount,
+) {
+  unit: Value = each(0.000001, 0.00001, 1_000_000_000)
+  expect verdict_in(unit, primary, guardrail) == verdict_in(1, primary, guardrail)
 }

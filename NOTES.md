@@ -44,8 +44,9 @@
 - A visitor has at most one flag, and has to be uploaded before they're flagged.
 - An `outside` exclusion keeps a value that equals its `min` or its `max`.
 - Values are exact, with at most 6 decimal places, and within a billion of zero. Others are refused.
-  Means and gains are cut to 6 places, and p-values are rounded up to 9. So a difference of under a
-  millionth neither wins nor trips a guardrail, even if it's significant.
+  Means and gains are cut to 6 places, and p-values are rounded up to 9. Versions whose gains agree
+  to 6 places tie. A comparison's `effect` is `better`, `worse` or `same` by the exact means, so a
+  significant difference counts however small it is. Findings from an earlier release have no `effect`.
 - A comparison is significant if its adjusted p-value is at most `alpha`. Fisher's test doubles its
   one-sided tail. An amount that doesn't vary within either version gets Fisher's test too.
 - An amount's p-value is approximate. It can be too small if a version has under ten visitors. In an

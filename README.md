@@ -152,7 +152,8 @@ real caller, and sends that value as JSON, is tested. No route skips a proof.
 ### Winners meet the plan
 - **Proved:** Each challenger is compared with the control on each primary or guardrail measure,
   once every version has two counted visitors. Each gain is the difference of the counted visitors'
-  means. Just those comparisons are significant that Holm's procedure accepts at the sealed `alpha`.
+  means, cut to 6 places, and whether it's better or worse goes by the exact means. Just those
+  comparisons are significant that Holm's procedure accepts at the sealed `alpha`.
 - **Proved:** The verdict is the one in the list above, including a tie and the control's win. So a
   challenger needs a significant gain of at least `min_gain` and no significant loss, and the
   control needs every challenger to have lost by that much on the primary measure.

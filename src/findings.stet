@@ -3,18 +3,22 @@ import json { Json }
 import ./checks { Checks }
 import ./design { Version }
 import ./holm
-import ./plan { Alpha, Direction, Measure, Number, Plan, are_reasons_of }
+import ./plan { Alpha, Direction, Measure, Number, Plan, Value, are_reasons_of }
 import ./probability { PValue, is_at_most }
-import ./sample { mean_gap }
+import ./sample { is_mean_above, mean_gap }
 import ./tally { Accounting, Tally, assigned_to, counted_in, values_in }
 import ./visitor { Visitor }
 
+pub type Effect = better | same | worse
+
 // One version against the control, on one measure. `gain` is positive if the version did better,
-// whichever direction that is for the measure.
+// whichever direction that is for the measure. It's cut to 6 places, so it may be 0 for a real
+// difference, and only `effect` says which way that goes.
 pub data Comparison {
   version: Text,
   measure: Text,
   gain: Number,
+  effect: Effect? = none,  // It's none only in findings that an earlier release saved.
   p_value: PValue,
   adjusted_p_value: PValue = 1,
   significant: Bool = false,
@@ -111,21 +115,23 @@ pub spec fn Comparison.is_of(self, versions: [Version], plan: Plan, visitors: [V
   any at in 1..versions.size {
     @version == versions[at].name and any column, measure in plan.measures {
       @measure == measure.name
-        and @gain.units == gain_of(at, column, measure.better, plan, visitors)
+        and @compares(
+          values_in(at, column, plan, visitors),
+          values_in(0, column, plan, visitors),
+          measure.better,
+        )
     }
   }
 }
 
-spec fn gain_of(
-  version: Int,
-  column: Int,
-  better: Direction,
-  plan: Plan,
-  visitors: [Visitor],
-) -> Int {
-  (own, control) =
-    (values_in(version, column, plan, visitors), values_in(0, column, plan, visitors))
-  if better is :higher { mean_gap(own, control) } else { mean_gap(control, own) }
+spec fn Comparison.compares(self, own: [Value], control: [Value], better: Direction) -> Bool {
+  (first, second) = if better is :higher { (own, control) } else { (control, own) }
+  @gain.units == mean_gap(first, second) and match @effect {
+    some(:better) => is_mean_above(first, second)
+    some(:worse) => is_mean_above(second, first)
+    some(:same) => not is_mean_above(first, second) and not is_mean_above(second, first)
+    none => false
+  }
 }
 
 // `tested` names the measures to compare. All of their comparisons are corrected as one family.
@@ -203,16 +209,24 @@ fn compare_one(
   (challenger, control) = (tally.groups[at].samples[column], tally.groups[0].samples[column])
   prove challenger.is_of(values_in(at, column, plan, tally.added))
   prove control.is_of(values_in(0, column, plan, tally.added))
-  gain = match measure.better {
-    :higher => challenger.mean_above(control)
-    :lower => control.mean_above(challenger)
+
+  // The challenger did better if the first of these has the higher mean.
+  (first, second) = match measure.better {
+    :higher => (challenger, control)
+    :lower => (control, challenger)
   }
 
-  prove gain.units == gain_of(at, column, measure.better, plan, tally.added)
   Comparison {
     version: versions[at].name,
     measure: measure.name,
-    gain,
+    gain: first.mean_above(second),
+    effect: if first.is_above(second) {
+      :better
+    } else if second.is_above(first) {
+      :worse
+    } else {
+      :same
+    },
     p_value: challenger.test_against(control, measure.kind),
   }
 }

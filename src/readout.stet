@@ -52,7 +52,7 @@ pub fn Readout.new(
       any it in result.findings.comparisons {
         it.version == challenger.name
           and it.significant
-          and it.gain < 0
+          and it.effect is some(:worse)
           and it.gain <= -plan.thresholds.min_gain
           and any measure in plan.measures {
             measure.name == it.measure and measure.purpose is :primary
@@ -66,6 +66,7 @@ pub fn Readout.new(
     any it in result.findings.comparisons {
       it.version == won.version
         and it.significant
+        and it.effect is some(:better)
         and it.gain >= plan.thresholds.min_gain
         and any measure in plan.measures {
           measure.name == it.measure and measure.purpose is :primary

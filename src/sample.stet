@@ -45,6 +45,13 @@ pub fn Sample.mean_above(self, other: Sample) -> Number {
   Number.units(Int(@scaled_difference(other) / (@size * other.size)))
 }
 
+// Whether the first mean is above the second, by however little.
+pub spec fn is_mean_above(first: [Value], second: [Value]) -> Bool {
+  first.sum(it => it.units) * second.size > second.sum(it => it.units) * first.size
+}
+
+pub fn Sample.is_above(self, other: Sample) -> Bool { @scaled_difference(other) > 0 }
+
 // The difference of the means, in millionths, times both sizes.
 fn Sample.scaled_difference(self, other: Sample) -> i128 {
   @total * other.size - other.total * @size

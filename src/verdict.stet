@@ -20,30 +20,31 @@ pub Verdict is Json { tag = :member("outcome") }
 // measure, and the smallest gain in that measure that's worth acting on.
 pub data Contest { control: Text, primary: Text, min_gain: Number }
 
-fn Contest.is_enough(self, gain: Number) -> Bool { gain > 0 and gain >= @min_gain }
+fn is_win(one: Comparison) -> Bool { one.significant and one.effect is some(:better) }
+fn is_loss(one: Comparison) -> Bool { one.significant and one.effect is some(:worse) }
 
 // A challenger qualifies by beating the control on the primary measure, unless it's significantly
 // worse on another.
 fn Contest.qualifies(self, comparisons: [Comparison], one: Comparison) -> Bool {
   one.measure == @primary
-    and one.significant
-    and @is_enough(one.gain)
-    and not comparisons.any(it => it.version == one.version and it.significant and it.gain < 0)
+    and is_win(one)
+    and one.gain >= @min_gain
+    and not comparisons.any(it => it.version == one.version and is_loss(it))
 }
 
 fn Contest.control_beats_all(self, comparisons: [Comparison]) -> Bool {
   comparisons.any(it => it.measure == @primary)
-    and comparisons.all(it => it.measure != @primary or (it.significant and @is_enough(-it.gain)))
+    and comparisons.all(it => it.measure != @primary or (is_loss(it) and -it.gain >= @min_gain))
 }
 
 // These specs say what README.md does. They share no code with `decide`, which is proved to agree.
 spec fn Contest.is_contender(self, comparisons: [Comparison], one: Comparison) -> Bool {
   one.measure == @primary
     and one.significant
-    and one.gain > 0
+    and one.effect is some(:better)
     and one.gain >= @min_gain
     and every it in comparisons {
-      if it.version == one.version and it.significant { it.gain >= 0 }
+      if it.version == one.version and it.significant { it.effect is not some(:worse) }
     }
 }
 
@@ -73,7 +74,9 @@ spec fn Contest.is_tied(self, comparisons: [Comparison]) -> Bool {
 // Guardrails have no say in this.
 spec fn Contest.is_held_by_control(self, comparisons: [Comparison]) -> Bool {
   (any it in comparisons { it.measure == @primary }) and every it in comparisons {
-    if it.measure == @primary { it.significant and it.gain < 0 and it.gain <= -@min_gain }
+    if it.measure == @primary {
+      it.significant and it.effect is some(:worse) and it.gain <= -@min_gain
+    }
   }
 }
 
@@ -117,7 +120,7 @@ pub fn Contest.decide(self, checks: Checks, comparisons: [Comparison]) -> Verdic
       it.version == won.version
         and it.measure == @primary
         and it.significant
-        and it.gain > 0
+        and it.effect is some(:better)
         and it.gain >= @min_gain
     }
   }
@@ -125,7 +128,7 @@ pub fn Contest.decide(self, checks: Checks, comparisons: [Comparison]) -> Verdic
   // Nor does one that's been shown to do harm.
   claim if result is :winner(won) and won.version != @control {
     every it in comparisons {
-      if it.version == won.version and it.significant { it.gain >= 0 }
+      if it.version == won.version and it.significant { it.effect is not some(:worse) }
     }
   }
 
@@ -141,7 +144,7 @@ pub fn Contest.decide(self, checks: Checks, comparisons: [Comparison]) -> Verdic
   // The control never wins while some challenger may be as good on the primary measure.
   claim if result is :winner(won) and every it in comparisons { it.version != won.version } {
     won.version == @control and every it in comparisons {
-      if it.measure == @primary { it.significant and it.gain < 0 }
+      if it.measure == @primary { it.significant and it.effect is some(:worse) }
     }
   }
 

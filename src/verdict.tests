@@ -1,4 +1,5 @@
 import ./checks { CrossoverCheck, SplitCheck }
+import ./findings { Effect }
 
 fn passing_checks() -> Checks {
   split = SplitCheck { p_value: 1, passed: true }
@@ -7,11 +8,17 @@ fn passing_checks() -> Checks {
 }
 
 fn shown(version: Str, gain: Number, measure: Str = "bought") -> Comparison {
-  Comparison { version, measure, gain, p_value: 0.001, adjusted_p_value: 0.004, significant: true }
+  Comparison {
+    ..unsure(version, gain, measure),
+    p_value: 0.001,
+    adjusted_p_value: 0.004,
+    significant: true,
+  }
 }
 
 fn unsure(version: Str, gain: Number, measure: Str = "bought") -> Comparison {
-  Comparison { version, measure, gain, p_value: 0.5 }
+  effect: Effect = if gain > 0 { :better } else if gain < 0 { :worse } else { :same }
+  Comparison { version, measure, gain, effect, p_value: 0.5 }
 }
 
 fn outcome(
@@ -40,7 +47,16 @@ test "a guardrail rules out only the version that's significantly worse on it" {
   expect outcome([shown("b", 0.1), shown("b", -1, "spent"), shown("c", 0.05)]) == "c"
 }
 
-test "a loss of under a millionth is cut to nothing, so it doesn't trip a guardrail" {
+test "a difference that's cut to nothing still has its direction, but meets no min_gain" {
+  (slight_win, slight_loss) = (
+    Comparison { ..shown("b", 0), effect: :better },
+    Comparison { ..shown("b", 0), effect: :worse },
+  )
+  expect outcome([slight_win], min_gain: 0) == "b"
+  expect outcome([slight_loss], min_gain: 0) == "current"
+  expect outcome([each(slight_win, slight_loss)], min_gain: 0.000001) == "inconclusive"
+  expect outcome([shown("b", 0.1), Comparison { ..slight_loss, measure: "spent" }])
+    == "inconclusive"
   expect outcome([shown("b", 0.1), shown("b", 0, "spent")]) == "b"
   expect outcome([shown("b", 0.1), shown("b", -0.000001, "spent")]) == "inconclusive"
 }

@@ -167,3 +167,16 @@ test "no receipt or refusal depends on the version that its visitor saw" {
 
   expect_blind(writes + writes + [Step.finished] + writes, each(3, 4))
 }
+
+test "in an uneven split, the traffic check doesn't tell an analyst what a visitor saw" {
+  with_server(() => {
+    people = Team { client: sign_up("cleo"), analyst: sign_up("ana") }
+    reports = ["current", "redesign"].map(version => {
+      team = people.with_new_experiment(`[{"name":"current","weight":19},{"name":"redesign"}]`)
+      expect team.seal().status() == 201 and team.expose([("v1", "{version}")]).status() == 200
+      team.analyst.get("{team.path}/report")
+    })
+
+    expect reports[0].status() == 200 and reports[0].body == reports[1].body
+  })
+}

@@ -69,7 +69,8 @@ pub fn swap_changes_no_report(
 }
 
 // In an uneven split, let the visitors have seen any other versions, under any other codes. Whoever
-// asks for the report gets the same answer, unless the traffic check now goes the other way.
+// asks for the report gets the same answer. The one exception is for the client, who said what each
+// visitor saw, and may be told that the traffic check now goes the other way.
 pub fn versions_seen_change_no_report(
   state: State,
   changed: State,
@@ -84,7 +85,8 @@ pub fn versions_seen_change_no_report(
 
   (one, other) = (state.report_outcome(caller, id), changed.report_outcome(caller, id))
   if one is :replied(report) and other is :replied(other_report) {
-    if report.checks.assigned_split.passed != other_report.checks.assigned_split.passed {
+    if state.experiments.get(id)?.client.id == some(caller.id)
+        and report.checks.assigned_split != other_report.checks.assigned_split {
       return proof_only(true)
     }
 

@@ -7,10 +7,9 @@
 - **May the client close a test that the analysts are still cleaning?** No. An analyst first says
   that the cleaning is finished, which freezes the data.
 - **What do the analysts see of an uneven split?** With 90/10, the size of a code's group would name
-  its version. So such a test shows nothing by code until it's closed. Nor does it show the traffic
-  check's p-value, whose change after a small batch would say who in it saw which version. It does
-  show whether the check passes, as an early warning. If one small batch flips that, an analyst can
-  guess what those visitors saw. Should that be withheld too?
+  its version. So such a test shows nothing by code until it's closed. Nor do they see the traffic
+  check, whose change after a small batch would say who in it saw which version. The client is told
+  whether it passes, as an early warning.
 - **Is the check for visitors who saw several versions part of "the traffic check"?** It's reported
   separately, and failing either one rules out a winner.
 - **Should a guardrail be able to stop the control from winning?** Today it can't. Guardrails rule
@@ -55,8 +54,8 @@
 - Versions are compared only with the control. So a winner among several had the largest gain, but
   wasn't shown to beat the others.
 - The masked report has no comparisons. For an uneven split it also leaves out the groups, every
-  p-value, the split after exclusions and whether there are enough visitors. It stays masked after
-  closing.
+  p-value, the split after exclusions and whether there are enough visitors, and for an analyst the
+  split before exclusions too. It stays masked after closing.
 - Closing a closed test returns the same readout.
 - An exploratory analysis may test any measure in the plan, and use only the flags in it. Holm's
   correction is applied within that one analysis.

@@ -127,7 +127,7 @@ real caller, and sends that value as JSON, is tested. No route skips a proof.
   visitor's line is the same whichever one version they saw, and whatever the codes are.
 - **Proved:** In an even split, the report or its refusal is the same if any two versions trade
   their codes and their visitors. In an uneven split, it's the same whichever version each visitor
-  saw, except for whether the traffic check passes. That's all that it shows of that check.
+  saw, except that the client, and only the client, is told whether the traffic check passes.
 - **Only tested:** Every other reply, including the list's order, pages and cursors, and the
   receipts and refusals of writes. The server is run with the versions swapped behind the codes, and
   the replies are compared: byte for byte on every route for an analyst, and by status and body on

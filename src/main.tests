@@ -308,8 +308,13 @@ test "the versions appear only under codes, and in an uneven split not at all" w
     report = team.analyst.get("{team.path}/report")
     expect report.contains("groups") == is_even and report.contains("counted_split") == is_even
     expect report.contains("p_value") == is_even
-    expect report.json_at("checks.assigned_split.passed") == "true"
+    expect report.contains("assigned_split") == is_even
+
+    for_client = team.client.get("{team.path}/report")
+    expect for_client.json_at("checks.assigned_split.passed") == "true"
+    expect for_client.contains("p_value") == is_even
     if is_even {
+      expect for_client.body == report.body
       expect report.text_at("groups.0.code") < report.text_at("groups.1.code")
       expect report.contains(
         `"assigned":8,"counted":8,"means":{"bought":0.250000,"spent":2.625000}`

@@ -42,7 +42,7 @@ pub data CodedGroup { code: Text, assigned: Int, counted: Int, means: Map<Text, 
 pub data MaskedSplit { p_value: PValue?, passed: Bool }
 
 pub data MaskedChecks {
-  assigned_split: MaskedSplit,
+  assigned_split: MaskedSplit?,
   counted_split: SplitCheck?,
   crossover: CrossoverCheck,
   enough_visitors: Bool?,
@@ -52,30 +52,40 @@ pub data MaskedReport { visitors: Accounting, checks: MaskedChecks, groups: List
 pub MaskedReport is Json
 
 // In an uneven split, a group's size would name its version. So would the way that a check moves
-// when an analyst flags one visitor, so the checks that cleaning can move are withheld too. So is
-// the p-value before exclusions, whose change after a batch says how many in it saw each version.
-pub fn Mask.report(self, versions: [Version], plan: Plan, tally: Tally) -> MaskedReport {
+// when an analyst flags one visitor, so the checks that cleaning can move are withheld too. The way
+// that the check before exclusions moves after a batch says what the visitors in it saw. So only
+// the client, who sent the batch, is told whether that one passes.
+pub fn Mask.report(
+  self,
+  versions: [Version],
+  plan: Plan,
+  tally: Tally,
+  is_for_client: Bool,
+) -> MaskedReport {
   proved require tally.screen.plan == plan
-  claim @shows(result, versions, tally)
+  claim @shows(result, versions, tally, is_for_client)
   claim result.visitors.covers(tally.visitors)
   claim result.visitors.is_of(tally.screen.plan, tally.added)
   claim (result.groups is not none)
     == every version in versions { version.weight == versions[0].weight }
   claim if result.groups is none {
-    result.checks.assigned_split.p_value is none
+    (result.checks.assigned_split is not none) == is_for_client
+      and result.checks.assigned_split?.p_value is none
       and result.checks.counted_split is none
       and result.checks.enough_visitors is none
   }
 
   is_even = versions.all(version => version.weight == versions[0].weight)
   all = checks.run(versions, plan.thresholds, tally)
+  assigned_split = MaskedSplit {
+    p_value: if is_even { all.assigned_split.p_value } else { none },
+    passed: all.assigned_split.passed,
+  }
+
   MaskedReport {
     visitors: tally.accounting(),
     checks: MaskedChecks {
-      assigned_split: MaskedSplit {
-        p_value: if is_even { all.assigned_split.p_value } else { none },
-        passed: all.assigned_split.passed,
-      },
+      assigned_split: if is_even or is_for_client { assigned_split } else { none },
       counted_split: if is_even { all.counted_split } else { none },
       crossover: all.crossover,
       enough_visitors: if is_even { all.enough_visitors } else { none },

@@ -2,7 +2,13 @@
 part of mask
 
 // All that's in a report, and where it comes from. Each check is held to its sealed threshold.
-pub spec fn Mask.shows(self, report: MaskedReport, versions: [Version], tally: Tally) -> Bool {
+pub spec fn Mask.shows(
+  self,
+  report: MaskedReport,
+  versions: [Version],
+  tally: Tally,
+  is_for_client: Bool,
+) -> Bool {
   thresholds = tally.screen.plan.thresholds
   assigned = tally.groups.map(group => Int(group.assigned))
   counted = tally.groups.map(group => Int(group.counted))
@@ -10,8 +16,9 @@ pub spec fn Mask.shows(self, report: MaskedReport, versions: [Version], tally: T
   report.visitors.is_of(tally.screen.plan, tally.added)
     and crossover.judges(assigned.sum(), tally.crossovers, thresholds.max_crossover)
     and if is_even_split(versions) {
-      assigned_split.p_value is some(p_value)
-        and SplitCheck { p_value, passed: assigned_split.passed }.judges(
+      assigned_split is some(shown)
+        and shown.p_value is some(p_value)
+        and SplitCheck { p_value, passed: shown.passed }.judges(
           versions, assigned, thresholds.traffic_alpha,
         )
         and counted_split is some(split)
@@ -20,12 +27,14 @@ pub spec fn Mask.shows(self, report: MaskedReport, versions: [Version], tally: T
         and report.groups is some(groups)
         and @lists(groups, tally.screen.plan, tally.groups)
     } else {
-      (any p_value: PValue {
-        SplitCheck { p_value, passed: assigned_split.passed }.judges(
-          versions, assigned, thresholds.traffic_alpha,
-        )
+      (match assigned_split {
+        some(shown) => is_for_client and shown.p_value is none and any p_value: PValue {
+          SplitCheck { p_value, passed: shown.passed }.judges(
+            versions, assigned, thresholds.traffic_alpha,
+          )
+        }
+        none => not is_for_client
       })
-        and assigned_split.p_value is none
         and counted_split is none
         and enough_visitors is none
         and report.groups is none
@@ -64,10 +73,12 @@ pub proof fn even_report_is_blind(
   other_mask: Mask,
   other_tally: Tally,
   other_report: MaskedReport,
+  is_for_client: Bool,
 ) {
   require is_even_split(versions), mask.suits(versions.size), tally.groups.size == versions.size
   require other_mask.is_swap_of(mask, i, j), other_tally.is_swap_of(tally, i, j)
-  require mask.shows(report, versions, tally), other_mask.shows(other_report, versions, other_tally)
+  require mask.shows(report, versions, tally, is_for_client)
+  require other_mask.shows(other_report, versions, other_tally, is_for_client)
   claim identical(report, other_report)
 
   spec (plan, alpha) = (tally.screen.plan, tally.screen.plan.thresholds.traffic_alpha)
@@ -77,10 +88,12 @@ pub proof fn even_report_is_blind(
   other_tally.totals_are_blind(tally, other_report.visitors, report.visitors)
   prove other_tally.groups.map(group => Int(group.assigned)) == assigned.swapped(i, j)
   prove other_tally.groups.map(group => Int(group.counted)) == counted.swapped(i, j)
-  if report.checks.assigned_split.p_value is some(p)
-      and other_report.checks.assigned_split.p_value is some(other_p) {
-    SplitCheck { p_value: p, passed: report.checks.assigned_split.passed }.ignores_swap(
-      SplitCheck { p_value: other_p, passed: other_report.checks.assigned_split.passed },
+  if report.checks.assigned_split is some(shown)
+      and shown.p_value is some(p)
+      and other_report.checks.assigned_split is some(other_shown)
+      and other_shown.p_value is some(other_p) {
+    SplitCheck { p_value: p, passed: shown.passed }.ignores_swap(
+      SplitCheck { p_value: other_p, passed: other_shown.passed },
       versions,
       assigned,
       alpha,
@@ -120,7 +133,7 @@ proof fn Mask.lists_alike(
 }
 
 // In an uneven split, the visitors may have seen any versions under any codes. All that can differ
-// is whether the traffic check passes.
+// is whether the traffic check passes, in the client's report.
 pub proof fn uneven_report_is_blind(
   versions: [Version],
   mask: Mask,
@@ -129,10 +142,13 @@ pub proof fn uneven_report_is_blind(
   other_mask: Mask,
   other_tally: Tally,
   other_report: MaskedReport,
+  is_for_client: Bool,
 ) {
   require not is_even_split(versions), other_tally.looks_like(tally)
-  require mask.shows(report, versions, tally), other_mask.shows(other_report, versions, other_tally)
-  claim if report.checks.assigned_split.passed == other_report.checks.assigned_split.passed {
+  require mask.shows(report, versions, tally, is_for_client)
+  require other_mask.shows(other_report, versions, other_tally, is_for_client)
+  claim if not is_for_client
+      or report.checks.assigned_split?.passed == other_report.checks.assigned_split?.passed {
     identical(report, other_report)
   }
 

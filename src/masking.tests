@@ -174,6 +174,10 @@ test "in an uneven split, the traffic check doesn't tell an analyst what a visit
     reports = ["current", "redesign"].map(version => {
       team = people.with_new_experiment(`[{"name":"current","weight":19},{"name":"redesign"}]`)
       expect team.seal().status() == 201 and team.expose([("v1", "{version}")]).status() == 200
+
+      // The client knows what v1 saw, and still gets the early warning.
+      passed = team.client.get("{team.path}/report").json_at("checks.assigned_split.passed")
+      expect passed == "{version == "current"}"
       team.analyst.get("{team.path}/report")
     })
 

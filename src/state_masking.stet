@@ -9,12 +9,18 @@ fn State.report_outcome(self, caller: SignedIn<Text>, id: Str) -> Outcome {
 }
 
 // It's the report of the stored visitors, under the experiment's own codes and sealed plan.
-spec fn State.is_reported_from(self, id: Str, tally: Tally, report: MaskedReport) -> Bool {
+spec fn State.is_reported_from(
+  self,
+  member_id: Str,
+  id: Str,
+  tally: Tally,
+  report: MaskedReport,
+) -> Bool {
   @experiments.row(id) is some(row)
     and @plans.row(id)?.plan == some(tally.screen.plan)
     and tally.added == @visitors_in(id)
     and tally.groups.size == row.versions.size
-    and row.mask.shows(report, row.versions, tally)
+    and row.mask.shows(report, row.versions, tally, row.client.id == member_id)
 }
 
 // Both have the experiment, with the same people, stage, versions and plan.
@@ -52,14 +58,23 @@ pub fn swap_changes_no_report(
         and swapped.experiments.row(id) is some(other_row) {
       prove every tally: Tally {
         every other_tally: Tally {
-          if state.is_reported_from(id, tally, report)
-              and swapped.is_reported_from(id, other_tally, other_report) {
+          if state.is_reported_from(caller.id, id, tally, report)
+              and swapped.is_reported_from(caller.id, id, other_tally, other_report) {
             identical(report, other_report)
           }
         }
       } by {
         even_report_is_blind(
-          row.versions, i, j, row.mask, tally, report, other_row.mask, other_tally, other_report,
+          row.versions,
+          i,
+          j,
+          row.mask,
+          tally,
+          report,
+          other_row.mask,
+          other_tally,
+          other_report,
+          row.client.id == caller.id,
         )
       }
     }
@@ -86,7 +101,7 @@ pub fn versions_seen_change_no_report(
   (one, other) = (state.report_outcome(caller, id), changed.report_outcome(caller, id))
   if one is :replied(report) and other is :replied(other_report) {
     if state.experiments.get(id)?.client.id == some(caller.id)
-        and report.checks.assigned_split != other_report.checks.assigned_split {
+        and report.checks.assigned_split?.passed != other_report.checks.assigned_split?.passed {
       return proof_only(true)
     }
 
@@ -94,14 +109,21 @@ pub fn versions_seen_change_no_report(
       if state.experiments.row(id) is some(row) and changed.experiments.row(id) is some(other_row) {
         prove every tally: Tally {
           every other_tally: Tally {
-            if state.is_reported_from(id, tally, report)
-                and changed.is_reported_from(id, other_tally, other_report) {
+            if state.is_reported_from(caller.id, id, tally, report)
+                and changed.is_reported_from(caller.id, id, other_tally, other_report) {
               identical(report, other_report)
             }
           }
         } by {
           uneven_report_is_blind(
-            row.versions, row.mask, tally, report, other_row.mask, other_tally, other_report,
+            row.versions,
+            row.mask,
+            tally,
+            report,
+            other_row.mask,
+            other_tally,
+            other_report,
+            row.client.id == caller.id,
           )
         }
       }

@@ -32,11 +32,16 @@ pub fn State.masked_report(self, caller: SignedIn<Text>, id: Str) -> MaskedRepor
   claim if succeeds { result.visitors.covers(@visitors.count_in(:under(id))) }
 
   claim if succeeds {
-    any tally: Tally { @is_reported_from(id, tally, result) }
+    any tally: Tally { @is_reported_from(caller.id, id, tally, result) }
   }
 
   (row, plan) = (@find(caller.id, id), @plan_of(id).plan)
-  row.mask.report(row.versions, plan, @tally(id, row, plan))
+  row.mask.report(
+    row.versions,
+    plan,
+    @tally(id, row, plan),
+    is_for_client: row.client.id == caller.id,
+  )
 }
 
 fn State.tally(self, id: Str, tallied: Experiment, plan: Plan) -> Tally {

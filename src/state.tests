@@ -221,3 +221,20 @@ test "an experiment has at most 200 analyses" {
   for _ in 1..200 { state.add_exploration(tx, "e", exploration()) }
   expect state.add_exploration(tx, "e", exploration()) fails error.Error { status: 409, .. }
 }
+
+test "a client's experiments have at most 5,000 analyses between them" {
+  var state = State {}
+  (tx, added) = (saved_state.fake_tx("ana", Moment.epoch()), exploration())
+  closed = Experiment { ..new_experiment(), stage: :closed }
+  for at in 0..=25 { state.experiments.insert("e{at}", closed) }
+  for at in 0..5_000 { state.add_exploration(tx, "e{at % 25}", added) }
+  expect state.add_exploration(tx, "e25", added) fails error.Error { status: 409, .. }
+
+  // The same analyst can still work for another client.
+  state.experiments.insert("f", Experiment {
+    ..closed,
+    client: Person { id: "carl", name: "carl" },
+  })
+
+  state.add_exploration(tx, "f", added)
+}

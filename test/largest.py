@@ -30,7 +30,7 @@ def start():
     return server
 
 
-def call(token, path, body=None, status=200):
+def call(token, path, body=None, status=200, or_status=None):
     headers = {"content-type": "application/json"}
     if token:
         headers["authorization"] = f"Bearer {token}"
@@ -44,7 +44,7 @@ def call(token, path, body=None, status=200):
     text = reply.read()
     route = path.split("?")[0].split("/")[-1]
     slowest[route] = max(slowest.get(route, 0), time.monotonic() - began)
-    assert reply.status == status, (path, reply.status, text[:300])
+    assert reply.status in (status, or_status), (path, reply.status, text[:300])
     return json.loads(text)
 
 
@@ -112,18 +112,23 @@ def read_out(client, analyst, path):
     assert call(analyst, path + "/readout") == readout
 
 
-server = start()
-try:
-    client, analyst = join("cleo"), join("ana")
-    path = set_up(client, analyst)
-    upload(client, analyst, path)
-    server.kill()
-    server.wait()
+def main():
     server = start()
-    read_out(client, analyst, path)
-    server.terminate()
-    assert server.wait(30) == 0, "the server didn't stop cleanly"
-finally:
-    server.kill()
+    try:
+        client, analyst = join("cleo"), join("ana")
+        path = set_up(client, analyst)
+        upload(client, analyst, path)
+        server.kill()
+        server.wait()
+        server = start()
+        read_out(client, analyst, path)
+        server.terminate()
+        assert server.wait(30) == 0, "the server didn't stop cleanly"
+    finally:
+        server.kill()
 
-print("slowest calls:", ", ".join(f"{route} {took:.2f} s" for route, took in slowest.items()))
+    print("slowest calls:", ", ".join(f"{route} {took:.2f} s" for route, took in slowest.items()))
+
+
+if __name__ == "__main__":
+    main()

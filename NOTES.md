@@ -60,5 +60,5 @@
 - An exploratory analysis may test any measure in the plan, and use only the flags in it. Holm's
   correction is applied within that one analysis.
 - The limits: 20 versions, 20 measures, 50 exclusions, 50 analysts, 200 analyses and 1,000,000
-  visitors for an experiment; 1,000 experiments and 5,000,000 visitors for a client; 10,000 rows and
-  24 MiB for a batch; 64 bytes for a name, 128 for a visitor's id and 200 for a title.
+  visitors for an experiment; 1,000 experiments, 3,000 analyses and 5,000,000 visitors for a client;
+  10,000 rows and 24 MiB for a batch; 64 bytes for a name, 128 for a visitor's id and 200 for a title.

@@ -82,6 +82,10 @@ fn State.plan_of(self, id: Str) -> SealedPlan {
   @plans.get(id) else fail error.conflict("The plan hasn't been sealed yet.", code: "not_sealed")
 }
 
+fn State.ids_owned_by(self, client_id: Str) -> List<Text> {
+  @experiments.all_with_key(it => it.client, client_id).keys()
+}
+
 fn State.stage_of(self, id: Str) -> Stage? { @experiments.get(id)?.stage }
 
 pub State is saved_state.Stored {

@@ -222,12 +222,12 @@ test "an experiment has at most 200 analyses" {
   expect state.add_exploration(tx, "e", exploration()) fails error.Error { status: 409, .. }
 }
 
-test "a client's experiments have at most 5,000 analyses between them" {
+test "a client's experiments have at most 3,000 analyses between them" {
   var state = State {}
   (tx, added) = (saved_state.fake_tx("ana", Moment.epoch()), exploration())
   closed = Experiment { ..new_experiment(), stage: :closed }
   for at in 0..=25 { state.experiments.insert("e{at}", closed) }
-  for at in 0..5_000 { state.add_exploration(tx, "e{at % 25}", added) }
+  for at in 0..3_000 { state.add_exploration(tx, "e{at % 25}", added) }
   expect state.add_exploration(tx, "e25", added) fails error.Error { status: 409, .. }
 
   // The same analyst can still work for another client.

@@ -98,11 +98,20 @@ pub fn State.explore(self, caller: SignedIn<Text>, id: Str, question: Question) 
 
 const max_explorations = 200
 
+// The widest takes about 150 KB of memory, and a small request can add one.
+const max_explorations_per_client = 3_000
+
 pub fn State.add_exploration(edit self, tx: Tx, id: Str, take added: Exploration) {
-  require_stage(@find(tx.user_id, id), :closed)
+  row = @find(tx.user_id, id)
+  require_stage(row, :closed)
   earlier = @explorations.count_under(id)
   if earlier >= max_explorations {
     fail error.conflict("The experiment has too many analyses.", code: "over_quota")
+  }
+
+  owned = @ids_owned_by(row.client.id)
+  if owned.sum(other => @explorations.count_under(other)) >= max_explorations_per_client {
+    fail error.conflict("The client's experiments have too many analyses.", code: "over_quota")
   }
 
   @explorations.insert((id, earlier), added)

@@ -60,8 +60,7 @@ fn State.check_quota(self, id: Str, client_id: Str, quota: VisitorQuota = Visito
     fail error.conflict("The experiment has too many visitors.", code: "over_quota")
   }
 
-  owned = @experiments.all_with_key(it => it.client, client_id).keys()
-  if owned.sum(other => @visitors.count_under(other)) > quota.per_client {
+  if @ids_owned_by(client_id).sum(other => @visitors.count_under(other)) > quota.per_client {
     fail error.conflict("The client's experiments have too many visitors.", code: "over_quota")
   }
 }

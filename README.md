@@ -124,7 +124,8 @@ real caller, and sends that value as JSON, is tested. No route skips a proof.
 
 ### The versions are masked
 - **Proved:** A readout is returned, and a later analysis run, only for a closed test. Until then, a
-  visitor's line is the same whichever one version they saw, and whatever the codes are.
+  visitor's line is the same whichever one version they saw, and whatever the codes are. After
+  that, it names the version that they saw.
 - **Proved:** In an even split, the report or its refusal is the same if any two versions trade
   their codes and their visitors. In an uneven split, it's the same whichever version each visitor
   saw, except that the client, and only the client, is told whether the traffic check passes.
@@ -164,8 +165,9 @@ real caller, and sends that value as JSON, is tested. No route skips a proof.
 - **Proved, and checked on every change:** No route changes a readout, or the visitors of a closed
   test, or closes one without its readout. An analysis is added only after closing. Its type has no
   verdict and no other label.
-- **Only tested:** Closing during a race, a crash or a disk fault, and that a later analysis uses
-  its own exclusions and `alpha`.
+- **Proved:** A later analysis is worked out from the stored visitors, with its own exclusions and
+  `alpha`, or else the sealed ones.
+- **Only tested:** Closing during a race, a crash or a disk fault.
 
 ### Outsiders are kept out
 - **Proved:** An experiment, its plan, visitors, report, readout and analyses are read only for its

@@ -13,8 +13,17 @@ pub type MeasureNames = List<Name>
 pub data Question { title: Title, measures: MeasureNames, exclusions: Exclusions?, alpha: Alpha? }
 pub Question is Json
 
-// The sealed plan with this question's exclusions and alpha.
+// `varied` is the sealed plan with this question's exclusions and alpha.
+pub spec fn Question.varies(self, sealed: Plan, varied: Plan) -> Bool {
+  varied.measures == sealed.measures
+    and varied.exclusions == (@exclusions else sealed.exclusions)
+    and varied.thresholds.alpha == (@alpha else sealed.thresholds.alpha)
+    and Thresholds { ..varied.thresholds, alpha: sealed.thresholds.alpha } == sealed.thresholds
+}
+
 pub fn Question.vary(self, sealed: Plan) -> Plan {
+  claim if succeeds { @varies(sealed, result) }
+
   for at, name in @measures {
     if not sealed.measures.any(measure => measure.name == name) {
       fail error.with_field(error.bad_request("isn't a measure in the plan"), "measures[{at}]")

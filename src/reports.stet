@@ -57,6 +57,14 @@ fn list_visitors(caller: SignedIn<Text>, request: Request, id: Str, wanted: Want
 fn view(shown: Experiment, plan: Plan, screen: Screen, name: Str, row: Visitor) -> VisitorView {
   proved require screen.plan == plan
   claim if shown.stage is not :closed { result.version is none }
+  claim if shown.stage is :closed {
+    match row.seen {
+      :one(at) => result.version == some(shown.versions[at].name)
+      else => result.version is none
+    }
+  }
+
+  claim result.visitor == name and result.flag == row.flag and result.corrected == row.is_corrected
 
   // A visitor's line has the first reason that applies, and they're counted just if there's none.
   claim result.reason == first_reason(plan, row)

@@ -90,6 +90,15 @@ pub fn State.explore(self, caller: SignedIn<Text>, id: Str, question: Question) 
     @is_closed(id) and result.visitors.covers(@visitors.count_in(:under(id)))
   }
 
+  // They're the findings of the stored visitors, under the question's own exclusions and alpha.
+  claim if succeeds {
+    @experiments.row(id) is some(row) and @plans.row(id) is some(sealed) and any varied: Plan {
+      question.varies(sealed.plan, varied)
+        and result.follow(row.versions, varied, question.measures.map(name => name))
+        and result.are_of(row.versions, varied, @visitors_in(id))
+    }
+  }
+
   row = @find(caller.id, id)
   require_stage(row, :closed)
   plan = question.vary(@plan_of(id).plan)

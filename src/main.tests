@@ -60,6 +60,20 @@ test "only the client replaces the analysts, who then lose their access" with sc
   })
 }
 
+test "repeating a write gets its first reply, until the analyst is replaced" with scenarios {
+  with_server(() => {
+    (team, _) = (Team("cleo"), sign_up("nina"))
+    keyed = Team { ..team, analyst: team.analyst.with_header("idempotency-key", "sealing") }
+    sealed = keyed.seal()
+    expect team.client.put("{team.path}/analysts", `{"analysts":["nina","cleoanalyst"]}`).status()
+      == 200
+    expect sealed.status() == 201 and keyed.seal().body == sealed.body
+
+    expect team.client.put("{team.path}/analysts", `{"analysts":["nina"]}`).status() == 200
+    expect is_refused(keyed.seal(), 409, "already_done")
+  })
+}
+
 test "an analyst seals the plan once" with scenarios {
   with_server(() => {
     team = Team("cleo")
@@ -113,6 +127,16 @@ test "a visitor has one row, and a different result corrects it" with scenarios 
     expect listed.json_at("visitors.0.corrected") == "false"
     expect listed.json_at("visitors.1.corrected") == "true"
     expect listed.json_at("visitors.1.values") == `{"bought":1.000000,"spent":7.000000}`
+  })
+}
+
+test "a result's values go by their names, in whatever order they're sent" with scenarios {
+  with_server(() => {
+    team = Team("cleo")
+    expect team.seal().status() == 201
+    body = `{"results":[{"visitor":"v1","values":{"spent":7,"bought":1}}]}`
+    expect team.analyst.post("{team.path}/results", body).status() == 200
+    expect team.visitors().json_at("visitors.0.values") == `{"bought":1.000000,"spent":7.000000}`
   })
 }
 

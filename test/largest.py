@@ -90,6 +90,8 @@ def upload(client, analyst, path):
     if VISITORS == 1_000_000:
         extra = [{"visitor": "one too many", "version": VERSIONS[0]}]
         assert call(client, path + "/exposures", {"exposures": extra}, 409)["error"] == "over_quota"
+        extra = [{"visitor": "one too many", "values": values(0)}]
+        assert call(analyst, path + "/results", {"results": extra}, 409)["error"] == "over_quota"
 
 
 def read_out(client, analyst, path):

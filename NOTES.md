@@ -1,6 +1,18 @@
 # Notes
 
 ## Open questions about the spec
+- **Should the analysts see each code's means while they can still change the data?** Today they do,
+  in an even split. They can flag, correct or stop until one code is significantly ahead. They can't
+  tell which version that is, but of two identical ones, theirs then wins about half the time. The
+  readout's counts of exclusions and corrections are the only sign. Hiding the means would make that
+  harder, and would leave them less to clean by.
+- **Should the client have to accept the plan?** Today they can only read it. An analyst may seal an
+  `alpha` of 0.99, or a `max_crossover` of 1, which can't fail.
+- **Who may sign up, and who may be named as an analyst?** Today anyone, without their consent. So
+  quotas hold for an account and not a person, and a few accounts can fill the server's memory. A
+  stranger can also add experiments to a member's list.
+- **Should a client be able to delete an experiment?** Today nothing is deleted, so their quotas are
+  for life, and their analysts' uploads and analyses use them up too.
 - **Who tells the service which version a visitor saw?** The spec has analysts upload the results,
   but an analyst whose file names the versions is never blind. So the client uploads who saw what,
   the analysts upload what each visitor did, and the service joins the two by the visitor's id.
@@ -32,8 +44,8 @@
 8. Only the client says what a visitor saw, and only the analysts what they did.
 
 ## Other rules
-- Anyone may sign up, and a client may name any other member as an analyst, without their consent.
-  An analyst who is replaced loses access at once.
+- An analyst who is replaced loses access at once. If they then repeat an earlier write's
+  `idempotency-key`, in any experiment, they get 409 `already_done` in place of the first reply.
 - Nothing is deleted: no account, experiment, visitor or analysis. An exposure can't be withdrawn,
   so a mistake in one, or in a sealed plan, takes a new experiment.
 - A batch is saved whole or not at all, and sending it again changes nothing. A batch of results or
@@ -44,8 +56,9 @@
 - An `outside` exclusion keeps a value that equals its `min` or its `max`.
 - Values are exact, with at most 6 decimal places, and within a billion of zero. Others are refused.
   Means and gains are cut to 6 places, and p-values are rounded up to 9. Versions whose gains agree
-  to 6 places tie. A comparison's `effect` is `better`, `worse` or `same` by the exact means, so a
-  significant difference counts however small it is. Findings from an earlier release have no `effect`.
+  to 6 places tie.
+- A comparison's `effect` is `better`, `worse` or `same` by the exact means, so a significant loss
+  trips a guardrail however small it is. Findings that an earlier release saved have no `effect`.
 - A comparison is significant if its adjusted p-value is at most `alpha`. Fisher's test doubles its
   one-sided tail. An amount that doesn't vary within either version gets Fisher's test too.
 - An amount's p-value is approximate. It can be too small if a version has under ten visitors. In an
@@ -61,4 +74,5 @@
   correction is applied within that one analysis.
 - The limits: 20 versions, 20 measures, 50 exclusions, 50 analysts, 200 analyses and 1,000,000
   visitors for an experiment; 1,000 experiments, 3,000 analyses and 5,000,000 visitors for a client;
-  10,000 rows and 24 MiB for a batch; 64 bytes for a name, 128 for a visitor's id and 200 for a title.
+  10,000 rows and 24 MiB for a batch; 64 bytes for a name, 128 for a visitor's id and 200 for a
+  title.

@@ -77,6 +77,8 @@ pub fn Team.close(self) -> Reply { @client.post("{@path}/close", "") }
 pub fn Team.readout(self) -> Reply { @analyst.get("{@path}/readout") }
 pub fn Team.explore(self, question: Str) -> Reply { @analyst.post("{@path}/analyses", question) }
 pub fn Team.visitors(self) -> Reply { @analyst.get("{@path}/visitors") }
+pub fn Team.analysts_report(self) -> Reply { @analyst.get("{@path}/report") }
+pub fn Team.clients_report(self) -> Reply { @client.get("{@path}/report") }
 
 // Seals a plan, and uploads a test that the redesign wins under the usual one.
 pub fn Team.collect(self, plan: Str = usual_plan) {

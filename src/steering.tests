@@ -1,0 +1,92 @@
+// These play an analyst who wants a winner out of two pages that both convert at exactly 10%.
+import json
+import server/scenarios { Reply }
+import ./main { with_server }
+import ./team { Team, even_split }
+
+with scenarios
+
+const bot_plan = """
+  \{"measures":[\{"name":"bought","kind":"rate","purpose":"primary"}],
+  "exclusions":[\{"type":"flag","reason":"bot"}]}
+  """
+
+// A new experiment with the visitors v0 to v1999, of whom the first 200 bought.
+fn Team.with_alike_pages(self, versions: Str, saw_current: fn(Int) -> Bool) -> Team {
+  team = @with_new_experiment(versions)
+  expect team.seal(bot_plan).status() == 201
+  exposures: List<(Text, Text)> =
+    List.filled_by(2_000, at => ("v{at}", if saw_current(at) { "current" } else { "redesign" }))
+  expect team.expose(exposures).status() == 200
+
+  results = List.filled_by(2_000, at => {
+    "\{\"visitor\":\"v{at}\",\"values\":\{\"bought\":{Int(at < 200)}}}"
+  })
+
+  body = "\{\"results\":[{results.join(",")}]}"
+  expect team.analyst.post("{team.path}/results", body).status() == 200
+  team
+}
+
+// An analyst's whole report of such an experiment, where it shows nothing by code.
+fn totals_with(bots: Int) -> Text {
+  excluded = [("no_exposure", 0), ("saw_several_versions", 0), ("no_result", 0), ("bot", bots)].map(
+    ((reason, visitors)) => json.object().put("reason", reason).put("visitors", visitors).finish()
+  )
+
+  "\{\"visitors\":\{\"total\":2000,\"counted\":{2_000 - bots},\"excluded\":[{excluded.join(",")}],"
+    + `"corrected":0},"checks":{"crossover":{"saw_several":0,"exposed":2000,"passed":true}}}`
+}
+
+test "flagging a visitor doesn't tell an analyst their code" {
+  set_time_limit(120s)
+  (run_length, is_split) = each((1, true), (1_000, true), (2_000, false))
+  with_server(() => {
+    team = Team("cleo").with_alike_pages(even_split, at => at / run_length % 2 == 0)
+    expect team.analysts_report().body == totals_with(bots: 0)
+    expect team.flag("v0").status() == 200
+    expect team.analysts_report().body == totals_with(bots: 1)
+    expect team.clients_report().json_at("checks.assigned_split.passed") == "{is_split}"
+  })
+}
+
+test "an analyst sees the codes only while the data is frozen, and the client always does" {
+  set_time_limit(120s)
+  with_server(() => {
+    team = Team("cleo").with_alike_pages(even_split, at => at % 2 == 0)
+    expect team.flag("v0").status() == 200
+    by_code = team.clients_report()
+    expect by_code.int_at("groups.size") == 2
+    expect by_code.contains(`"assigned":1000,"counted":999,"means":{"bought":0.099099}`)
+    expect by_code.contains(`"assigned":1000,"counted":1000,"means":{"bought":0.100000}`)
+    expect by_code.json_at("checks.counted_split.p_value") == "0.982155785"
+
+    for _ in 0..2 {
+      expect team.finish().status() == 200
+      expect team.analysts_report().body == by_code.body
+      expect team.clients_report().body == by_code.body
+
+      expect team.reopen().status() == 200
+      expect team.analysts_report().body == totals_with(bots: 1)
+      expect team.clients_report().body == by_code.body
+    }
+
+    expect team.finish().status() == 200
+    expect team.close().json_at("verdict") == `{"outcome":"inconclusive"}`
+    expect team.analysts_report().body == by_code.body
+    expect team.clients_report().body == by_code.body
+  })
+}
+
+test "in an uneven split, an analyst's report has no codes at any stage" {
+  set_time_limit(120s)
+  with_server(() => {
+    versions = `[{"name":"current","weight":9},{"name":"redesign","weight":1}]`
+    team = Team("cleo").with_alike_pages(versions, at => at % 10 != 0)
+    expect team.analysts_report().body == totals_with(bots: 0)
+    expect team.finish().status() == 200
+    expect team.analysts_report().body == totals_with(bots: 0)
+    expect team.close().status() == 200
+    expect team.analysts_report().body == totals_with(bots: 0)
+  })
+}

@@ -1,6 +1,7 @@
-// These play one experiment twice, with other versions behind the codes, and compare every byte
-// that's sent. So they also catch a leak through an order, a cursor, a count or a refusal.
-import server/scenarios { Reply }
+// These play one experiment twice, with other versions behind the codes or other visitors in the
+// versions, and compare every byte that's sent. So they also catch a leak through an order, a
+// cursor, a count or a refusal.
+import server/scenarios { Reply, TestClient }
 import server/two_worlds
 import ./main { with_server }
 import ./team { Team, even_split, sign_up }
@@ -65,6 +66,28 @@ test "in an uneven split, no route tells an analyst who saw which version" {
   two_worlds.run(with_server, worlds => clean_blind(edit worlds, versions, false))
 }
 
+// The codes stay where they are here. A visitor moves to the other one, and changes both totals.
+test "while collecting, no route tells an analyst which code a visitor is under" {
+  set_time_limit(5m)
+  is_reopened = each(false, true)
+  two_worlds.run(with_server, worlds => {
+    team = Team("cleo")
+    expect team.seal().status() == 201
+    _ = worlds.secretly_either(
+      owner: team.client,
+      outsiders: [team.analyst],
+      () => team.expose([("a", "current"), ("b", "redesign"), ("moved", "current")]),
+      () => team.expose([("a", "current"), ("b", "redesign"), ("moved", "redesign")]),
+    )
+
+    expect team.report([("a", 0), ("b", 7), ("moved", 30)]).status() == 200
+    expect team.flag("a").status() == 200
+    if is_reopened {
+      expect team.finish().status() == 200 and team.reopen().status() == 200
+    }
+  })
+}
+
 type Who = u8 where it < 5
 type Shown = u8 where it < 3
 type Spent = nothing | some_money | too_much
@@ -99,10 +122,19 @@ fn Team.play(self, step: Step, behind: [Text]) -> Reply {
   }
 }
 
-// The reply to a step, and all that either role can read after it, less the experiment's id.
-fn Team.transcript(self, reply: Reply) -> List<Text> {
+// Most visitors start out counted, so that the steps have something to move.
+const first_steps: List<Step> = [
+  :saw_two(0, 0, 1, 1),
+  :saw_two(2, 2, 3, 0),
+  :spent(0, :some_money),
+  :spent(1, :some_money),
+  :spent(2, :nothing),
+]
+
+// The reply to a step, and all that these members can read after it, less the experiment's id.
+fn Team.transcript(self, reply: Reply, readers: [TestClient]) -> List<Text> {
   var replies: List<Reply> = [reply]
-  for member in [@client, @analyst] {
+  for member in readers {
     for page in ["", "/visitors", "/report", "/readout", "/analyses"] {
       replies.push(member.get("{@path}{page}"))
     }
@@ -124,17 +156,10 @@ fn expect_blind(steps: [Step], order: Order) {
     var behind = copy names
     for version, place in places_in(order) { behind[place] = names[version] }
 
-    // Most visitors start out counted, so that the steps have something to move.
-    start: List<Step> = [
-      :saw_two(0, 0, 1, 1),
-      :saw_two(2, 2, 3, 0),
-      :spent(0, :some_money),
-      :spent(1, :some_money),
-      :spent(2, :nothing),
-    ]
-
-    for step in start + steps {
-      expect plain.transcript(plain.play(step, names)) == moved.transcript(moved.play(step, behind))
+    both = [people.client, people.analyst]
+    for step in first_steps + steps {
+      expect plain.transcript(plain.play(step, names), both)
+        == moved.transcript(moved.play(step, behind), both)
     }
 
     // The keys did differ.
@@ -166,6 +191,40 @@ test "no receipt or refusal depends on the version that its visitor saw" {
   ]
 
   expect_blind(writes + writes + [Step.finished] + writes, each(3, 4))
+}
+
+// The same step, where each visitor is shown the version that's their own `shifts` further on.
+fn Step.shifted(self, shifts: [Shown; 5]) -> Step {
+  match self {
+    :saw(who, shown) => :saw(who, (shown + shifts[who]) % 3)
+    :saw_two(who, shown, other, also) =>
+      :saw_two(who, (shown + shifts[who]) % 3, other, (also + shifts[other]) % 3)
+    else => self
+  }
+}
+
+test "while an analyst can change the data, nothing they're told depends on who saw what" (
+  steps: Steps,
+  shifts: [Shown; 5],
+  is_uneven: Bool,
+) {
+  set_time_limit(120s)
+  with_server(() => {
+    names: List<Text> = ["x", "y", "z"]
+    versions = `[{"name":"x"},{"name":"y"},{"name":"z","weight":` + "{1 + Int(is_uneven)}}]"
+    people = Team { client: sign_up("cleo"), analyst: sign_up("ana") }
+    (plain, moved) =
+      (people.with_codes(versions, [0, 1, 2]), people.with_codes(versions, [0, 1, 2]))
+
+    var is_frozen = false
+    for step in first_steps + steps {
+      (reply, other_reply) = (plain.play(step, names), moved.play(step.shifted(shifts), names))
+      if step is :finished | :reopened { is_frozen = step is :finished }
+      if is_frozen { continue }
+      expect plain.transcript(reply, [people.analyst])
+        == moved.transcript(other_reply, [people.analyst])
+    }
+  })
 }
 
 test "in an uneven split, the traffic check doesn't tell an analyst what a visitor saw" {

@@ -1,5 +1,5 @@
-// Proves that the masked report of what's stored, or its refusal, doesn't depend on the key.
-// Nothing calls this code.
+// Proves that the masked report of what's stored, or its refusal, doesn't depend on the key, and
+// when it doesn't depend on who saw what. Nothing calls this code.
 part of state
 
 type Outcome = replied(MaskedReport) | refused(error.Error)
@@ -83,9 +83,10 @@ pub fn swap_changes_no_report(
   proof_only(identical(one, other))
 }
 
-// In an uneven split, let the visitors have seen any other versions, under any other codes. Whoever
-// asks for the report gets the same answer. The one exception is for the client, who said what each
-// visitor saw, and may be told that the traffic check now goes the other way.
+// Let the visitors have seen any other versions, under any other codes. An analyst who can still
+// change the data gets the same answer, in any split. In an uneven one, so does everyone at every
+// stage. The one exception is for the client, who said what each visitor saw, and may be told that
+// the traffic check now goes the other way.
 pub fn versions_seen_change_no_report(
   state: State,
   changed: State,
@@ -93,7 +94,9 @@ pub fn versions_seen_change_no_report(
   id: Str,
 ) -> ProofOnly<Bool> fails nothing {
   proved require state.has_same_setup(changed, id)
-  proved require state.experiments.row(id) is some(row) and not is_even_split(row.versions)
+  proved require state.experiments.row(id) is some(row)
+    and ((row.stage is :collecting and row.client.id != caller.id)
+      or not is_even_split(row.versions))
   proved require changed.visitors_in(id).map(it => it.blinded())
     == state.visitors_in(id).map(it => it.blinded())
   claim result

@@ -1,11 +1,6 @@
 # Notes
 
 ## Open questions about the spec
-- **Should the analysts see each code's means while they can still change the data?** Today they do,
-  in an even split. They can flag, correct or stop until one code is significantly ahead. They can't
-  tell which version that is, but of two identical ones, theirs then wins about half the time. The
-  readout's counts of exclusions and corrections are the only sign. Hiding the means would make that
-  harder, and would leave them less to clean by.
 - **Should the client have to accept the plan?** Today they can only read it. An analyst may seal an
   `alpha` of 0.99, or a `max_crossover` of 1, which can't fail.
 - **Who may sign up, and who may be named as an analyst?** Today anyone, without their consent. So
@@ -27,9 +22,9 @@
 - **Should a guardrail be able to stop the control from winning?** Today it can't. Guardrails rule
   out only a challenger, since keeping the control changes nothing.
 - **How far does the masking go?** It covers what the service says. It can't stop an analyst who
-  learns a visitor's version elsewhere, as by visiting the site, from flagging that visitor and
-  seeing which code's count drops. Nor can it hide a client's uploading one version at a time, or
-  tell that two accounts are one person. The client has the exposures, so they can work the key out.
+  learns a visitor's version elsewhere, as by visiting the site, from flagging that visitor. Nor can
+  it hide a client's uploading one version at a time, or tell that two accounts are one person. The
+  client has the exposures, so they can work the key out.
 
 ## Rules that must always hold
 1. Our plan is sealed before any data comes in, and nobody can change it afterward.
@@ -42,6 +37,8 @@
    exploratory.
 7. Only a test's client and its analysts can see it or change it.
 8. Only the client says what a visitor saw, and only the analysts what they did.
+9. While the analysts can change the data, nothing that the service tells them depends on which one
+   version any visitor saw.
 
 ## Other rules
 - An analyst who is replaced loses access at once. If they then repeat an earlier write's
@@ -66,9 +63,7 @@
 - Nothing is compared unless every version has two counted visitors, so `min_visitors` is at least 2.
 - Versions are compared only with the control. So a winner among several had the largest gain, but
   wasn't shown to beat the others.
-- The masked report has no comparisons. For an uneven split it also leaves out the groups, every
-  p-value, the split after exclusions and whether there are enough visitors, and for an analyst the
-  split before exclusions too. It stays masked after closing.
+- The masked report has no comparisons, and stays masked after closing.
 - Closing a closed test returns the same readout.
 - An exploratory analysis may test any measure in the plan, and use only the flags in it. Holm's
   correction is applied within that one analysis.

@@ -1,8 +1,9 @@
 # Blinded Experiment Readout
 
 An HTTP service that keeps a marketing experiment honest. Analysts seal their plan before any data
-comes in, and clean the data while the versions appear only under scrambled codes. When the client
-closes the test, the service unmasks it, runs the plan with Holm's correction and issues a verdict.
+comes in, and clean the data without being told who saw which version. Once it's frozen, they see
+the versions only under scrambled codes. When the client closes the test, the service unmasks it,
+runs the plan with Holm's correction and issues a verdict.
 
     stet build    # writes tmp/main
     tmp/main      # serves http://127.0.0.1:8080, and keeps its data in data/
@@ -38,10 +39,10 @@ post $analyst $test/results "$(jq -nc '{results: [range(1000) |
   (if . % 20 | IN(0, 1, 3) then 1 else 0 end) as $bought |
   {visitor: "v\(.)", values: {bought: $bought, spent: (30 * $bought)}}]}')"
 
-# The analyst cleans the data, seeing only codes, and then the client closes the test.
+# The analyst cleans the data and freezes it, which shows the codes. The client closes the test.
 post $analyst $test/flags '{"flags": [{"visitor": "v7", "reason": "bot"}]}'
-get $analyst $test/report | jq .groups
 post $analyst $test/finish
+get $analyst $test/report | jq .groups
 post $client $test/close | jq -c .verdict    # {"outcome":"winner","version":"redesign"}
 
 post $analyst $test/analyses '{"title": "With everyone", "measures": ["spent"], "exclusions": []}' |
@@ -64,7 +65,7 @@ experiments. The rest are under `/experiments/:id`, whose stage goes from `plann
 | `POST /results` | analyst | collecting | Records each visitor's value of every measure, or corrects them |
 | `POST /flags` | analyst | collecting | Flags visitors with a sealed reason. A `null` reason lifts a flag |
 | `GET /visitors` | either | from collecting | Lists each visitor as counted or with their reason, and once closed their version |
-| `GET /report` | either | from collecting | Shows the counts, the checks and each code's means |
+| `GET /report` | either | from collecting | Shows the counts, and the checks and each code's means as below |
 | `POST /finish` | analyst | collecting | Ends the cleaning, and freezes the data |
 | `POST /reopen` | client | cleaned | Goes back to collecting |
 | `POST /close` | client | cleaned | Unmasks the versions, and issues the readout |
@@ -75,6 +76,24 @@ experiments. The rest are under `/experiments/:id`, whose stage goes from `plann
 A list takes `?limit=`, and `?from=` with the last page's `next`. An outsider gets 404, the wrong
 role 403, and the wrong stage 409, each with `{"error", "message"}`. A write may carry an
 `idempotency-key` header.
+
+## The report
+Every report has `visitors`, which counts them by reason, and the `crossover` check. The rest
+depends on who asks, and when.
+
+| Who | In an even split | In an uneven split |
+|-|-|-|
+| An analyst, while it's `collecting` | Nothing more | Nothing more |
+| An analyst, once it's `cleaned` or `closed` | Every check, and each code's counts and means in `groups` | Nothing more |
+| The client | Every check, and `groups` | Whether `assigned_split` passed |
+
+So the analysts see the codes only while the data is frozen. If that last look shows that something
+is broken, they can ask the client to reopen the test, which hides the codes again.
+
+**The limit that's left:** before a reopening, the analysts may have seen each code's totals. They
+can clean with those in mind, and compare them with the totals after they next finish. So reopen
+only for a good reason. The experiment's `times_reopened` counts how often that was done. And the
+client shouldn't pass on their own report, which in an even split has the codes at every stage.
 
 ## The plan
 A measure's `kind` is `rate` (0 or 1) or `amount`, and `better` is `higher`, the default, or `lower`.
@@ -126,14 +145,18 @@ real caller, and sends that value as JSON, is tested. No route skips a proof.
 - **Proved:** A readout is returned, and a later analysis run, only for a closed test. Until then, a
   visitor's line is the same whichever one version they saw, and whatever the codes are. After
   that, it names the version that they saw.
+- **Proved:** While a test is collecting, an analyst's report or its refusal is the same whichever
+  one version each visitor saw, in any split. In an even split, an analyst's report has the groups
+  just while the data is frozen, and the client's always has them.
 - **Proved:** In an even split, the report or its refusal is the same if any two versions trade
   their codes and their visitors. In an uneven split, it's the same whichever version each visitor
   saw, except that the client, and only the client, is told whether the traffic check passes.
 - **Only tested:** Every other reply, including the list's order, pages and cursors, and the
   receipts and refusals of writes. The server is run with the versions swapped behind the codes, and
   the replies are compared: byte for byte on every route for an analyst, and by status and body on
-  generated uploads for both roles. That the control's code is as likely to sort last as first is
-  tested too. NOTES.md says what masking can't hide.
+  generated uploads for both roles. An analyst's replies while collecting are compared in both ways
+  with single visitors moved between versions, too. That the control's code is as likely to sort
+  last as first is also tested. NOTES.md says what masking can't hide.
 
 ### Each visitor counts once
 - **Proved:** A visitor's line has the first reason that applies, or says that they're counted if

@@ -1,7 +1,7 @@
 // One experiment: what it tests, who takes part, and how far it has got.
 import json { Json }
 import ./design { Title, Versions }
-import ./mask { Mask }
+import ./mask { Mask, Reader }
 import ./plan { Plan }
 import ./visitor { Visitor }
 
@@ -37,6 +37,15 @@ pub table mover(from: Stage, to: Stage) -> Role? {
 pub fn Experiment.role_of(self, member_id: Str) -> Role? {
   if @client.id == member_id { return :client }
   if @analysts.any(analyst => analyst.id == member_id) { :analyst } else { none }
+}
+
+// Which report a member of the team gets.
+pub fn Experiment.reader(self, member_id: Str) -> Reader {
+  if @client.id == member_id { return :client }
+  match @stage {
+    :planning | :collecting => :cleaning_analyst
+    :cleaned | :closed => :finished_analyst
+  }
 }
 
 // This and the next two judge every change that's saved, whichever route made it.

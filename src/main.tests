@@ -303,6 +303,7 @@ test "the report checks the split before and after exclusions, and the crossover
     expect team.expose(List.filled_by(50, at => ("r{at}", "redesign"))).status() == 200
     expect team.expose([("r0", "current"), ("r1", "current")]).status() == 200
 
+    expect team.finish().status() == 200
     report = team.analyst.get("{team.path}/report")
     expect report.json_at("checks.assigned_split.passed") == "true"
     expect report.json_at("checks.counted_split.passed") == "false"
@@ -329,12 +330,14 @@ test "the versions appear only under codes, and in an uneven split not at all" w
       }
     }
 
+    for_client = team.client.get("{team.path}/report")
+    expect team.finish().status() == 200
     report = team.analyst.get("{team.path}/report")
+    expect not report.contains("current") and not report.contains("redesign")
     expect report.contains("groups") == is_even and report.contains("counted_split") == is_even
     expect report.contains("p_value") == is_even
     expect report.contains("assigned_split") == is_even
 
-    for_client = team.client.get("{team.path}/report")
     expect for_client.json_at("checks.assigned_split.passed") == "true"
     expect for_client.contains("p_value") == is_even
     if is_even {
@@ -461,8 +464,8 @@ fn verdict_under(team: Team, threshold: Str, add_data: fn(Team)) -> Text {
   fresh = team.with_new_experiment()
   fresh.collect(usual_plan.replace(`"min_visitors":2`, `"min_visitors":2,` + threshold))
   add_data(fresh)
-  masked = fresh.analyst.get("{fresh.path}/report")
   expect fresh.finish().status() == 200
+  masked = fresh.analyst.get("{fresh.path}/report")
   closed = fresh.close()
 
   // The analysts were shown the same checks that decide the verdict.

@@ -51,46 +51,50 @@ pub data MaskedChecks {
 pub data MaskedReport { visitors: Accounting, checks: MaskedChecks, groups: List<CodedGroup>? }
 pub MaskedReport is Json
 
-// In an uneven split, a group's size would name its version. So would the way that a check moves
-// when an analyst flags one visitor, so the checks that cleaning can move are withheld too. The way
-// that the check before exclusions moves after a batch says what the visitors in it saw. So only
-// the client, who sent the batch, is told whether that one passes.
+// Who a report is for. An analyst is cleaning whenever the data isn't frozen.
+pub type Reader = client | cleaning_analyst | finished_analyst
+
+// Nothing is shown by code to an analyst who is cleaning, as they could flag a visitor, see which
+// code's count drops, and so aim their cleaning at one code. Nor is it in an uneven split, where a
+// group's size would name its version. The checks that cleaning can move would say as much, so
+// they're withheld too. The way that the check before exclusions moves after a batch says what the
+// visitors in it saw. So only the client, who sent the batch, is then told whether that one passes.
 pub fn Mask.report(
   self,
   versions: [Version],
   plan: Plan,
   tally: Tally,
-  is_for_client: Bool,
+  reader: Reader,
 ) -> MaskedReport {
   proved require tally.screen.plan == plan
-  claim @shows(result, versions, tally, is_for_client)
+  claim @shows(result, versions, tally, reader)
   claim result.visitors.covers(tally.visitors)
   claim result.visitors.is_of(tally.screen.plan, tally.added)
-  claim (result.groups is not none)
-    == every version in versions { version.weight == versions[0].weight }
+  claim (result.groups is not none) == sees_codes(reader, versions)
   claim if result.groups is none {
-    (result.checks.assigned_split is not none) == is_for_client
+    (result.checks.assigned_split is not none) == (reader is :client)
       and result.checks.assigned_split?.p_value is none
       and result.checks.counted_split is none
       and result.checks.enough_visitors is none
   }
 
   is_even = versions.all(version => version.weight == versions[0].weight)
+  is_by_code = is_even and reader is not :cleaning_analyst
   all = checks.run(versions, plan.thresholds, tally)
   assigned_split = MaskedSplit {
-    p_value: if is_even { all.assigned_split.p_value } else { none },
+    p_value: if is_by_code { all.assigned_split.p_value } else { none },
     passed: all.assigned_split.passed,
   }
 
   MaskedReport {
     visitors: tally.accounting(),
     checks: MaskedChecks {
-      assigned_split: if is_even or is_for_client { assigned_split } else { none },
-      counted_split: if is_even { all.counted_split } else { none },
+      assigned_split: if is_by_code or reader is :client { assigned_split } else { none },
+      counted_split: if is_by_code { all.counted_split } else { none },
       crossover: all.crossover,
-      enough_visitors: if is_even { all.enough_visitors } else { none },
+      enough_visitors: if is_by_code { all.enough_visitors } else { none },
     },
-    groups: if is_even { @coded_groups(plan, tally) } else { none },
+    groups: if is_by_code { @coded_groups(plan, tally) } else { none },
   }
 }
 

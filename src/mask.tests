@@ -16,7 +16,7 @@ fn report(mask: Mask, weights: [Weight], order: [Size], visits: [(Shown, Spent)]
     tally.add(visitor)
   }
 
-  json.encode(mask.report(versions, plan, tally, is_for_client: true))
+  json.encode(mask.report(versions, plan, tally, :client))
 }
 
 test "the report is the same whichever version each code stands for" (

@@ -7,7 +7,7 @@ pub spec fn Mask.shows(
   report: MaskedReport,
   versions: [Version],
   tally: Tally,
-  is_for_client: Bool,
+  reader: Reader,
 ) -> Bool {
   thresholds = tally.screen.plan.thresholds
   assigned = tally.groups.map(group => Int(group.assigned))
@@ -15,7 +15,7 @@ pub spec fn Mask.shows(
   MaskedChecks { assigned_split, counted_split, crossover, enough_visitors } = report.checks
   report.visitors.is_of(tally.screen.plan, tally.added)
     and crossover.judges(assigned.sum(), tally.crossovers, thresholds.max_crossover)
-    and if is_even_split(versions) {
+    and if sees_codes(reader, versions) {
       assigned_split is some(shown)
         and shown.p_value is some(p_value)
         and SplitCheck { p_value, passed: shown.passed }.judges(
@@ -28,12 +28,12 @@ pub spec fn Mask.shows(
         and @lists(groups, tally.screen.plan, tally.groups)
     } else {
       (match assigned_split {
-        some(shown) => is_for_client and shown.p_value is none and any p_value: PValue {
+        some(shown) => reader is :client and shown.p_value is none and any p_value: PValue {
           SplitCheck { p_value, passed: shown.passed }.judges(
             versions, assigned, thresholds.traffic_alpha,
           )
         }
-        none => not is_for_client
+        none => reader is not :client
       })
         and counted_split is none
         and enough_visitors is none
@@ -43,6 +43,10 @@ pub spec fn Mask.shows(
 
 pub spec fn is_even_split(versions: [Version]) -> Bool {
   every version in versions { version.weight == versions[0].weight }
+}
+
+pub spec fn sees_codes(reader: Reader, versions: [Version]) -> Bool {
+  is_even_split(versions) and (reader is :client or reader is :finished_analyst)
 }
 
 // It has each group under its code, in the order of the codes.
@@ -73,12 +77,12 @@ pub proof fn even_report_is_blind(
   other_mask: Mask,
   other_tally: Tally,
   other_report: MaskedReport,
-  is_for_client: Bool,
+  reader: Reader,
 ) {
   require is_even_split(versions), mask.suits(versions.size), tally.groups.size == versions.size
   require other_mask.is_swap_of(mask, i, j), other_tally.is_swap_of(tally, i, j)
-  require mask.shows(report, versions, tally, is_for_client)
-  require other_mask.shows(other_report, versions, other_tally, is_for_client)
+  require mask.shows(report, versions, tally, reader)
+  require other_mask.shows(other_report, versions, other_tally, reader)
   claim identical(report, other_report)
 
   spec (plan, alpha) = (tally.screen.plan, tally.screen.plan.thresholds.traffic_alpha)
@@ -132,9 +136,9 @@ proof fn Mask.lists_alike(
   prove is_permutation(other_listed, listed)
 }
 
-// In an uneven split, the visitors may have seen any versions under any codes. All that can differ
-// is whether the traffic check passes, in the client's report.
-pub proof fn uneven_report_is_blind(
+// Where the reader doesn't see the codes, the visitors may have seen any versions under any codes.
+// All that can differ is whether the traffic check passes, in the client's report.
+pub proof fn uncoded_report_is_blind(
   versions: [Version],
   mask: Mask,
   tally: Tally,
@@ -142,12 +146,12 @@ pub proof fn uneven_report_is_blind(
   other_mask: Mask,
   other_tally: Tally,
   other_report: MaskedReport,
-  is_for_client: Bool,
+  reader: Reader,
 ) {
-  require not is_even_split(versions), other_tally.looks_like(tally)
-  require mask.shows(report, versions, tally, is_for_client)
-  require other_mask.shows(other_report, versions, other_tally, is_for_client)
-  claim if not is_for_client
+  require not sees_codes(reader, versions), other_tally.looks_like(tally)
+  require mask.shows(report, versions, tally, reader)
+  require other_mask.shows(other_report, versions, other_tally, reader)
+  claim if reader is not :client
       or report.checks.assigned_split?.passed == other_report.checks.assigned_split?.passed {
     identical(report, other_report)
   }

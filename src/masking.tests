@@ -70,7 +70,9 @@ test "in an uneven split, no route tells an analyst who saw which version" {
 test "while collecting, no route tells an analyst which code a visitor is under" {
   set_time_limit(5m)
   is_reopened = each(false, true)
-  two_worlds.run(with_server, worlds => {
+
+  // Finishing is meant to show the codes.
+  two_worlds.run(with_server, except: ["POST /experiments/:id/finish"], worlds => {
     team = Team("cleo")
     expect team.seal().status() == 201
     _ = worlds.secretly_either(
@@ -85,6 +87,10 @@ test "while collecting, no route tells an analyst which code a visitor is under"
     if is_reopened {
       expect team.finish().status() == 200 and team.reopen().status() == 200
     }
+
+    as_client = Team { ..team, client: team.analyst }
+    expect as_client.reopen().status() == 403 and as_client.close().status() == 403
+    expect team.explore(`{"title":"A peek","measures":["spent"]}`).status() == 409
   })
 }
 
@@ -220,9 +226,8 @@ test "while an analyst can change the data, nothing they're told depends on who 
     for step in first_steps + steps {
       (reply, other_reply) = (plain.play(step, names), moved.play(step.shifted(shifts), names))
       if step is :finished | :reopened { is_frozen = step is :finished }
-      if is_frozen { continue }
-      expect plain.transcript(reply, [people.analyst])
-        == moved.transcript(other_reply, [people.analyst])
+      readers: List<TestClient> = if is_frozen { [] } else { [people.analyst] }
+      expect plain.transcript(reply, readers) == moved.transcript(other_reply, readers)
     }
   })
 }

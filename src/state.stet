@@ -10,7 +10,7 @@ import ./design { Version, Versions }
 import ./experiment { Experiment, Person, Role, SealedPlan, Stage }
 import ./exploration { Exploration, Question }
 import ./findings { Findings }
-import ./mask { MaskedReport, even_report_is_blind, is_even_split, uneven_report_is_blind }
+import ./mask { MaskedReport, even_report_is_blind, is_even_split, uncoded_report_is_blind }
 import ./plan { Plan, Value }
 import ./readout { Readout }
 import ./tally { Tally }

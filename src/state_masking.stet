@@ -20,7 +20,7 @@ spec fn State.is_reported_from(
     and @plans.row(id)?.plan == some(tally.screen.plan)
     and tally.added == @visitors_in(id)
     and tally.groups.size == row.versions.size
-    and row.mask.shows(report, row.versions, tally, row.client.id == member_id)
+    and row.mask.shows(report, row.versions, tally, row.reader(member_id))
 }
 
 // Both have the experiment, with the same people, stage, versions and plan.
@@ -74,7 +74,7 @@ pub fn swap_changes_no_report(
           other_row.mask,
           other_tally,
           other_report,
-          row.client.id == caller.id,
+          row.reader(caller.id),
         )
       }
     }
@@ -118,7 +118,7 @@ pub fn versions_seen_change_no_report(
             }
           }
         } by {
-          uneven_report_is_blind(
+          uncoded_report_is_blind(
             row.versions,
             row.mask,
             tally,
@@ -126,7 +126,7 @@ pub fn versions_seen_change_no_report(
             other_row.mask,
             other_tally,
             other_report,
-            row.client.id == caller.id,
+            row.reader(caller.id),
           )
         }
       }

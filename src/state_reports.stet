@@ -35,13 +35,15 @@ pub fn State.masked_report(self, caller: SignedIn<Text>, id: Str) -> MaskedRepor
     any tally: Tally { @is_reported_from(caller.id, id, tally, result) }
   }
 
+  // In an even split the client always sees the codes, and an analyst just while it's frozen.
+  claim if succeeds and @experiments.row(id) is some(shown) {
+    (result.groups is not none)
+      == (is_even_split(shown.versions)
+        and (shown.client.id == caller.id or shown.stage is :cleaned or shown.stage is :closed))
+  }
+
   (row, plan) = (@find(caller.id, id), @plan_of(id).plan)
-  row.mask.report(
-    row.versions,
-    plan,
-    @tally(id, row, plan),
-    is_for_client: row.client.id == caller.id,
-  )
+  row.mask.report(row.versions, plan, @tally(id, row, plan), row.reader(caller.id))
 }
 
 fn State.tally(self, id: Str, tallied: Experiment, plan: Plan) -> Tally {

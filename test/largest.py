@@ -98,9 +98,11 @@ def read_out(client, analyst, path):
     masked = call(analyst, path + "/report")
     assert masked["visitors"]["total"] == VISITORS
     assert masked["visitors"]["counted"] == VISITORS - BATCH
+    assert "groups" not in masked
     assert len(call(analyst, path + "/visitors?limit=1000")["visitors"]) > 0
 
     call(analyst, path + "/finish", {})
+    assert len(call(analyst, path + "/report")["groups"]) == len(VERSIONS)
     readout = call(client, path + "/close", {})
     assert readout["verdict"] == {"outcome": "winner", "version": VERSIONS[WINNER]}
     comparisons = readout["findings"]["comparisons"]

@@ -1,8 +1,8 @@
 // These play an analyst who wants a winner out of two pages that both convert at exactly 10%.
 import json
-import server/scenarios { Reply }
+import server/scenarios
 import ./main { with_server }
-import ./team { Team, even_split }
+import ./team { Team, even_split, is_refused }
 
 with scenarios
 
@@ -88,5 +88,30 @@ test "in an uneven split, an analyst's report has no codes at any stage" {
     expect team.analysts_report().body == totals_with(bots: 0)
     expect team.close().status() == 200
     expect team.analysts_report().body == totals_with(bots: 0)
+  })
+}
+
+fn plan_with(thresholds: Str) -> Text {
+  bot_plan.replace(`"exclusions"`, "\"thresholds\":\{{thresholds}},\"exclusions\"")
+}
+
+test "a plan's alpha and max_crossover are at most 0.2, though a later analysis's needn't be" {
+  with_server(() => {
+    team = Team("cleo")
+    for threshold in ["alpha", "max_crossover"] {
+      for value in ["0.200001", "0.99", "1", "2"] {
+        refused = team.seal(plan_with("\"{threshold}\":{value}"))
+        expect is_refused(refused, 400, "bad_request")
+        expect refused.text_at("field") == "thresholds.{threshold}"
+        expect refused.text_at("message").ends_with(" 0.2")
+      }
+    }
+
+    expect team.client.get(team.path).text_at("stage") == "planning"
+    expect is_refused(team.client.get("{team.path}/plan"), 409, "not_sealed")
+
+    expect team.seal(plan_with(`"alpha":0.2,"max_crossover":0.2`)).status() == 201
+    expect team.finish().status() == 200 and team.close().status() == 200
+    expect team.explore(`{"title":"Lax","measures":["bought"],"alpha":0.9}`).status() == 201
   })
 }

@@ -130,6 +130,17 @@ pub State is saved_state.Stored {
       tx.keeps_rule("a plan is sealed before collecting starts, and never changes", sealed_once)
     proved require kept_sealed_once
 
+    // This only looks at a plan as it's sealed, so one from before these limits keeps its own.
+    strict_enough = plans.all_new_values(
+      before.plans,
+      sealed => sealed.plan.thresholds,
+      thresholds => thresholds.alpha <= 0.2 and thresholds.max_crossover <= 0.2,
+    )
+
+    kept_strict_enough =
+      tx.keeps_rule("a new plan's alpha and max_crossover are at most 0.2", strict_enough)
+    proved require kept_strict_enough
+
     while_collecting = visitors.all_changes(before.visitors, ((id, _), was, now) => {
       now is some(saved)
         and before.experiments.get(id) is some(row)

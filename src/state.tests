@@ -3,7 +3,7 @@
 import json
 import ./design { Version }
 import ./mask { Mask }
-import ./plan { Plan }
+import ./plan { Alpha, Plan, Share, Thresholds }
 import ./team { usual_plan }
 import ./visitor { Seen }
 
@@ -81,6 +81,17 @@ test "a sealed plan can't be replaced or removed" {
   stage = each(Stage.all)
   expect not is_allowed(stage, "ana", state => state.plans.put("e", sealed("eve")))
   expect is_allowed(stage, "ana", state => state.plans.remove("e")) == (stage is :planning)
+}
+
+test "no plan is sealed with an alpha or a max_crossover above 0.2" {
+  (alpha, max_crossover, is_strict): (Alpha, Share, Bool) =
+    each((0.2, 0.2, true), (0.200001, 0.2, false), (0.2, 0.200001, false))
+  var new = sealed("ana")
+  new.plan.thresholds = Thresholds { alpha, max_crossover }
+  expect is_strict == is_allowed(:planning, "ana", state => {
+    change(edit state, row => row.stage = :collecting)
+    state.plans.insert("e", new)
+  })
 }
 
 test "each move between stages belongs to one role" {

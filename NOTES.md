@@ -1,8 +1,7 @@
 # Notes
 
 ## Open questions about the spec
-- **Should the client have to accept the plan?** Today they can only read it. An analyst may seal an
-  `alpha` of 0.99, or a `max_crossover` of 1, which can't fail.
+- **Should the client have to accept the plan?** Today they can only read it.
 - **Who may sign up, and who may be named as an analyst?** Today anyone, without their consent. So
   quotas hold for an account and not a person, and a few accounts can fill the server's memory. A
   stranger can also add experiments to a member's list.
@@ -39,6 +38,7 @@
 8. Only the client says what a visitor saw, and only the analysts what they did.
 9. While the analysts can change the data, nothing that the service tells them depends on which one
    version any visitor saw.
+10. No newly sealed plan has an `alpha` or a `max_crossover` above 0.2.
 
 ## Other rules
 - An analyst who is replaced loses access at once. If they then repeat an earlier write's

@@ -106,11 +106,14 @@ including those who bought nothing.
 
 | Threshold | Default | Meaning |
 |-|-|-|
-| `alpha` | 0.05 | The significance level, for all of the comparisons together |
+| `alpha` | 0.05 | The significance level, for all of the comparisons together. At most 0.2 |
 | `min_gain` | 0 | The smallest winning gain in the primary measure's mean. For a rate, 0.02 is two points |
 | `traffic_alpha` | 0.001 | The traffic check fails at or below this p-value |
-| `max_crossover` | 0.01 | The largest share of exposed visitors who may have seen several versions |
+| `max_crossover` | 0.01 | The largest share of exposed visitors who may have seen several versions. At most 0.2 |
 | `min_visitors` | 100 | The fewest counted visitors that each version needs |
+
+A plan that was sealed before there were those two limits keeps its thresholds, whatever they are.
+A later analysis decides nothing, so its `alpha` may be anything above 0 and below 1.
 
 The traffic check is a chi-square test against the planned weights, both before and after the
 exclusions. Each version is compared with the control on each tested measure, two-sided, by Fisher's
@@ -134,6 +137,10 @@ real caller, and sends that value as JSON, is tested. No route skips a proof.
 - **Proved:** No route changes a sealed plan, the versions, their weights or their codes, or saves a
   visitor outside the collecting stage. A test changes stage only by the moves above, each by its
   own role, and never starts collecting without a plan. These are also checked on every change.
+- **Proved, and checked on every change:** No route seals a plan whose `alpha` or `max_crossover` is
+  above 0.2.
+- **Only tested:** That such a plan gets 400, that any other is sealed just as it was sent, and that
+  one from before those limits still closes.
 - **Proved:** Every readout that's saved has the sealed plan's reasons, comparisons and thresholds,
   and the verdict that its findings call for.
 - **Checked on closing:** The findings are worked out in a read before the write, which a proof

@@ -9,7 +9,7 @@ import ./design { Title, Version, Versions }
 import ./experiment { Experiment, Person, SealedPlan, Stage }
 import ./mask { Mask }
 import ./paging { Wanted }
-import ./plan { Plan }
+import ./plan { NewPlan }
 import ./state { database }
 
 pub fn add_routes(edit router: http.Router<Text>) {
@@ -87,9 +87,9 @@ fn set_analysts(caller: SignedIn<Text>, request: Request, id: Str, new: NewAnaly
   })
 }
 
-fn seal(caller: SignedIn<Text>, request: Request, id: Str, plan: Plan) -> Response {
+fn seal(caller: SignedIn<Text>, request: Request, id: Str, new: NewPlan) -> Response {
   database.write(request, caller, (state, tx) => {
-    sealed = SealedPlan { plan, sealed_by: accounts.author(tx).name, sealed_at: tx.now }
+    sealed = SealedPlan { plan: new.plan(), sealed_by: accounts.author(tx).name, sealed_at: tx.now }
     state.seal(tx, id, sealed)
     Created(sealed).respond()
   })

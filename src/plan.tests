@@ -1,7 +1,9 @@
+import ./team { usual_plan }
+
 const primary = `{"name":"bought","kind":"rate","purpose":"primary"}`
 
 fn read(measures: Str, rest: Str = "") -> Plan? {
-  json.try_decode<Plan>("\{\"measures\":[{measures}]{rest}}")
+  json.try_decode<NewPlan>("\{\"measures\":[{measures}]{rest}}").map(new => new.plan())
 }
 
 test "thresholds that are left out are sealed at their defaults" {
@@ -13,6 +15,11 @@ test "thresholds that are left out are sealed at their defaults" {
     traffic_alpha: 0.001,
     max_crossover: 0.01,
   }
+}
+
+test "a plan is sealed just as it was sent" (thresholds: NewThresholds) {
+  sent = json.encode(NewPlan { ..json.decode<NewPlan>(usual_plan), thresholds })
+  expect json.encode(json.decode<NewPlan>(sent).plan()) == sent
 }
 
 test "a plan has one primary measure, and no two of one name" {

@@ -94,6 +94,38 @@ test "no plan is sealed with an alpha or a max_crossover above 0.2" {
   })
 }
 
+test "a plan that was sealed before those limits still closes by its own thresholds" {
+  plan = json.decode<Plan>(
+    `{"measures":[{"name":"bought","kind":"rate","purpose":"primary"}],`
+      + `"exclusions":[{"type":"flag","reason":"bot"}],"thresholds":{"alpha":0.99,"max_crossover":1}}`
+  )
+
+  // Both pages convert at 10%, and ten of the control's buyers are flagged.
+  var before = State {}
+  row = Experiment { ..new_experiment(), stage: :collecting }
+  before.experiments.insert("e", row)
+  before.plans.insert("e", SealedPlan { ..sealed("ana"), plan })
+  for at in 0..2_000 {
+    var visitor = Visitor { seen: :one(at % 2) }
+    visitor.record([if at < 200 { 1 } else { 0 }])
+    if at < 20 and at % 2 == 0 { visitor.flag = "bot" }
+    before.visitors.insert(("e", "v{at}"), visitor)
+  }
+
+  _ = before.finish_cleaning(saved_state.fake_tx("ana", Moment.epoch()), "e")
+  findings = Findings(row.versions, plan, plan.tested_measures(), before.tally("e", row, plan))
+  closing = Closing { id: "e", times_reopened: 0, versions: row.versions, plan, findings }
+  var after = copy before, tx = saved_state.fake_tx("cleo", Moment.epoch())
+  readout = after.close(tx, closing)
+  saved_state.run_rules(before, after, edit tx)
+  expect tx.broken_rule is none and after.plan_of("e").plan == plan
+  expect readout.findings.comparisons[0].p_value == 0.539547474
+  expect json.encode(readout.verdict) == `{"outcome":"winner","version":"redesign"}`
+
+  later = Question { title: "Again", measures: ["bought"], exclusions: none, alpha: none }
+  expect later.vary(after.plan_of("e").plan).thresholds.alpha == 0.99
+}
+
 test "each move between stages belongs to one role" {
   (from, to, user) = (each(Stage.all), each(Stage.all), each("cleo", "ana", "otto"))
   moves = [

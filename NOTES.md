@@ -1,29 +1,10 @@
 # Notes
 
 ## Open questions about the spec
-- **Should the client have to accept the plan?** Today they can only read it.
-- **Who may sign up, and who may be named as an analyst?** Today anyone, without their consent. So
-  quotas hold for an account and not a person, and a few accounts can fill the server's memory. A
-  stranger can also add experiments to a member's list.
-- **Should a client be able to delete an experiment?** Today nothing is deleted, so their quotas are
-  for life, and their analysts' uploads and analyses use them up too.
-- **Who tells the service which version a visitor saw?** The spec has analysts upload the results,
-  but an analyst whose file names the versions is never blind. So the client uploads who saw what,
-  the analysts upload what each visitor did, and the service joins the two by the visitor's id.
-- **May the client close a test that the analysts are still cleaning?** No. An analyst first says
-  that the cleaning is finished, which freezes the data.
-- **What do the analysts see of an uneven split?** With 90/10, the size of a code's group would name
-  its version. So such a test shows nothing by code until it's closed. Nor do they see the traffic
-  check, whose change after a small batch would say who in it saw which version. The client is told
-  whether it passes, as an early warning.
-- **Is the check for visitors who saw several versions part of "the traffic check"?** It's reported
-  separately, and failing either one rules out a winner.
-- **Should a guardrail be able to stop the control from winning?** Today it can't. Guardrails rule
-  out only a challenger, since keeping the control changes nothing.
-- **How far does the masking go?** It covers what the service says. It can't stop an analyst who
-  learns a visitor's version elsewhere, as by visiting the site, from flagging that visitor. Nor can
-  it hide a client's uploading one version at a time, or tell that two accounts are one person. The
-  client has the exposures, so they can work the key out.
+- **Should two experiments be allowed to share visitors?** Today they are, and each is masked by
+  itself. If a client sends the same exposures to a second one, as after a mistake in the plan, the
+  first one's list names each visitor's version once it's closed. Its analysts can then aim their
+  cleaning of the second.
 
 ## Rules that must always hold
 1. Our plan is sealed before any data comes in, and nobody can change it afterward.
@@ -41,10 +22,25 @@
 10. No newly sealed plan has an `alpha` or a `max_crossover` above 0.2.
 
 ## Other rules
+- The client doesn't have to accept the plan. They can read it before they send any exposure.
+- Anyone may sign up, and an analyst is named without their consent. Quotas hold for an account, and
+  not for a person.
 - An analyst who is replaced loses access at once. If they then repeat an earlier write's
   `idempotency-key`, in any experiment, they get 409 `already_done` in place of the first reply.
-- Nothing is deleted: no account, experiment, visitor or analysis. An exposure can't be withdrawn,
-  so a mistake in one, or in a sealed plan, takes a new experiment.
+- No experiment can be deleted, so that an unwelcome verdict can't be buried. Nor can an account, a
+  visitor or an analysis, so quotas are for life. An exposure can't be withdrawn, so a mistake in
+  one, or in a sealed plan, takes a new experiment.
+- The client uploads the exposures, since an analyst whose file named the versions would never be
+  blind. The service joins them to the results by the visitor's id.
+- Closing waits for an analyst's `finish`.
+- An uneven split shows nothing by code until it's closed, and then only in the readout's key, since
+  the size of a code's group would name its version.
+- The masking covers what the service says. It can't stop an analyst who learns a visitor's version
+  elsewhere, as by visiting the site, from flagging that visitor. Nor can it hide a client's
+  uploading one version at a time, or tell that two accounts are one person. The client has the
+  exposures, so they can work the key out.
+- Too many crossovers rule out a winner. That check is reported apart from the traffic check.
+- A guardrail rules out only a challenger. It doesn't stop the control from winning.
 - A batch is saved whole or not at all, and sending it again changes nothing. A batch of results or
   flags that names a visitor twice is refused. Visitors' ids are compared exactly.
 - A result has every measure of the plan, and no others. A different result replaces the earlier
@@ -58,6 +54,7 @@
   trips a guardrail however small it is. Findings that an earlier release saved have no `effect`.
 - A comparison is significant if its adjusted p-value is at most `alpha`. Fisher's test doubles its
   one-sided tail. An amount that doesn't vary within either version gets Fisher's test too.
+- An amount has to pass both t-tests to differ significantly, on a guardrail too.
 - An amount's p-value is approximate. It can be too small if a version has under ten visitors. In an
   uneven split it errs on the large side when the smaller group varies less.
 - Nothing is compared unless every version has two counted visitors, so `min_visitors` is at least 2.

@@ -10,6 +10,10 @@ runs the plan with Holm's correction and issues a verdict.
 
 `HOST`, `PORT` and `DATA` change those, and `HOSTS` lists the names that it answers to.
 
+**If you host it, let only your own clients and agencies reach it,** as by a private network or a
+proxy that checks who is calling. Anyone who can reach it can sign up, and name any member as an
+analyst. Quotas are for each account, so a few accounts can fill the server's memory.
+
 ## An example
 This needs curl and jq.
 

@@ -210,5 +210,5 @@ real caller, and sends that value as JSON, is tested. No route skips a proof.
   accepted.
 
 `test/largest.py` takes the widest experiment through the built server. `slow/million.sh` does that
-with a million visitors, where a report or a close takes about 0.2 s. `slow/one_client.py` checks
+with a million visitors, where a report or a close takes up to 0.5 s. `slow/one_client.py` checks
 that all the experiments, readouts and analyses that one client may have fit in a 1 GB server.

@@ -1,10 +1,7 @@
 # Notes
 
 ## Open questions about the spec
-- **Should two experiments be allowed to share visitors?** Today they are, and each is masked by
-  itself. If a client sends the same exposures to a second one, as after a mistake in the plan, the
-  first one's list names each visitor's version once it's closed. Its analysts can then aim their
-  cleaning of the second.
+None.
 
 ## Rules that must always hold
 1. Our plan is sealed before any data comes in, and nobody can change it afterward.
@@ -20,6 +17,10 @@
 9. While the analysts can change the data, nothing that the service tells them depends on which one
    version any visitor saw.
 10. No newly sealed plan has an `alpha` or a `max_crossover` above 0.2.
+11. No challenger wins unless, on each guardrail with a `max_loss`, its interval rules out a larger
+    loss.
+12. Every interval contains its gain. It never crosses 0 if the comparison is significant, and
+    always includes 0 if it isn't.
 
 ## Other rules
 - The client doesn't have to accept the plan. They can read it before they send any exposure.
@@ -39,8 +40,11 @@
   elsewhere, as by visiting the site, from flagging that visitor. Nor can it hide a client's
   uploading one version at a time, or tell that two accounts are one person. The client has the
   exposures, so they can work the key out.
+- Experiments may share visitors, as tests on one site do, and each is masked by itself.
 - Too many crossovers rule out a winner. That check is reported apart from the traffic check.
 - A guardrail rules out only a challenger. It doesn't stop the control from winning.
+- A `max_loss` of `null` is the same as leaving it out.
+- A challenger's `guardrails_missed` is filled in whatever its standing is.
 - A batch is saved whole or not at all, and sending it again changes nothing. A batch of results or
   flags that names a visitor twice is refused. Visitors' ids are compared exactly.
 - A result has every measure of the plan, and no others. A different result replaces the earlier
@@ -51,7 +55,12 @@
   Means and gains are cut to 6 places, and p-values are rounded up to 9. Versions whose gains agree
   to 6 places tie.
 - A comparison's `effect` is `better`, `worse` or `same` by the exact means, so a significant loss
-  trips a guardrail however small it is. Findings that an earlier release saved have no `effect`.
+  trips a guardrail with no `max_loss` however small it is.
+- What an earlier release saved is returned as it was, so it may have no `effect`, `interval` or
+  `standings`.
+- An interval is worked out around the exact difference of the means, and not the gain that's shown.
+  It's rounded and held to its limits first, and then made to agree with `significant`. Guardrails
+  and standings go by the interval that's shown.
 - A comparison is significant if its adjusted p-value is at most `alpha`. Fisher's test doubles its
   one-sided tail. An amount that doesn't vary within either version gets Fisher's test too.
 - An amount has to pass both t-tests to differ significantly, on a guardrail too.

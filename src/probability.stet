@@ -1,4 +1,5 @@
-// P-values, and the tails of the distributions that they come from.
+// P-values, the tails of the distributions that they come from, and where those tails begin.
+import math { pi }
 import ./plan { Alpha }
 
 // A p-value is kept as an exact decimal, so that everything decided from it is exact.
@@ -66,6 +67,39 @@ fn beta_fraction(a: F64, b: F64, x: F64) -> F64 {
   }
 
   panic("the fraction converges within a few hundred steps")
+}
+
+// The distance from 0 that a standard normal variable passes with this chance, on either side.
+pub fn normal_critical(tails: F64) -> F64 {
+  require 0 < tails < 1
+
+  solve_tails(tails, 0, z => (z / F64(2).sqrt()).erfc(), z => (-z * z / 2).exp() / (2 * pi).sqrt())
+}
+
+// The same for a Student's t variable, whose tails begin further out than a normal one's.
+pub fn student_critical(tails: F64, freedom: F64) -> F64 {
+  require 0 < tails < 1 and freedom > 0
+
+  power = (freedom + 1) / 2
+  peak = (power.ln_gamma() - (freedom / 2).ln_gamma()).exp() / (freedom * pi).sqrt()
+  solve_tails(
+    tails,
+    normal_critical(tails),
+    t => student_tails(t, freedom),
+    t => peak * (-power * (t * t / freedom).log1p()).exp(),
+  )
+}
+
+// Newton's method, from a point below the answer. The tails are convex, so no step overshoots.
+fn solve_tails(wanted: F64, below: F64, tails: fn(F64) -> F64, density: fn(F64) -> F64) -> F64 {
+  var point = below
+  for _ in 0..1_000 {
+    step = (tails(point) - wanted) / (2 * density(point))
+    point += step
+    if step <= point * 1e-12 { return point }
+  }
+
+  panic("even the heaviest tails take only a few dozen steps")
 }
 
 pub data Successes { count: Int, of: Int } where 0 <= count <= of

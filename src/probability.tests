@@ -50,6 +50,48 @@ test "a larger t is never more likely" (t: Hundredths, freedom: Freedom) {
   expect 0 <= student_tails(far, F64(freedom)) <= student_tails(near, F64(freedom)) <= 1
 }
 
+// The smallest tails are about those of the smallest alpha, shared among the most comparisons.
+test "critical values match a reference" {
+  for (tails, expected) in [
+    (0.999999, 1.25331413731583e-6),
+    (0.2, 1.2815515655446),
+    (0.05, 1.95996398454005),
+    (0.000001, 4.89163847569859),
+    (2.6e-9, 5.95504517608582),
+  ] {
+    expect (normal_critical(tails) / expected).is_near(1, 1e-9)
+  }
+
+  for (tails, freedom, expected) in [
+    (0.05, 1.0, 12.7062047361747),
+    (0.05, 10.0, 2.22813885198627),
+    (0.025, 2.7, 4.54070054409512),
+    (0.999999, 3.0, 1.36034952317622e-6),
+    (2.6e-9, 1.0, 244853758.602916),
+    (2.6e-9, 3.5, 407.757188839521),
+    (0.0125, 1998.0, 2.4999696416161),
+    (0.05, 999998.0, 1.95996635681885),
+    (0.085, 999998.0, 1.72238559826248),
+    (2.6e-9, 999998.0, 5.95509946067238),
+  ] {
+    expect (student_critical(tails, freedom) / expected).is_near(1, 1e-8)
+  }
+}
+
+type FamilySize = Int where 1 <= it <= 380
+
+test "a critical value is found for any alpha, and has the tails that were asked for" (
+  alpha: Alpha,
+  family: FamilySize,
+  freedom: Freedom,
+) {
+  tails = F64(alpha) / F64(family)
+  expect (student_tails(student_critical(tails, F64(freedom)), F64(freedom)) / tails).is_near(
+    1,
+    1e-8,
+  )
+}
+
 test "Fisher's test matches a reference" {
   for (a, n, b, m, expected) in [
     (2, 2, 0, 2, 0.333333333333),

@@ -1,3 +1,5 @@
+import ./plan { Alpha }
+
 fn sample_of(values: [Value], times: Int = 1) -> Sample {
   var sample = Sample()
   for _ in 0..times {
@@ -89,4 +91,87 @@ test "versions that are alike differ significantly about as seldom as alpha, in 
   }
 
   expect risk <= alpha * slack
+}
+
+fn rate_of(count: Size, visitors: Size) -> Sample {
+  sample_of(List.filled_by(visitors, at => if at < count { 1 } else { 0 }))
+}
+
+fn between(low: Number, high: Number) -> Interval? { Interval { low, high } }
+
+// All but the last are examples from Newcombe's paper of 1998, worked out further with mpmath.
+test "a rate gets Newcombe's interval" {
+  for (one, other, expected) in [
+    (rate_of(56, 70), rate_of(48, 80), between(0.052431, 0.333873)),
+    (rate_of(9, 10), rate_of(3, 10), between(0.170522, 0.809018)),
+    (rate_of(5, 56), rate_of(0, 29), between(-0.038138, 0.192561)),
+    (rate_of(0, 10), rate_of(0, 20), between(-0.161126, 0.277533)),
+    (rate_of(10, 10), rate_of(0, 20), between(0.679086, 1)),
+    (rate_of(1, 3), rate_of(2, 7), between(-0.399788, 0.549713)),
+  ] {
+    expect one.interval_above(other, :rate, 0.05) == expected
+  }
+}
+
+test "an amount gets the wider of Welch's interval and the pooled one" {
+  steady = sample_of([19.8, 20.4, 19.6, 17.8, 18.5, 18.9, 18.3, 18.9, 19.5, 22])
+  varied = sample_of([28.2, 26.6, 20.1, 23.3, 25.2, 22.1, 17.7, 27.6])
+  expect varied.interval_above(steady, :amount, 0.05) == between(1.32267, 7.63733)
+
+  (few, many) = (sample_of([10, 11, 12]), sample_of([1, 30, 25, 18, 40, 9, 22, 35, 14, 28]))
+  expect few.interval_above(many, :amount, 0.05) == between(-26.912013, 4.512013)
+}
+
+test "an amount has an interval just if one of the samples varies" {
+  fives = sample_of([5], 3)
+  expect fives.interval_above(sample_of([each(5, 6)], 100), :amount, 0.05) is none
+  expect fives.interval_above(sample_of([1, 2, 4]), :amount, 0.05) == between(-1.127917, 6.46125)
+}
+
+test "an interval keeps its last places, however large the gap is" {
+  base: Number = each(0, 999_999_999)
+  low = sample_of([1, 2, 4].map(units => Value(Number.units(units) - base)))
+  high = sample_of([5, 7, 8, 8].map(units => Value(Number.units(units) + base)))
+  expect high.interval_above(low, :amount, 0.05)
+    == between(base * 2 + 0.000001, base * 2 + 0.000008)
+}
+
+test "an interval goes no further than two means can be apart" {
+  wild = sample_of([1_000_000_000, -1_000_000_000])
+  expect wild.interval_above(sample_of([0, 0]), :amount, 0.000001 / 380)
+    == between(-2_000_000_000, 2_000_000_000)
+}
+
+test "any two samples' interval is mirrored in the other order" (
+  first: List<Value>,
+  second: List<Value>,
+  alpha: Alpha,
+) {
+  if first.size < 2 or second.size < 2 { return }
+  kind = each(Kind.all)
+  [one, other] = [first, second].map(values => match kind {
+    :rate => rate_of(values.count(value => value > 0), values.size)
+    :amount => sample_of(values)
+  }) else panic("there are two")
+
+  mirrored = other.interval_above(one, kind, F64(alpha))
+  expect one.interval_above(other, kind, F64(alpha))
+    == mirrored.map(it => Interval { low: -it.high, high: -it.low })
+}
+
+// This adds up the chance of every outcome whose interval misses the true difference.
+test "an interval misses the true gap about as seldom as it should, in any split" {
+  (kind, (small, large)) = (each(Kind.all), each((100, 100), (100, 900), (500, 500)))
+  (rate, other_rate) = each((0.1, 0.1), (0.1, 0.14), (0.5, 0.3), (0.04, 0.1))
+  others = likely_samples(large, other_rate)
+  var risk = 0.0
+  for (one, chance) in likely_samples(small, rate) {
+    for (other, other_chance) in others {
+      has_gap = one.interval_above(other, kind, 0.05) is some(found)
+        and F64(found.low) <= rate - other_rate <= F64(found.high)
+      if not has_gap { risk += chance * other_chance }
+    }
+  }
+
+  expect risk <= 0.05 * 1.25
 }

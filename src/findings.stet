@@ -5,7 +5,7 @@ import ./design { Version }
 import ./holm
 import ./plan { Alpha, Direction, Measure, Number, Plan, Value, are_reasons_of }
 import ./probability { PValue, is_at_most }
-import ./sample { is_mean_above, mean_gap }
+import ./sample { Interval, is_mean_above, mean_gap }
 import ./tally { Accounting, Tally, assigned_to, counted_in, values_in }
 import ./visitor { Visitor }
 
@@ -13,12 +13,14 @@ pub type Effect = better | same | worse
 
 // One version against the control, on one measure. `gain` is positive if the version did better,
 // whichever direction that is for the measure. It's cut to 6 places, so it may be 0 for a real
-// difference, and only `effect` says which way that goes.
+// difference, and only `effect` says which way that goes. Findings that an earlier release saved
+// may have no `interval` or `effect` at all.
 pub data Comparison {
   version: Text,
   measure: Text,
   gain: Number,
-  effect: Effect? = none,  // It's none only in findings that an earlier release saved.
+  interval: Interval? = none,  // An amount that varies within neither version has none.
+  effect: Effect? = none,
   p_value: PValue,
   adjusted_p_value: PValue = 1,
   significant: Bool = false,
@@ -48,12 +50,22 @@ pub spec fn Findings.follow(self, versions: [Version], plan: Plan, tested: [Text
       @checks.crossover.saw_several,
     )
     and follow_holm(@comparisons, plan.thresholds.alpha)
+    and (every one in @comparisons { one.agrees_with_interval() })
     and @comparisons.map(it => (it.version, it.measure))
       == if @groups.any(group => group.counted < 2) {
         []
       } else {
         pairs(versions[1..], plan.measures, tested)
       }
+}
+
+// The interval contains the gain, and a reader can't take it to say the opposite of `significant`.
+pub spec fn Comparison.agrees_with_interval(self) -> Bool {
+  if @interval is some(Interval { low, high }) {
+    low <= @gain <= high and if @significant { low >= 0 or high <= 0 } else { low <= 0 <= high }
+  } else {
+    true
+  }
 }
 
 // Each challenger, with each tested measure.
@@ -175,6 +187,10 @@ fn compare(versions: [Version], plan: Plan, tested: [Text], tally: Tally) -> Lis
   // A variance takes two visitors, and leaving out just that version would soften the correction.
   if tally.groups.any(group => group.counted < 2) { return [] }
 
+  // The intervals share alpha equally, so that they all hold together.
+  family_size = (versions.size - 1) * plan.measures.count(measure => tested.has(measure.name))
+  tails = F64(plan.thresholds.alpha) / F64(family_size)
+
   var comparisons = List<Comparison>()
   for at in 1..versions.size {
     invariant comparisons.map(it => (it.version, it.measure))
@@ -186,7 +202,7 @@ fn compare(versions: [Version], plan: Plan, tested: [Text], tally: Tally) -> Lis
           + pairs_of(versions[at], plan.measures[..column], tested)
 
       if tested.has(measure.name) {
-        comparisons.push(compare_one(versions, plan, tally, at, column))
+        comparisons.push(compare_one(versions, plan, tally, at, column, tails))
       }
     }
   }
@@ -200,6 +216,7 @@ fn compare_one(
   tally: Tally,
   at: Size,
   column: Size,
+  tails: F64,
 ) -> Comparison {
   proved require tally.screen.plan == plan and at >= 1
   claim result.version == versions[at].name and result.measure == plan.measures[column].name
@@ -220,6 +237,7 @@ fn compare_one(
     version: versions[at].name,
     measure: measure.name,
     gain: first.mean_above(second),
+    interval: first.interval_above(second, measure.kind, tails),
     effect: if first.is_above(second) {
       :better
     } else if second.is_above(first) {
@@ -245,6 +263,7 @@ fn corrected(comparisons: [Comparison], alpha: Alpha) -> List<Comparison> {
   claim every at, one in result {
     one == Comparison {
       ..comparisons[at],
+      interval: one.interval,
       adjusted_p_value: one.adjusted_p_value,
       significant: one.significant,
     }
@@ -259,12 +278,24 @@ fn corrected(comparisons: [Comparison], alpha: Alpha) -> List<Comparison> {
     }
 
     adjusted = holm.adjust(family, one.p_value)
-    marked.push(Comparison {
-      ..one,
-      adjusted_p_value: adjusted,
-      significant: is_at_most(adjusted, alpha),
-    })
+    significant = is_at_most(adjusted, alpha)
+    interval = one.interval.map(found => made_to_agree(found, one.effect, significant))
+    marked.push(Comparison { ..one, interval, adjusted_p_value: adjusted, significant })
   }
 
   marked
+}
+
+// Near the threshold, an interval's formula can disagree with the test and Holm's correction, which
+// have the last word.
+fn made_to_agree(found: Interval, effect: Effect?, significant: Bool) -> Interval {
+  if not significant {
+    return Interval { low: min(found.low, 0), high: max(found.high, 0) }
+  }
+
+  if effect is some(:worse) {
+    Interval { ..found, high: min(found.high, 0) }
+  } else {
+    Interval { ..found, low: max(found.low, 0) }
+  }
 }

@@ -45,3 +45,12 @@ test "a result that's significant alone may not be in a larger family" {
 test "nothing is compared until each version has two visitors" {
   expect findings_of([(0, 0), (1, 0)], ["bought"], visitors: each(0, 1)).comparisons.is_empty()
 }
+
+// The formula alone would give a `high` of 0.002048, and then of -0.000101.
+test "a loss's interval gives way to the test" {
+  shown = findings_of([(0, 100), (0, 160), (0, 130)], ["left"], visitors: 1_000).comparisons[1]
+  expect shown.significant and shown.interval == some(Interval { low: -0.062143, high: 0 })
+
+  unsure = findings_of([(0, 100), (0, 128)], ["left"], visitors: 1_000).comparisons[0]
+  expect not unsure.significant and unsure.interval == some(Interval { low: -0.055969, high: 0 })
+}

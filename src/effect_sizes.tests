@@ -1,0 +1,207 @@
+// These check what a readout says about how large each gain or loss could be.
+import json
+import server/scenarios { Reply }
+import ./main { with_server }
+import ./plan { Number }
+import ./team { Team }
+
+with scenarios
+
+const bought = `{"name":"bought","kind":"rate","purpose":"primary"}`
+const spent = `{"name":"spent","kind":"amount","purpose":"guardrail"}`
+const wait = `{"name":"wait","kind":"amount","purpose":"guardrail","better":"lower"}`
+
+fn plan_of(measures: [Str], thresholds: Str = "") -> Text {
+  "\{\"measures\":[{measures.join(",")}],\"thresholds\":\{{thresholds}}}"
+}
+
+// Each run is a number of visitors, and the values that they all have.
+data Arm { version: Text, runs: List<(Size, Text)>, weight: Int = 1 }
+
+fn buying(version: Str, buyers: Size, visitors: Size = 1_000) -> Arm {
+  Arm { version, runs: [(buyers, `"bought":1`), (visitors - buyers, `"bought":0`)] }
+}
+
+// Takes a new experiment all the way to its readout.
+fn Team.closed_with(self, plan: Str, arms: [Arm]) -> Team {
+  versions =
+    arms.map(arm => json.object().put("name", arm.version).put("weight", arm.weight).finish())
+  team = @with_new_experiment("[{versions.join(",")}]")
+  expect team.seal(plan).status() == 201
+
+  var exposures = List<(Text, Text)>(), results = List<Text>()
+  for arm in arms {
+    for (visitors, values) in arm.runs {
+      for _ in 0..visitors {
+        visitor = "v{results.size}"
+        exposures.push((visitor, arm.version))
+        results.push("\{\"visitor\":\"{visitor}\",\"values\":\{{values}}}")
+      }
+    }
+  }
+
+  expect team.expose(exposures).status() == 200
+  body = "\{\"results\":[{results.join(",")}]}"
+  expect team.analyst.post("{team.path}/results", body).status() == 200
+  expect team.finish().status() == 200 and team.close().status() == 200
+  team
+}
+
+fn compared(reply: Reply, at: Int, field: Str) -> Text {
+  reply.json_at("findings.comparisons.{at}.{field}")
+}
+
+fn between(low: Number, high: Number) -> Text { "\{\"low\":{low},\"high\":{high}}" }
+
+// The winner, or else the outcome.
+fn outcome(readout: Reply) -> Text {
+  outcome = readout.text_at("verdict.outcome")
+  if outcome == "winner" { readout.text_at("verdict.version") } else { outcome }
+}
+
+test "a gain has an interval, in whichever direction is better" {
+  with_server(() => {
+    (team, arms) = (Team("cleo"), [buying("current", 48, 80), buying("redesign", 56, 70)])
+    higher = team.closed_with(plan_of([bought], `"min_visitors":2`), arms).readout()
+    expect compared(higher, 0, "gain") == "0.200000"
+    expect compared(higher, 0, "interval") == between(0.052431, 0.333873)
+    expect outcome(higher) == "redesign"
+
+    unwanted = bought.replace("}", `,"better":"lower"}`)
+    lower = team.closed_with(plan_of([unwanted], `"min_visitors":2`), arms).readout()
+    expect compared(lower, 0, "interval") == between(-0.333873, -0.052431)
+    expect outcome(lower) == "current"
+  })
+}
+
+test "versions that did alike still have an interval" {
+  set_time_limit(120s)
+  with_server(() => {
+    arms = [buying("current", 100), buying("redesign", 100)]
+    readout = Team("cleo").closed_with(plan_of([bought]), arms).readout()
+    expect compared(readout, 0, "interval") == between(-0.026424, 0.026424)
+    expect outcome(readout) == "inconclusive"
+  })
+}
+
+// The redesign gets more orders, but smaller ones.
+fn smaller_orders(control_weight: Int = 1) -> List<Arm> {
+  nothing = `"bought":0,"spent":0`
+  [
+    Arm {
+      version: "current",
+      runs: [(100, `"bought":1,"spent":50`), (900, nothing)],
+      weight: control_weight,
+    },
+    Arm { version: "redesign", runs: [(140, `"bought":1,"spent":30`), (860, nothing)] },
+  ]
+}
+
+test "the intervals share alpha, and a later analysis has its own" {
+  set_time_limit(120s)
+  (control_weight, verdict) = each((1, "redesign"), (2, "failed_traffic_check"))
+  with_server(() => {
+    team = Team("cleo").closed_with(plan_of([bought, spent]), smaller_orders(control_weight))
+    readout = team.readout()
+    expect compared(readout, 0, "significant") == "true"
+    expect compared(readout, 0, "interval") == between(0.007398, 0.072704)
+    expect compared(readout, 1, "significant") == "false"
+    expect compared(readout, 1, "gain") == "-0.800000"
+    expect compared(readout, 1, "interval") == between(-2.095871, 0.495871)
+    expect outcome(readout) == verdict
+
+    later = team.explore(`{"title":"Spending","measures":["spent"],"alpha":0.1}`)
+    expect compared(later, 0, "interval") == between(-1.750665, 0.150665)
+    expect not team.clients_report().contains("interval")
+  })
+}
+
+// The redesign gets more orders. Half of each version's visitors wait for each of its two times.
+fn waiting(current: (Number, Number), redesign: (Number, Number)) -> List<Arm> {
+  [("current", 100, current), ("redesign", 140, redesign)].map(((version, buyers, waits)) => Arm {
+    version,
+    runs: [
+      (buyers, "\"bought\":1,\"wait\":{waits.0}"),
+      (500 - buyers, "\"bought\":0,\"wait\":{waits.0}"),
+      (500, "\"bought\":0,\"wait\":{waits.1}"),
+    ],
+  })
+}
+
+test "a guardrail's significant loss blocks a challenger" {
+  set_time_limit(120s)
+  with_server(() => {
+    arms = waiting((1, 1.2), (1.02, 1.22))
+    readout = Team("cleo").closed_with(plan_of([bought, wait]), arms).readout()
+    expect compared(readout, 1, "significant") == "true"
+    expect compared(readout, 1, "interval") == between(-0.030037, -0.009963)
+    expect outcome(readout) == "inconclusive"
+  })
+}
+
+test "an amount that never varies has no interval" {
+  set_time_limit(120s)
+  with_server(() => {
+    readout = Team("cleo").closed_with(plan_of([bought, wait]), waiting((1, 1), (1, 1))).readout()
+    expect not readout.json_at("findings.comparisons.1").contains("interval")
+    expect outcome(readout) == "redesign"
+  })
+}
+
+test "a significant gain's interval stops at 0" {
+  set_time_limit(120s)
+  with_server(() => {
+    arms = [buying("current", 100), buying("redesign", 160), buying("minimal", 130)]
+    readout = Team("cleo").closed_with(plan_of([bought]), arms).readout()
+    expect compared(readout, 0, "interval") == between(0.026348, 0.093744)
+    expect compared(readout, 1, "p_value") == "0.041904549"
+    expect compared(readout, 1, "significant") == "true"
+    expect compared(readout, 1, "interval") == between(0, 0.062143)
+    expect outcome(readout) == "redesign"
+  })
+}
+
+test "the interval of a gain that isn't significant reaches 0" {
+  set_time_limit(120s)
+  with_server(() => {
+    arms = [buying("current", 100), buying("redesign", 128)]
+    readout = Team("cleo").closed_with(plan_of([bought]), arms).readout()
+    expect compared(readout, 0, "p_value") == "0.057288298"
+    expect compared(readout, 0, "interval") == between(0, 0.055969)
+  })
+}
+
+const only_spent = `{"name":"spent","kind":"amount","purpose":"primary"}`
+
+test "in an uneven split, an amount gets the wider interval" {
+  set_time_limit(120s)
+  (current, redesign, expected) =
+    each((50, 10, between(-6.953005, -1.046995)), (10, 50, between(1.002423, 6.997577)))
+  with_server(() => {
+    arms = [
+      Arm {
+        version: "current",
+        runs: [(90, "\"spent\":{current}"), (810, `"spent":0`)],
+        weight: 9,
+      },
+      Arm { version: "redesign", runs: [(10, "\"spent\":{redesign}"), (90, `"spent":0`)] },
+    ]
+
+    readout = Team("cleo").closed_with(plan_of([only_spent]), arms).readout()
+    expect compared(readout, 0, "interval") == expected
+  })
+}
+
+test "the widest interval stops at two billion" {
+  with_server(() => {
+    arms = [
+      Arm { version: "current", runs: [(2, `"spent":0`)] },
+      Arm { version: "redesign", runs: [(1, `"spent":1000000000`), (1, `"spent":-1000000000`)] },
+    ]
+
+    plan = plan_of([only_spent], `"min_visitors":2,"alpha":0.000001`)
+    readout = Team("cleo").closed_with(plan, arms).readout()
+    expect compared(readout, 0, "interval") == between(-2_000_000_000, 2_000_000_000)
+    expect outcome(readout) == "inconclusive"
+  })
+}

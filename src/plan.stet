@@ -16,7 +16,17 @@ pub type Direction = higher | lower
 // recorded isn't tested, and is there for exclusions and exploratory analyses.
 pub type Purpose = primary | guardrail | recorded
 
-pub data Measure { name: Name, kind: Kind, purpose: Purpose, better: Direction = :higher }
+pub type Loss = Number where 0 < it <= 1_000_000_000, "must be above 0 and at most a billion"
+
+pub data Measure {
+  name: Name,
+  kind: Kind,
+  purpose: Purpose,
+  better: Direction = :higher,
+  max_loss: Loss? = none,  // the largest loss in the mean that's acceptable
+}
+  where max_loss is not some(cap) or (purpose is :guardrail and (kind is :amount or cap < 1)),
+    "only a guardrail can have a max_loss, and a rate's must be below 1"
 
 type DistinctMeasures = List<Measure>
   where it.size <= 20 and are_distinct(it.map(measure => measure.name)),
@@ -125,6 +135,10 @@ pub fn NewPlan.plan(self) -> Plan {
 
 pub fn Plan.primary(self) -> Measure {
   @measures.first_where(measure => measure.purpose is :primary) else panic("a plan has one")
+}
+
+pub fn Plan.guardrails(self) -> List<Measure> {
+  @measures.filter(measure => measure.purpose is :guardrail)
 }
 
 pub spec fn Plan.tested_names(self) -> [Text] {

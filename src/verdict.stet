@@ -2,7 +2,7 @@
 import json { Json }
 import ./checks { Checks }
 import ./findings { Comparison }
-import ./plan { Number }
+import ./plan { Measure, Number }
 
 pub data Winner { version: Text }
 
@@ -16,20 +16,37 @@ pub type Verdict =
 
 pub Verdict is Json { tag = :member("outcome") }
 
+pub type Standing = qualified | blocked | ruled_out | undecided
+pub data StandingLine { version: Text, standing: Standing, guardrails_missed: List<Text> }
+
 // What the verdict needs of the design and the plan: the names of the control and of the primary
-// measure, and the smallest gain in that measure that's worth acting on.
-pub data Contest { control: Text, primary: Text, min_gain: Number }
+// measure, the smallest gain in that measure that's worth acting on, and the guardrails.
+pub data Contest { control: Text, primary: Text, min_gain: Number, guardrails: List<Measure> }
 
 fn is_win(one: Comparison) -> Bool { one.significant and one.effect is some(:better) }
 fn is_loss(one: Comparison) -> Bool { one.significant and one.effect is some(:worse) }
 
-// A challenger qualifies by beating the control on the primary measure, unless it's significantly
-// worse on another.
-fn Contest.qualifies(self, comparisons: [Comparison], one: Comparison) -> Bool {
+// With a cap, it's up to the challenger to show that it's safe. Without one, it's safe until it's
+// shown not to be.
+fn clears(comparisons: [Comparison], version: Str, guardrail: Measure) -> Bool {
+  own = comparisons.filter(it => it.version == version and it.measure == guardrail.name)
+  match guardrail.max_loss {
+    some(cap) => own.any(it => it.interval is some(found) and found.low >= -cap)
+    none => not own.any(is_loss)
+  }
+}
+
+fn Contest.beats_control(self, one: Comparison) -> Bool {
+  one.measure == @primary and is_win(one) and one.gain >= @min_gain
+}
+
+fn Contest.falls_short(self, one: Comparison) -> Bool {
   one.measure == @primary
-    and is_win(one)
-    and one.gain >= @min_gain
-    and not comparisons.any(it => it.version == one.version and is_loss(it))
+    and (is_loss(one) or (one.interval is some(found) and found.high < @min_gain))
+}
+
+fn Contest.qualifies(self, comparisons: [Comparison], one: Comparison) -> Bool {
+  @beats_control(one) and @guardrails.all(guardrail => clears(comparisons, one.version, guardrail))
 }
 
 fn Contest.control_beats_all(self, comparisons: [Comparison]) -> Bool {
@@ -39,13 +56,38 @@ fn Contest.control_beats_all(self, comparisons: [Comparison]) -> Bool {
 
 // These specs say what README.md does. They share no code with `decide`, which is proved to agree.
 spec fn Contest.is_contender(self, comparisons: [Comparison], one: Comparison) -> Bool {
+  @is_enough(one)
+    and every guardrail in @guardrails { is_cleared(comparisons, one.version, guardrail) }
+}
+
+spec fn Contest.is_enough(self, one: Comparison) -> Bool {
   one.measure == @primary
     and one.significant
     and one.effect is some(:better)
     and one.gain >= @min_gain
-    and every it in comparisons {
-      if it.version == one.version and it.significant { it.effect is not some(:worse) }
+}
+
+spec fn Contest.is_too_little(self, one: Comparison) -> Bool {
+  one.measure == @primary
+    and ((one.significant and one.effect is some(:worse))
+      or (one.interval is some(found) and @min_gain > found.high))
+}
+
+spec fn is_cleared(comparisons: [Comparison], version: Str, guardrail: Measure) -> Bool {
+  if guardrail.max_loss is some(cap) {
+    any it in comparisons {
+      it.version == version
+        and it.measure == guardrail.name
+        and it.interval is some(found)
+        and found.low + cap >= 0
     }
+  } else {
+    every it in comparisons {
+      if it.version == version and it.measure == guardrail.name and it.significant {
+        it.effect is not some(:worse)
+      }
+    }
+  }
 }
 
 // A contender of another version gained at least as much.
@@ -125,10 +167,14 @@ pub fn Contest.decide(self, checks: Checks, comparisons: [Comparison]) -> Verdic
     }
   }
 
-  // Nor does one that's been shown to do harm.
+  // Nor does one that's been shown to do harm on a guardrail, unless the plan allows some there.
   claim if result is :winner(won) and won.version != @control {
     every it in comparisons {
-      if it.version == won.version and it.significant { it.effect is not some(:worse) }
+      if it.version == won.version and it.significant and it.effect is some(:worse) {
+        every guardrail in @guardrails {
+          guardrail.name != it.measure or guardrail.max_loss is not none
+        }
+      }
     }
   }
 
@@ -163,4 +209,37 @@ pub fn Contest.decide(self, checks: Checks, comparisons: [Comparison]) -> Verdic
   } else {
     :inconclusive
   }
+}
+
+// The line has the first standing that applies, and just the guardrails that weren't cleared.
+pub spec fn Contest.accounts_for(self, line: StandingLine, comparisons: [Comparison]) -> Bool {
+  missed = @guardrails.filter(guardrail => not is_cleared(comparisons, line.version, guardrail))
+  line.guardrails_missed == missed.map(guardrail => guardrail.name)
+    and line.standing
+      == if any one in comparisons {
+        one.version == line.version and @is_contender(comparisons, one)
+      } {
+        Standing.qualified
+      } else if any one in comparisons { one.version == line.version and @is_enough(one) } {
+        Standing.blocked
+      } else if any one in comparisons { one.version == line.version and @is_too_little(one) } {
+        Standing.ruled_out
+      } else {
+        Standing.undecided
+      }
+}
+
+pub fn Contest.standing_of(self, comparisons: [Comparison], version: Str) -> StandingLine {
+  claim result.version == version and @accounts_for(result, comparisons)
+
+  missed = @guardrails.filter(guardrail => not clears(comparisons, version, guardrail))
+  standing: Standing = if comparisons.any(it => it.version == version and @beats_control(it)) {
+    if missed.is_empty() { :qualified } else { :blocked }
+  } else if comparisons.any(it => it.version == version and @falls_short(it)) {
+    :ruled_out
+  } else {
+    :undecided
+  }
+
+  StandingLine { version, standing, guardrails_missed: missed.map(guardrail => guardrail.name) }
 }

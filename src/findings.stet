@@ -68,6 +68,12 @@ pub spec fn Comparison.agrees_with_interval(self) -> Bool {
   }
 }
 
+// The gain is in its interval, and isn't on the other side of 0 from its effect.
+spec fn Comparison.is_coherent(self) -> Bool {
+  (@interval is not some(Interval { low, high }) or low <= @gain <= high)
+    and if @effect is some(:worse) { @gain <= 0 } else { @gain >= 0 }
+}
+
 // Each challenger, with each tested measure.
 spec fn pairs(challengers: [Version], measures: [Measure], tested: [Text]) -> [(Text, Text)] {
   challengers.flat_map(challenger => pairs_of(challenger, measures, tested))
@@ -183,6 +189,7 @@ fn compare(versions: [Version], plan: Plan, tested: [Text], tally: Tally) -> Lis
     }
 
   claim every one in result { one.is_of(versions, plan, tally.added) }
+  claim every one in result { one.is_coherent() }
 
   // A variance takes two visitors, and leaving out just that version would soften the correction.
   if tally.groups.any(group => group.counted < 2) { return [] }
@@ -221,6 +228,7 @@ fn compare_one(
   proved require tally.screen.plan == plan and at >= 1
   claim result.version == versions[at].name and result.measure == plan.measures[column].name
   claim result.is_of(versions, plan, tally.added)
+  claim result.is_coherent()
 
   measure = plan.measures[column]
   (challenger, control) = (tally.groups[at].samples[column], tally.groups[0].samples[column])
@@ -258,7 +266,9 @@ pub spec fn follow_holm(comparisons: [Comparison], alpha: Alpha) -> Bool {
 }
 
 fn corrected(comparisons: [Comparison], alpha: Alpha) -> List<Comparison> {
+  proved require every one in comparisons { one.is_coherent() }
   claim follow_holm(result, alpha)
+  claim every one in result { one.agrees_with_interval() }
   claim result.size == comparisons.size
   claim every at, one in result {
     one == Comparison {

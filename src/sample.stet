@@ -133,6 +133,7 @@ table widest_gap(kind: Kind) -> Number {
 // 1 - `tails`. An amount has none if neither sample varies.
 pub fn Sample.interval_above(self, other: Sample, kind: Kind, tails: F64) -> Interval? {
   require @size >= 2 and other.size >= 2
+  claim if result is some(found) { found.low <= @mean_above(other) <= found.high }
 
   margins = match kind {
     :rate => @newcombe_margins(other, tails)

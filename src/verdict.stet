@@ -29,6 +29,8 @@ fn is_loss(one: Comparison) -> Bool { one.significant and one.effect is some(:wo
 // With a cap, it's up to the challenger to show that it's safe. Without one, it's safe until it's
 // shown not to be.
 fn clears(comparisons: [Comparison], version: Str, guardrail: Measure) -> Bool {
+  claim result == is_cleared(comparisons, version, guardrail)
+
   own = comparisons.filter(it => it.version == version and it.measure == guardrail.name)
   match guardrail.max_loss {
     some(cap) => own.any(it => it.interval is some(found) and found.low >= -cap)
@@ -233,6 +235,7 @@ pub fn Contest.standing_of(self, comparisons: [Comparison], version: Str) -> Sta
   claim result.version == version and @accounts_for(result, comparisons)
 
   missed = @guardrails.filter(guardrail => not clears(comparisons, version, guardrail))
+  prove missed == @guardrails.filter(guardrail => not is_cleared(comparisons, version, guardrail))
   standing: Standing = if comparisons.any(it => it.version == version and @beats_control(it)) {
     if missed.is_empty() { :qualified } else { :blocked }
   } else if comparisons.any(it => it.version == version and @falls_short(it)) {

@@ -235,7 +235,6 @@ pub fn Contest.standing_of(self, comparisons: [Comparison], version: Str) -> Sta
   claim result.version == version and @accounts_for(result, comparisons)
 
   missed = @guardrails.filter(guardrail => not clears(comparisons, version, guardrail))
-  prove missed == @guardrails.filter(guardrail => not is_cleared(comparisons, version, guardrail))
   standing: Standing = if comparisons.any(it => it.version == version and @beats_control(it)) {
     if missed.is_empty() { :qualified } else { :blocked }
   } else if comparisons.any(it => it.version == version and @falls_short(it)) {

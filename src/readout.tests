@@ -98,3 +98,21 @@ test "with no min_gain, the verdict is the same whatever unit the amounts are in
   unit: Value = each(0.000001, 0.00001, 1_000_000_000)
   expect verdict_in(unit, primary, guardrail) == verdict_in(1, primary, guardrail)
 }
+
+// slow/upgrade.py does this with that release's own server and store.
+test "a readout from before there were intervals and standings is shown as it was" {
+  earlier = `{"verdict":{"outcome":"winner","version":"redesign"},`
+    + `"closed_at":"2027-01-07T14:19:58.846Z",`
+    + `"key":[{"code":"KTCRDV","version":"current"},{"code":"GMMLPK","version":"redesign"}],`
+    + `"findings":{"visitors":{"total":2000,"counted":2000,"excluded":[`
+    + `{"reason":"no_exposure","visitors":0},{"reason":"saw_several_versions","visitors":0},`
+    + `{"reason":"no_result","visitors":0}],"corrected":0},`
+    + `"checks":{"assigned_split":{"p_value":1.000000000,"passed":true},`
+    + `"counted_split":{"p_value":1.000000000,"passed":true},`
+    + `"crossover":{"saw_several":0,"exposed":2000,"passed":true},"enough_visitors":true},`
+    + `"groups":[{"version":"current","assigned":1000,"counted":1000,"means":{"bought":0.100000}},`
+    + `{"version":"redesign","assigned":1000,"counted":1000,"means":{"bought":0.140000}}],`
+    + `"comparisons":[{"version":"redesign","measure":"bought","gain":0.040000,"effect":"better",`
+    + `"p_value":0.007185429,"adjusted_p_value":0.007185429,"significant":true}]}}`
+  expect json.encode(json.decode<Readout>(earlier)) == earlier
+}

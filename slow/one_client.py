@@ -22,7 +22,8 @@ def add_closed_experiment(client, analyst):
     results = [{"visitor": visitor(n), "values": values(n)} for n in visitors]
     call(analyst, path + "/results", {"results": results})
     call(analyst, path + "/finish", {})
-    call(client, path + "/close", {})
+    standings = call(client, path + "/close", {})["standings"]
+    assert all(line["guardrails_missed"] == MEASURES[1:] for line in standings)  # the longest
     return path
 
 

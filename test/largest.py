@@ -67,13 +67,16 @@ def set_up(client, analyst):
     versions = [{"name": name, "weight": 1_000_000} for name in VERSIONS]
     design = {"title": "t" * 200, "versions": versions, "analysts": ["ana"]}
     path = "/experiments/" + call(client, "/experiments", design, 201)["id"]
-    measures = [{"name": name, "kind": "amount", "purpose": "guardrail"} for name in MEASURES]
-    measures[0]["purpose"] = "primary"
+    measures = [{"name": MEASURES[0], "kind": "amount", "purpose": "primary"}] + [
+        {"name": name, "kind": "amount", "purpose": "guardrail", "max_loss": 0.5}
+        for name in MEASURES[1:]
+    ]
     exclusions = [
         {"type": "outside", "reason": f"{n:r>64}", "measure": MEASURES[-1], "min": -1e9, "max": 1e9}
         for n in range(49)
     ] + [{"type": "flag", "reason": FLAG}]
-    call(analyst, path + "/plan", {"measures": measures, "exclusions": exclusions}, 201)
+    plan = {"measures": measures, "exclusions": exclusions, "thresholds": {"min_visitors": 2}}
+    call(analyst, path + "/plan", plan, 201)
     return path
 
 
@@ -108,6 +111,16 @@ def read_out(client, analyst, path):
     comparisons = readout["findings"]["comparisons"]
     assert len(comparisons) == 19 * 20
     assert [one["gain"] for one in comparisons if one["significant"]] == [1]
+    for one in comparisons:
+        assert one["interval"]["low"] < one["gain"] < one["interval"]["high"]
+    assert readout["standings"] == [
+        {
+            "version": name,
+            "standing": "qualified" if name == VERSIONS[WINNER] else "undecided",
+            "guardrails_missed": [],
+        }
+        for name in VERSIONS[1:]
+    ]
 
     question = {"title": "Everyone", "measures": MEASURES, "exclusions": []}
     explored = call(analyst, path + "/analyses", question, 201)

@@ -3,7 +3,8 @@
 An HTTP service that keeps a marketing experiment honest. Analysts seal their plan before any data
 comes in, and clean the data without being told who saw which version. Once it's frozen, they see
 the versions only under scrambled codes. When the client closes the test, the service unmasks it,
-runs the plan with Holm's correction and issues a verdict.
+runs the plan with Holm's correction and issues a verdict. It also says how large each gain or loss
+could be.
 
     stet build    # writes tmp/main
     tmp/main      # serves http://127.0.0.1:8080, and keeps its data in data/
@@ -28,10 +29,10 @@ client=$(join cleo) analyst=$(join ana)
 test=/experiments/$(post $client /experiments '{"title": "Checkout page", "analysts": ["ana"],
   "versions": [{"name": "current", "weight": 1}, {"name": "redesign", "weight": 1}]}' | jq -r .id)
 
-# An analyst seals the plan.
+# An analyst seals the plan. To win, a challenger must show that spending falls 0.50 at most.
 post $analyst $test/plan '{
   "measures": [{"name": "bought", "kind": "rate", "purpose": "primary"},
-               {"name": "spent", "kind": "amount", "purpose": "guardrail"}],
+               {"name": "spent", "kind": "amount", "purpose": "guardrail", "max_loss": 0.5}],
   "exclusions": [{"type": "flag", "reason": "bot"},
                  {"type": "outside", "reason": "bulk_order", "measure": "spent", "max": 500}],
   "thresholds": {"alpha": 0.05, "min_gain": 0.02}}'
@@ -48,6 +49,7 @@ post $analyst $test/flags '{"flags": [{"visitor": "v7", "reason": "bot"}]}'
 post $analyst $test/finish
 get $analyst $test/report | jq .groups
 post $client $test/close | jq -c .verdict    # {"outcome":"winner","version":"redesign"}
+get $client $test/readout | jq -c '.standings[], (.findings.comparisons[] | [.measure, .interval])'
 
 post $analyst $test/analyses '{"title": "With everyone", "measures": ["spent"], "exclusions": []}' |
   jq .label                                  # "exploratory"
@@ -73,7 +75,7 @@ experiments. The rest are under `/experiments/:id`, whose stage goes from `plann
 | `POST /finish` | analyst | collecting | Ends the cleaning, and freezes the data |
 | `POST /reopen` | client | cleaned | Goes back to collecting |
 | `POST /close` | client | cleaned | Unmasks the versions, and issues the readout |
-| `GET /readout` | either | closed | Shows the verdict, the key to the codes and the findings |
+| `GET /readout` | either | closed | Shows the verdict, the standings, the key to the codes and the findings |
 | `POST /analyses` | either | closed | Adds an exploratory analysis. `exclusions` and `alpha` default to the sealed ones |
 | `GET /analyses` | either | any | Lists those |
 
@@ -99,10 +101,22 @@ can clean with those in mind, and compare them with the totals after they next f
 only for a good reason. The experiment's `times_reopened` counts how often that was done. And the
 client shouldn't pass on their own report, which in an even split has the codes at every stage.
 
+**Don't reuse a closed test's exposures with the same analysts.** Experiments may share visitors, as
+tests on one site do. But a closed test's list names each visitor's version, so if you send the same
+exposures to another, as after a mistake in the plan, those analysts are no longer blind.
+
 ## The plan
 A measure's `kind` is `rate` (0 or 1) or `amount`, and `better` is `higher`, the default, or `lower`.
 Its `purpose` is `primary` (exactly one), `guardrail`, or `recorded`, which isn't tested and is there
 for exclusions and later analyses.
+
+A guardrail may have a `max_loss`, which is the largest loss in its mean that you'd accept. It's
+above 0 and at most a billion, with up to 6 places. For a rate it's below 1, as 0.02 is two points.
+- **With a `max_loss`,** a challenger clears the guardrail just if it has an interval there whose
+  `low` is at least −`max_loss`. So too little data blocks it, and a significant loss within the cap
+  doesn't. An amount that varies within neither version has no interval, so it always blocks.
+- **Without one,** a challenger clears it unless it's significantly worse. So it can pass for lack
+  of data, even with a loss that matters to you.
 
 A visitor is excluded for the first reason that applies: `no_exposure`, `saw_several_versions`,
 `no_result`, and then the plan's exclusions in their order. So upload a result for every visitor,
@@ -126,11 +140,44 @@ counts. The verdict is the first of these that applies:
 
 1. `failed_traffic_check`, `too_many_crossovers` or `too_few_visitors`.
 2. `winner`: a version is significantly better on the primary measure, by at least `min_gain`, and
-   not significantly worse on any guardrail. Among several the largest gain wins, or it's a `tie`.
+   clears every guardrail. Among several the largest gain wins, or it's a `tie`.
 3. `winner`, for the control, if it's significantly better than every other version on the primary
    measure, each time by at least `min_gain`. Guardrails don't count here, so the control can win
    though it's significantly worse on one.
 4. `inconclusive`.
+
+## The readout
+**Intervals.** Each comparison, in a readout or a later analysis, has a `gain` over the control,
+which is negative for a loss, and an `interval` from `low` to `high` that says how large the true
+gain could be. A narrow one around 0 means "no better", and a wide one "too little data".
+- It's two-sided, at a confidence of 1 − `alpha`/k, where k is the number of comparisons in those
+  findings. A later analysis uses its own `alpha` and k.
+- A rate's is Newcombe's, from the two Wilson score intervals. An amount's is the wider of Welch's t
+  interval and the pooled one, and there's none if it varies within neither version.
+- Its ends are rounded outward to 6 places, and go no further from 0 than 1 for a rate, or two
+  billion for an amount.
+- It agrees with `significant`. If the formula would put a significant comparison on both sides of
+  0, or leave 0 out of one that isn't significant, that end is moved to 0.
+
+**Intervals are approximate.** They can miss the true gain more often than their confidence says,
+most of all with few visitors, rare events, or an amount with a few very large values.
+
+**Standings.** The readout's `standings` has a line for each challenger, in the versions' order:
+
+    {"version": "redesign", "standing": "blocked", "guardrails_missed": ["spent"]}
+
+`guardrails_missed` names those that it didn't clear, and `standing` is the first that applies:
+
+1. `qualified`: significantly better on the primary measure, by at least `min_gain`, with every
+   guardrail cleared. The winner or the tie comes from these, if there are any.
+2. `blocked`: the same, but with a guardrail missed.
+3. `ruled_out`: significantly worse on the primary measure, or with a `high` there that's below
+   `min_gain`.
+4. `undecided`: the data doesn't say.
+
+There are no `standings` if the verdict is `failed_traffic_check`, `too_many_crossovers` or
+`too_few_visitors`, or in a later analysis. Readouts and analyses that were saved before there were
+intervals and standings stay as they were, but a new analysis of such a test has intervals.
 
 ## What's proved, and what's tested
 The proofs take the store and sign-in on trust, and say nothing of a call that panics or of how long
@@ -143,10 +190,10 @@ real caller, and sends that value as JSON, is tested. No route skips a proof.
   own role, and never starts collecting without a plan. These are also checked on every change.
 - **Proved, and checked on every change:** No route seals a plan whose `alpha` or `max_crossover` is
   above 0.2.
-- **Only tested:** That such a plan gets 400, that any other is sealed just as it was sent, and that
-  one from before those limits still closes.
+- **Only tested:** That such a plan gets 400, as does a bad `max_loss`, that any other is sealed
+  just as it was sent, and that one from before those limits still closes.
 - **Proved:** Every readout that's saved has the sealed plan's reasons, comparisons and thresholds,
-  and the verdict that its findings call for.
+  and the verdict and standings that its findings call for.
 - **Checked on closing:** The findings are worked out in a read before the write, which a proof
   can't follow. So closing checks that they were made from the stored plan and versions, which the
   proof above relies on, that the test wasn't reopened since, and that they cover every stored
@@ -190,8 +237,18 @@ real caller, and sends that value as JSON, is tested. No route skips a proof.
   means, cut to 6 places, and whether it's better or worse goes by the exact means. Just those
   comparisons are significant that Holm's procedure accepts at the sealed `alpha`.
 - **Proved:** The verdict is the one in the list above, including a tie and the control's win. So a
-  challenger needs a significant gain of at least `min_gain` and no significant loss, and the
-  control needs every challenger to have lost by that much on the primary measure.
+  challenger needs a significant gain of at least `min_gain`, and no significant loss on a guardrail
+  that has no `max_loss`. The control needs every challenger to have lost by `min_gain` on the
+  primary measure.
+- **Proved:** No challenger wins unless, on each guardrail with a `max_loss`, it has an interval
+  that rules out a larger loss. Nor was its measured loss there any larger.
+- **Proved:** Unless a check failed, a new readout has each challenger's standing and missed
+  guardrails as above. A winning challenger is `qualified`, and none is if it's `inconclusive`.
+- **Proved:** Every interval, in a new readout or analysis, contains its gain. It never crosses 0 if
+  the comparison is significant, and always includes 0 if it isn't.
+- **Only tested:** Which comparisons get an interval, and how wide it is: the formulas, the
+  confidence, the rounding and the limits. They're tested against mpmath, and by how often an
+  interval misses the true gain.
 - **Only tested:** The p-values, against mpmath and by how often alike versions differ
   significantly, and the means and adjusted p-values that are shown.
 
@@ -212,3 +269,4 @@ real caller, and sends that value as JSON, is tested. No route skips a proof.
 `test/largest.py` takes the widest experiment through the built server. `slow/million.sh` does that
 with a million visitors, where a report or a close takes up to 0.5 s. `slow/one_client.py` checks
 that all the experiments, readouts and analyses that one client may have fit in a 1 GB server.
+`slow/upgrade.py` starts the server on the data of a release from before there were intervals.

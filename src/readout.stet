@@ -90,8 +90,8 @@ pub fn Readout.new(
     }
   }
 
-  // Wherever the plan caps a loss, a winning challenger's interval rules out a larger one. So does
-  // what its visitors really did.
+  // Wherever the plan caps a loss, a winning challenger's interval rules out a larger one, and the
+  // loss that was measured is no larger either.
   claim if result.verdict is :winner(won) and won.version != closed.versions[0].name {
     every measure in plan.measures {
       if measure.max_loss is some(cap) {

@@ -1,7 +1,16 @@
 # Notes
 
 ## Open questions about the spec
-None.
+- **Should the analysts be told `visitors_needed` sooner?** The ticket wants it to help them judge
+  when to finish. But it goes by each version's count, so it would break two rules that the ticket
+  doesn't name. Those are kept, and an analyst's report leaves the number out:
+  - While the test is collecting (rule 9). With 60 and 90 visitors, flagging one takes it from 80 to
+    82 just if they saw the smaller version, so cleaning could be aimed at one version again.
+  - While an uneven split is cleaned but not closed (rule 2). The weights say whose shortfall it is.
+    At 9 to 1, a rise of 10 after a reopening says that the visitor who was flagged saw `redesign`.
+
+  A number that's made from the total alone would be safe, but would break rule 13 or 14. So for now
+  it's the client, who always has the number, who says when to stop collecting.
 
 ## Rules that must always hold
 1. Our plan is sealed before any data comes in, and nobody can change it afterward.
@@ -21,6 +30,9 @@ None.
     loss.
 12. Every interval contains its gain. It never crosses 0 if the comparison is significant, and
     always includes 0 if it isn't.
+13. If the report's `visitors_needed` is 0 and the data doesn't change, closing never gives
+    `too_few_visitors`.
+14. If it's above 0 and the data doesn't change, closing never names a winner.
 
 ## Other rules
 - The client doesn't have to accept the plan. They can read it before they send any exposure.
@@ -69,7 +81,10 @@ None.
 - Nothing is compared unless every version has two counted visitors, so `min_visitors` is at least 2.
 - Versions are compared only with the control. So a winner among several had the largest gain, but
   wasn't shown to beat the others.
-- The masked report has no comparisons, and stays masked after closing.
+- The masked report has no comparisons, and stays masked after closing, except that everyone on the
+  team then gets `visitors_needed`, in any split.
+- Where `visitors_needed` is withheld, the field is left out. That goes by the role, the stage and
+  the weights, and never by the data.
 - Closing a closed test returns the same readout.
 - An exploratory analysis may test any measure in the plan, and use only the flags in it. Holm's
   correction is applied within that one analysis.

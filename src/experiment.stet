@@ -44,7 +44,8 @@ pub fn Experiment.reader(self, member_id: Str) -> Reader {
   if @client.id == member_id { return :client }
   match @stage {
     :planning | :collecting => :cleaning_analyst
-    :cleaned | :closed => :finished_analyst
+    :cleaned => :finished_analyst
+    :closed => :unmasked_analyst
   }
 }
 

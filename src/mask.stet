@@ -8,6 +8,7 @@ import ./checks { CrossoverCheck, SplitCheck }
 import ./design { Version }
 import ./plan { Number, Plan }
 import ./probability { PValue }
+import ./shortfall { is_needed }
 import ./tally { Accounting, Group, Tally }
 
 pub type Mask { codes: List<Text> }  // in the order of the experiment's versions
@@ -48,17 +49,26 @@ pub data MaskedChecks {
   enough_visitors: Bool?,
 }
 
-pub data MaskedReport { visitors: Accounting, checks: MaskedChecks, groups: List<CodedGroup>? }
+pub data MaskedReport {
+  visitors: Accounting,
+  checks: MaskedChecks,
+  visitors_needed: Int?,
+  groups: List<CodedGroup>?,
+}
+
 pub MaskedReport is Json
 
-// Who a report is for. An analyst is cleaning whenever the data isn't frozen.
-pub type Reader = client | cleaning_analyst | finished_analyst
+// Who a report is for. An analyst is cleaning whenever the data isn't frozen, and unmasked once
+// the test is closed.
+pub type Reader = client | cleaning_analyst | finished_analyst | unmasked_analyst
 
 // Nothing is shown by code to an analyst who is cleaning, as they could flag a visitor, see which
 // code's count drops, and so aim their cleaning at one code. Nor is it in an uneven split, where a
 // group's size would name its version. The checks that cleaning can move would say as much, so
 // they're withheld too. The way that the check before exclusions moves after a batch says what the
 // visitors in it saw. So only the client, who sent the batch, is then told whether that one passes.
+// `visitors_needed` gives away one group's size, so it's withheld with the codes, except from those
+// who already know what each visitor saw.
 pub fn Mask.report(
   self,
   versions: [Version],
@@ -80,6 +90,8 @@ pub fn Mask.report(
 
   is_even = versions.all(version => version.weight == versions[0].weight)
   is_by_code = is_even and reader is not :cleaning_analyst
+  knows_versions = reader is :client | :unmasked_analyst
+  counted = tally.groups.map(group => Int(group.counted))
   all = checks.run(versions, plan.thresholds, tally)
   assigned_split = MaskedSplit {
     p_value: if is_by_code { all.assigned_split.p_value } else { none },
@@ -93,6 +105,11 @@ pub fn Mask.report(
       counted_split: if is_by_code { all.counted_split } else { none },
       crossover: all.crossover,
       enough_visitors: if is_by_code { all.enough_visitors } else { none },
+    },
+    visitors_needed: if is_by_code or knows_versions {
+      shortfall.visitors_needed(versions, counted, plan.thresholds.min_visitors)
+    } else {
+      none
     },
     groups: if is_by_code { @coded_groups(plan, tally) } else { none },
   }

@@ -15,6 +15,11 @@ pub spec fn Mask.shows(
   MaskedChecks { assigned_split, counted_split, crossover, enough_visitors } = report.checks
   report.visitors.is_of(tally.screen.plan, tally.added)
     and crossover.judges(assigned.sum(), tally.crossovers, thresholds.max_crossover)
+    and (match report.visitors_needed {
+      some(needed) => is_advised(reader, versions)
+        and is_needed(needed, versions, counted, thresholds.min_visitors)
+      none => not is_advised(reader, versions)
+    })
     and if sees_codes(reader, versions) {
       assigned_split is some(shown)
         and shown.p_value is some(p_value)
@@ -46,7 +51,16 @@ pub spec fn is_even_split(versions: [Version]) -> Bool {
 }
 
 pub spec fn sees_codes(reader: Reader, versions: [Version]) -> Bool {
-  is_even_split(versions) and (reader is :client or reader is :finished_analyst)
+  is_even_split(versions) and reader is :client | :finished_analyst | :unmasked_analyst
+}
+
+// Whether the reader is told `visitors_needed`.
+spec fn is_advised(reader: Reader, versions: [Version]) -> Bool {
+  match reader {
+    :client | :unmasked_analyst => true
+    :finished_analyst => is_even_split(versions)
+    :cleaning_analyst => false
+  }
 }
 
 // It has each group under its code, in the order of the codes.
@@ -137,7 +151,8 @@ proof fn Mask.lists_alike(
 }
 
 // Where the reader doesn't see the codes, the visitors may have seen any versions under any codes.
-// All that can differ is whether the traffic check passes, in the client's report.
+// All that can differ is whether the traffic check passes, in the client's report, and
+// `visitors_needed`, in the client's or once the test is closed.
 pub proof fn uncoded_report_is_blind(
   versions: [Version],
   mask: Mask,
@@ -153,7 +168,11 @@ pub proof fn uncoded_report_is_blind(
   require other_mask.shows(other_report, versions, other_tally, reader)
   claim if reader is not :client
       or report.checks.assigned_split?.passed == other_report.checks.assigned_split?.passed {
-    identical(report, other_report)
+    if reader is :client | :unmasked_analyst {
+      identical(report, MaskedReport { ..other_report, visitors_needed: report.visitors_needed })
+    } else {
+      identical(report, other_report)
+    }
   }
 
   other_tally.totals_are_blind(tally, other_report.visitors, report.visitors)

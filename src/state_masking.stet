@@ -85,8 +85,9 @@ pub fn swap_changes_no_report(
 
 // Let the visitors have seen any other versions, under any other codes. An analyst who can still
 // change the data gets the same answer, in any split. In an uneven one, so does everyone at every
-// stage. The one exception is for the client, who said what each visitor saw, and may be told that
-// the traffic check now goes the other way.
+// stage, with two exceptions. The client, who said what each visitor saw, may be told that the
+// traffic check now goes the other way. And `visitors_needed` may differ for the client, or once
+// the test is closed, when its list names each visitor's version anyway.
 pub fn versions_seen_change_no_report(
   state: State,
   changed: State,
@@ -103,18 +104,21 @@ pub fn versions_seen_change_no_report(
 
   (one, other) = (state.report_outcome(caller, id), changed.report_outcome(caller, id))
   if one is :replied(report) and other is :replied(other_report) {
-    if state.experiments.get(id)?.client.id == some(caller.id)
+    is_client = state.experiments.get(id)?.client.id == some(caller.id)
+    if is_client
         and report.checks.assigned_split?.passed != other_report.checks.assigned_split?.passed {
       return proof_only(true)
     }
 
+    may_differ = is_client or state.stage_of(id) == some(:closed)
+    needed = if may_differ { report.visitors_needed } else { other_report.visitors_needed }
     proof {
       if state.experiments.row(id) is some(row) and changed.experiments.row(id) is some(other_row) {
         prove every tally: Tally {
           every other_tally: Tally {
             if state.is_reported_from(caller.id, id, tally, report)
                 and changed.is_reported_from(caller.id, id, other_tally, other_report) {
-              identical(report, other_report)
+              identical(report, MaskedReport { ..other_report, visitors_needed: needed })
             }
           }
         } by {
@@ -131,6 +135,8 @@ pub fn versions_seen_change_no_report(
         }
       }
     }
+
+    return proof_only(identical(report, MaskedReport { ..other_report, visitors_needed: needed }))
   }
 
   proof_only(identical(one, other))

@@ -87,7 +87,8 @@ test "in an uneven split, an analyst's report has no codes at any stage" {
     expect team.finish().status() == 200
     expect team.analysts_report().body == totals_with(bots: 0)
     expect team.close().status() == 200
-    expect team.analysts_report().body == totals_with(bots: 0)
+    expect team.analysts_report().body
+      == totals_with(bots: 0).trim_suffix("}") + `,"visitors_needed":0}`
   })
 }
 

@@ -80,6 +80,10 @@ pub fn Mask.report(
   claim @shows(result, versions, tally, reader)
   claim result.visitors.covers(tally.visitors)
   claim result.visitors.is_of(tally.screen.plan, tally.added)
+  claim if result.visitors_needed is some(needed) {
+    (needed == 0) == every group in tally.groups { group.counted >= plan.thresholds.min_visitors }
+  }
+
   claim (result.groups is not none) == sees_codes(reader, versions)
   claim if result.groups is none {
     (result.checks.assigned_split is not none) == (reader is :client)

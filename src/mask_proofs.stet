@@ -125,6 +125,12 @@ pub proof fn even_report_is_blind(
     split.ignores_swap(other_split, versions, counted, alpha, i, j)
   }
 
+  if report.visitors_needed is some(needed) and other_report.visitors_needed is some(other) {
+    shortfall.need_ignores_swap(
+      needed, other, versions, counted, plan.thresholds.min_visitors, i, j,
+    )
+  }
+
   if report.groups is some(listed) and other_report.groups is some(other_listed) {
     mask.lists_alike(other_mask, plan, tally.groups, i, j, listed, other_listed)
   }

@@ -1,6 +1,6 @@
 // The stored data, and the rules that it follows. The tables are private to this module, and each
 // method checks who is asking, so a route can't reach a row without that check.
-part state_setup, state_uploads, state_reports, state_closing, state_masking
+part state_setup, state_uploads, state_reports, state_closing, state_masking, state_advice
 
 import error
 import server/http { SignedIn }
@@ -13,7 +13,7 @@ import ./findings { Findings }
 import ./mask { MaskedReport, even_report_is_blind, is_even_split, uncoded_report_is_blind }
 import ./plan { Plan, Value }
 import ./readout { Readout }
-import ./tally { Tally }
+import ./tally { Tally, counted_in }
 import ./visitor { Visitor }
 
 pub data ExperimentIndexes { client: store.Index<Text>, member: store.Index<Text> }

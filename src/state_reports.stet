@@ -23,6 +23,15 @@ spec fn State.rows_in(self, id: Str) -> [VisitorRow] {
 // An experiment's visitors, in the order of their ids.
 spec fn State.visitors_in(self, id: Str) -> [Visitor] { @rows_in(id).map(entry => entry.1) }
 
+// Every version has the sealed plan's minimum of counted visitors.
+spec fn State.has_enough_visitors(self, id: Str) -> Bool {
+  @experiments.row(id) is some(row)
+    and @plans.row(id) is some(sealed)
+    and every version in 0..row.versions.size {
+      counted_in(version, sealed.plan, @visitors_in(id)) >= sealed.plan.thresholds.min_visitors
+    }
+}
+
 pub fn State.masked_report(self, caller: SignedIn<Text>, id: Str) -> MaskedReport {
   claim succeeds == (@is_on_team(caller.id, id) and @plans.row(id) is not none)
   claim if succeeds {
@@ -40,6 +49,16 @@ pub fn State.masked_report(self, caller: SignedIn<Text>, id: Str) -> MaskedRepor
     (result.groups is not none)
       == (is_even_split(shown.versions)
         and (shown.client.id == caller.id or shown.stage is :cleaned or shown.stage is :closed))
+  }
+
+  // An analyst is told how many visitors are needed just with the codes, or once it's closed.
+  claim if succeeds and @experiments.row(id) is some(shown) {
+    (result.visitors_needed is not none)
+      == (shown.client.id == caller.id or shown.stage is :closed or result.groups is not none)
+  }
+
+  claim if succeeds and result.visitors_needed is some(needed) {
+    (needed == 0) == @has_enough_visitors(id)
   }
 
   (row, plan) = (@find(caller.id, id), @plan_of(id).plan)

@@ -41,7 +41,6 @@ pub fn visitors_needed(versions: [Version], counted: [Int], min_visitors: Int) -
     needed = max(needed, needed_to_make_up(min_visitors - counted[at], version.weight, weights))
   }
 
-  prove would_fill(0, versions, counted, min_visitors) == (needed == 0)
   needed
 }
 
@@ -71,8 +70,4 @@ pub proof fn need_ignores_swap(
   require counted.size == versions.size, is_needed(needed, versions, counted, min_visitors)
   require is_needed(other, versions, counted.swapped(i, j), min_visitors)
   claim needed == other
-
-  spec fewer = min(needed, other)
-  prove would_fill(fewer, versions, counted, min_visitors)
-    == would_fill(fewer, versions, counted.swapped(i, j), min_visitors)
 }

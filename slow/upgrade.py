@@ -67,6 +67,9 @@ with tempfile.TemporaryDirectory() as data:
         os.environ["PROGRAM"] = new
         server = start()
         for (who, path), body in before.items():
+            if path.endswith("/report"):
+                body = body.replace(b',"groups":', b',"visitors_needed":0,"groups":')
+                assert b"visitors_needed" in body
             assert body_of(who, path) == body, path
         assert body_of(client, closed + "/close", b"") == readout
 

@@ -77,6 +77,7 @@ def set_up(client, analyst):
     ] + [{"type": "flag", "reason": FLAG}]
     plan = {"measures": measures, "exclusions": exclusions, "thresholds": {"min_visitors": 2}}
     call(analyst, path + "/plan", plan, 201)
+    assert call(client, path + "/report")["visitors_needed"] == 2 * len(VERSIONS)
     return path
 
 
@@ -101,7 +102,8 @@ def read_out(client, analyst, path):
     masked = call(analyst, path + "/report")
     assert masked["visitors"]["total"] == VISITORS
     assert masked["visitors"]["counted"] == VISITORS - BATCH
-    assert "groups" not in masked
+    assert "groups" not in masked and "visitors_needed" not in masked
+    assert call(client, path + "/report")["visitors_needed"] == 0
     assert len(call(analyst, path + "/visitors?limit=1000")["visitors"]) > 0
 
     call(analyst, path + "/finish", {})

@@ -44,6 +44,9 @@ post $analyst $test/results "$(jq -nc '{results: [range(1000) |
   (if . % 20 | IN(0, 1, 3) then 1 else 0 end) as $bought |
   {visitor: "v\(.)", values: {bought: $bought, spent: (30 * $bought)}}]}')"
 
+# The client checks that there's no need to keep collecting.
+get $client $test/report | jq .visitors_needed    # 0
+
 # The analyst cleans the data and freezes it, which shows the codes. The client closes the test.
 post $analyst $test/flags '{"flags": [{"visitor": "v7", "reason": "bot"}]}'
 post $analyst $test/finish
@@ -71,7 +74,7 @@ experiments. The rest are under `/experiments/:id`, whose stage goes from `plann
 | `POST /results` | analyst | collecting | Records each visitor's value of every measure, or corrects them |
 | `POST /flags` | analyst | collecting | Flags visitors with a sealed reason. A `null` reason lifts a flag |
 | `GET /visitors` | either | from collecting | Lists each visitor as counted or with their reason, and once closed their version |
-| `GET /report` | either | from collecting | Shows the counts, and the checks and each code's means as below |
+| `GET /report` | either | from collecting | Shows the counts, and the checks, `visitors_needed` and each code's means as below |
 | `POST /finish` | analyst | collecting | Ends the cleaning, and freezes the data |
 | `POST /reopen` | client | cleaned | Goes back to collecting |
 | `POST /close` | client | cleaned | Unmasks the versions, and issues the readout |
@@ -90,8 +93,8 @@ depends on who asks, and when.
 | Who | In an even split | In an uneven split |
 |-|-|-|
 | An analyst, while it's `collecting` | Nothing more | Nothing more |
-| An analyst, once it's `cleaned` or `closed` | Every check, and each code's counts and means in `groups` | Nothing more |
-| The client | Every check, and `groups` | Whether `assigned_split` passed |
+| An analyst, once it's `cleaned` or `closed` | Every check, `visitors_needed`, and each code's counts and means in `groups` | Nothing more until it's `closed`, and then `visitors_needed` |
+| The client | Every check, `visitors_needed` and `groups` | Whether `assigned_split` passed, and `visitors_needed` |
 
 So the analysts see the codes only while the data is frozen. If that last look shows that something
 is broken, they can ask the client to reopen the test, which hides the codes again.
@@ -104,6 +107,27 @@ client shouldn't pass on their own report, which in an even split has the codes 
 **Don't reuse a closed test's exposures with the same analysts.** Experiments may share visitors, as
 tests on one site do. But a closed test's list names each visitor's version, so if you send the same
 exposures to another, as after a mistake in the plan, those analysts are no longer blind.
+
+### How many more visitors
+`min_visitors` is for each version, so a 90/10 test can have 900 counted visitors and still be
+short. `visitors_needed` is the fewest further counted visitors that would bring every version up to
+it, if they were shared out exactly by the weights. For each version that's short, multiply its
+shortfall by the sum of the weights, divide by its own weight, and round up. It's the largest of
+those, or 0 if none is short. With weights of 9 and 1, and 450 and 50 counted, it's 500.
+- Only counted visitors are taken off, so it rises when an exclusion leaves a version shorter. Real
+  traffic won't split exactly, so read it again before you stop.
+- A number above a billion is shown as 1000000000.
+- It's only advice, and you can finish and close while it's above 0, but then there's no winner.
+  At 0 the verdict won't be `too_few_visitors`. It says nothing of the other checks.
+
+**Reaching `min_visitors` doesn't mean that there's enough data to find a difference.** It's only
+the plan's floor. A small gain or a rare event can take many times as many visitors, so a test that
+needs no more can still be `inconclusive`.
+
+**It's for the client to watch while collecting.** An analyst who had it then could flag a visitor,
+see whether it rose, and so learn which version they saw. So the client should tell the analysts
+when to finish, and not pass the number on. Cleaning can leave a version short again, so check it
+once more before closing, and reopen the test if it's above 0.
 
 ## The plan
 A measure's `kind` is `rate` (0 or 1) or `amount`, and `better` is `higher`, the default, or `lower`.
@@ -208,7 +232,8 @@ real caller, and sends that value as JSON, is tested. No route skips a proof.
   just while the data is frozen, and the client's always has them.
 - **Proved:** In an even split, the report or its refusal is the same if any two versions trade
   their codes and their visitors. In an uneven split, it's the same whichever version each visitor
-  saw, except that the client, and only the client, is told whether the traffic check passes.
+  saw, with two exceptions. The client, and only the client, is told whether the traffic check
+  passes. And `visitors_needed` goes to the client, and to an analyst once the test is closed.
 - **Only tested:** Every other reply, including the list's order, pages and cursors, and the
   receipts and refusals of writes. The server is run with the versions swapped behind the codes, and
   the replies are compared: byte for byte on every route for an analyst, and by status and body on
@@ -230,6 +255,15 @@ real caller, and sends that value as JSON, is tested. No route skips a proof.
   version has too few visitors. In the report, and in the findings that closing works out, each
   check is given the stored visitors' counts, and passes or fails by its own sealed threshold.
 - **Only tested:** The chi-square p-value that's worked out from those counts and the weights.
+
+### The advice agrees with closing
+- **Proved:** A report has `visitors_needed` just as the table above says. It's the fewest that
+  would bring each version's stored, counted visitors up to the sealed `min_visitors`, or a billion
+  if that's fewer.
+- **Proved:** If it's 0 and the data doesn't change, closing never gives `too_few_visitors`. If it's
+  above 0, closing never names a winner.
+- **Only tested:** That a test which is short can still be finished and closed, and that one from an
+  earlier release gets the number.
 
 ### Winners meet the plan
 - **Proved:** Each challenger is compared with the control on each primary or guardrail measure,
@@ -267,6 +301,6 @@ real caller, and sends that value as JSON, is tested. No route skips a proof.
   accepted.
 
 `test/largest.py` takes the widest experiment through the built server. `slow/million.sh` does that
-with a million visitors, where a report or a close takes up to 0.5 s. `slow/one_client.py` checks
+with a million visitors, where a report or a close takes up to 0.6 s. `slow/one_client.py` checks
 that all the experiments, readouts and analyses that one client may have fit in a 1 GB server.
 `slow/upgrade.py` starts the server on the data of a release from before there were intervals.

@@ -99,10 +99,10 @@ depends on who asks, and when.
 So the analysts see the codes only while the data is frozen. If that last look shows that something
 is broken, they can ask the client to reopen the test, which hides the codes again.
 
-**The limit that's left:** before a reopening, the analysts may have seen each code's totals. They
-can clean with those in mind, and compare them with the totals after they next finish. So reopen
-only for a good reason. The experiment's `times_reopened` counts how often that was done. And the
-client shouldn't pass on their own report, which in an even split has the codes at every stage.
+**The limit that's left:** before a reopening, the analysts may have seen each code's totals. From
+those they can work out which code a visitor is under, and then clean so that one code wins. So
+reopen only for a good reason. The experiment's `times_reopened` counts how often that was done. And
+the client shouldn't pass on their own report, which in an even split has the codes at every stage.
 
 **Don't reuse a closed test's exposures with the same analysts.** Experiments may share visitors, as
 tests on one site do. But a closed test's list names each visitor's version, so if you send the same
@@ -205,8 +205,8 @@ intervals and standings stay as they were, but a new analysis of such a test has
 
 ## What's proved, and what's tested
 The proofs take the store and sign-in on trust, and say nothing of a call that panics or of how long
-one takes. Those about replies stop at the value that a route is given. That the route passes the
-real caller, and sends that value as JSON, is tested. No route skips a proof.
+one takes. Those about replies cover the code that works a reply out. That each route hands it the
+right caller and experiment, and sends its answer as JSON, is only tested. No route skips a proof.
 
 ### The plan is locked
 - **Proved:** No route changes a sealed plan, the versions, their weights or their codes, or saves a
@@ -218,28 +218,29 @@ real caller, and sends that value as JSON, is tested. No route skips a proof.
   just as it was sent, and that one from before those limits still closes.
 - **Proved:** Every readout that's saved has the sealed plan's reasons, comparisons and thresholds,
   and the verdict and standings that its findings call for.
-- **Checked on closing:** The findings are worked out in a read before the write, which a proof
-  can't follow. So closing checks that they were made from the stored plan and versions, which the
-  proof above relies on, that the test wasn't reopened since, and that they cover every stored
-  visitor.
+- **Checked on closing:** The findings were made from the stored plan and versions, they cover every
+  stored visitor, and the test wasn't reopened while they were worked out. The proofs about readouts
+  rely on that check.
 
 ### The versions are masked
+These are about one reply at a time. They don't stop an analyst from using what they saw before a
+reopening, or learned from the order of the client's uploads or from another test. NOTES.md says
+what else masking can't hide.
 - **Proved:** A readout is returned, and a later analysis run, only for a closed test. Until then, a
   visitor's line is the same whichever one version they saw, and whatever the codes are. After
   that, it names the version that they saw.
 - **Proved:** While a test is collecting, an analyst's report or its refusal is the same whichever
-  one version each visitor saw, in any split. In an even split, an analyst's report has the groups
-  just while the data is frozen, and the client's always has them.
-- **Proved:** In an even split, the report or its refusal is the same if any two versions trade
-  their codes and their visitors. In an uneven split, it's the same whichever version each visitor
-  saw, with two exceptions. The client, and only the client, is told whether the traffic check
-  passes. And `visitors_needed` goes to the client, and to an analyst once the test is closed.
-- **Only tested:** Every other reply, including the list's order, pages and cursors, and the
-  receipts and refusals of writes. The server is run with the versions swapped behind the codes, and
-  the replies are compared: byte for byte on every route for an analyst, and by status and body on
-  generated uploads for both roles. An analyst's replies while collecting are compared in both ways
-  with single visitors moved between versions, too. That the control's code is as likely to sort
-  last as first is also tested. NOTES.md says what masking can't hide.
+  one version each visitor saw, in any split.
+- **Proved:** In an even split, an analyst's report has the codes just while the data is frozen, and
+  the client's always has them. Neither says which version is behind a code: each is the same if any
+  two versions trade their codes and their visitors.
+- **Proved:** In an uneven split, the report is the same whichever one version each visitor saw,
+  with two exceptions. The client alone is told whether `assigned_split` passes. And
+  `visitors_needed` goes to the client, and to an analyst once the test is closed.
+- **Only tested:** That the codes are random, so that a code doesn't itself give its version away.
+- **Only tested:** That no other reply gives a version away, including the list's order and pages,
+  and the receipts and refusals of writes. The tests swap the versions behind the codes, or move
+  single visitors between versions, and compare the replies.
 
 ### Each visitor counts once
 - **Proved:** A visitor's line has the first reason that applies, or says that they're counted if
@@ -248,7 +249,8 @@ real caller, and sends that value as JSON, is tested. No route skips a proof.
 - **Proved, and checked on every change:** No visitor is removed, no exposure is withdrawn, and a
   result isn't changed without being marked. Only the client changes what a visitor saw, and only an
   analyst their result or flag.
-- **Only tested:** Reading uploads, and that the list's pages have each visitor once.
+- **Only tested:** That every row of an upload is stored as it was sent, and that the list's pages
+  have each visitor once, with their own values.
 
 ### Bad traffic has no winner
 - **Proved:** No readout names a winner if either split check failed, or the crossover check, or a
@@ -260,16 +262,18 @@ real caller, and sends that value as JSON, is tested. No route skips a proof.
 - **Proved:** A report has `visitors_needed` just as the table above says. It's the fewest that
   would bring each version's stored, counted visitors up to the sealed `min_visitors`, or a billion
   if that's fewer.
-- **Proved:** If it's 0 and the data doesn't change, closing never gives `too_few_visitors`. If it's
-  above 0, closing never names a winner.
+- **Proved:** So long as the data doesn't change, closing never gives `too_few_visitors` after a
+  report of 0, and never names a winner after a report above 0.
 - **Only tested:** That a test which is short can still be finished and closed, and that one from an
   earlier release gets the number.
 
 ### Winners meet the plan
+The proofs show that the right decision is made from the p-values and the intervals. That those
+numbers are right is only tested.
 - **Proved:** Each challenger is compared with the control on each primary or guardrail measure,
   once every version has two counted visitors. Each gain is the difference of the counted visitors'
-  means, cut to 6 places, and whether it's better or worse goes by the exact means. Just those
-  comparisons are significant that Holm's procedure accepts at the sealed `alpha`.
+  means, cut to 6 places, and whether it's better or worse goes by the exact means. A comparison is
+  significant exactly when Holm's procedure accepts it at the sealed `alpha`.
 - **Proved:** The verdict is the one in the list above, including a tie and the control's win. So a
   challenger needs a significant gain of at least `min_gain`, and no significant loss on a guardrail
   that has no `max_loss`. The control needs every challenger to have lost by `min_gain` on the
@@ -295,10 +299,13 @@ real caller, and sends that value as JSON, is tested. No route skips a proof.
 - **Only tested:** Closing during a race, a crash or a disk fault.
 
 ### Outsiders are kept out
-- **Proved:** An experiment, its plan, visitors, report, readout and analyses are read only for its
-  team. Only the team changes it, and only its client its analysts.
-- **Only tested:** `GET /experiments`, which status each refusal has, and that valid writes are
-  accepted.
+- **Proved:** Anyone outside an experiment's team is refused when they ask for it, or for its plan,
+  visitors, report, readout or analyses. Only the team changes it, and only its client changes its
+  analysts.
+- **Proved:** A report, a new readout and a later analysis count only that experiment's visitors.
+- **Only tested:** That the other replies have nothing from anyone else's experiments, including the
+  lists of experiments, visitors and analyses.
+- **Only tested:** Which status each refusal has, and that valid writes are accepted.
 
 `test/largest.py` takes the widest experiment through the built server. `slow/million.sh` does that
 with a million visitors, where a report or a close takes up to 0.6 s. `slow/one_client.py` checks

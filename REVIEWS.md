@@ -58,3 +58,67 @@ The docs allow or name each of these, and each was seen to do harm. The worst ar
    reply. The upload itself was kept.
 
 NOTES.md's open question stands: an analyst isn't told `visitors_needed` while collecting.
+
+## 2027-01-07, at 8ba536b
+This one looked where the review above didn't. It found one bug, which keeps some members from being
+analysts, and saw no wrong number, lost data or panic. The code hasn't changed since that review, so
+its bug and its gaps still stand.
+
+### What was tried
+All of it was on the built server.
+- Members' names with accents, capitals, spaces and signs; a token after a logout and a restart; and
+  one idempotency key used across experiments, bodies and callers, and after a reopening.
+- Upgrades from 059c6fc, 4db55d6 and e7b3bc7, each alone and all in turn, with tests at every stage.
+  Plans, visitors, readouts, analyses, cursors and keys were kept, and every open test closed. Going
+  back refused to start, and left the data as it was.
+- A limit on the data file's size, a server out of memory, data reached through a link, files
+  replaced while in use, and a flipped byte. A write that couldn't be saved was refused, and the
+  damaged file stopped the server from starting.
+- A million visitors with random ids, all flagged and then unflagged. The pages had each visitor
+  once, and at that size 25 p-values and the 19 intervals for amounts agreed with mpmath. Closing
+  took 6 s while 100 callers read the report, and a restart took 11 s.
+- 24 callers uploading at once, three to each visitor, and 32 racing for the quota of analyses.
+- Whether a page's length gives a version away. It didn't.
+
+### Bug
+**A member who signs up with an email address can never be an analyst.** Send `POST /join` with
+`{"name": "ana@agency.example", "password": "a long password"}`. It gets 200, and she can log in and
+create experiments of her own. Then `cleo` sends `POST /experiments` with
+`{"title": "t", "versions": [{"name": "a"}, {"name": "b"}], "analysts": ["ana@agency.example"]}`.
+- **The right answer** is 201, with her as the analyst. README.md says that anyone can "name any
+  member as an analyst", and neither it nor NOTES.md rules out such a name.
+- **The program** gives 400, "analysts[0]: isn't a member's name", though signing up under that name
+  again gets 409 `taken`. `PUT /experiments/:id/analysts` refuses such a name too, and so does a
+  restarted server. `ana@agency` and `ana@` fail as well, but `@ana` and `ana.lee` work. Her only way
+  in is a second account, and nothing tells her or the client so.
+
+### Gaps for the owner to decide
+The docs allow or name each of these, and each was seen to do harm. The worst are first.
+
+1. **Any share of the results may be missing.** With 10,000 visitors a side, only the buyers'
+   spending was uploaded: 260 buyers at about 50, and the challenger's 200 at about 55. The
+   challenger won with every check passed, though it took 10,991 to the control's 12,986, and 98% of
+   the visitors were `no_result`. README.md asks for every result, but no check does.
+2. **A client who stops when the report looks good gets false winners.** Their report has each
+   code's means while collecting. With identical versions, the client looked after each 400 visitors,
+   up to 20 times, and had the test finished once the gap looked significant. That named a winner in
+   44 runs of 200, where an `alpha` of 0.05 allows about 10. The docs don't warn of it.
+3. **Empty guardrails can hide a real loss.** With 1,000 visitors a side and twice the sales, 42
+   refunds against 20 blocked the challenger on a guardrail with no `max_loss`. Sealing 18 more
+   guardrails that were always 0 made it the winner, on the same data.
+4. **A rare, large loss gets past `max_loss`.** With 500 visitors a side and a cap of 0.5, one in 500
+   of the challenger's visitors cost 500, so its true loss was twice the cap. It won 31 runs of 100.
+5. **An `outside` exclusion on the primary measure can reverse the verdict.** Each version had 300
+   buyers in 5,000, who spent 100, except that half of the challenger's spent 600. With a `max` of
+   500 the control won, with every check passed, though it took 30,000 to the challenger's 105,000.
+6. **A client can hide a verdict from the agency.** NOTES.md forbids deleting so that a verdict can't
+   be buried. But a client can replace the analysts of a closed test, who then get 404 for its
+   readout, and no longer have it in their list.
+7. **A second flag erases the first without warning.** 40 visitors were flagged `bot` and then
+   `staff`. Lifting that flag left all 40 counted, with no sign that they had been bots.
+8. **A rate's `min_gain` may be above 1,** though its `max_loss` may not. A plan that said 2, meaning
+   two points, was sealed for good, and a rise from 10% to 50% was then `ruled_out`.
+
+Two lines of NOTES.md say a little too much. Sending a batch again does change something if a
+correction came in between, as it puts the old value back. And a replaced analyst who repeats the key
+of a later analysis gets 404, and not 409 `already_done`.

@@ -1,6 +1,6 @@
 // These play an analyst who wants a winner out of two pages that both convert at exactly 10%.
 import json
-import server/scenarios
+import server/scenarios { Reply }
 import ./main { with_server }
 import ./team { Team, even_split, is_refused }
 
@@ -11,20 +11,33 @@ const bot_plan = """
   "exclusions":[\{"type":"flag","reason":"bot"}]}
   """
 
-// A new experiment with the visitors v0 to v1999, of whom the first 200 bought.
-fn Team.with_alike_pages(self, versions: Str, saw_current: fn(Int) -> Bool) -> Team {
+// A new experiment with the visitors v0 to v1999, who have no results yet.
+fn Team.with_visitors(self, versions: Str, plan: Str, saw_current: fn(Int) -> Bool) -> Team {
   team = @with_new_experiment(versions)
-  expect team.seal(bot_plan).status() == 201
+  expect team.seal(plan).status() == 201
   exposures: List<(Text, Text)> =
     List.filled_by(2_000, at => ("v{at}", if saw_current(at) { "current" } else { "redesign" }))
   expect team.expose(exposures).status() == 200
+  team
+}
 
+// The first 200 of them bought.
+fn Team.with_alike_pages(self, versions: Str, saw_current: fn(Int) -> Bool) -> Team {
+  team = @with_visitors(versions, bot_plan, saw_current)
+  results = List.filled_by(2_000, at => ("v{at}", "\"bought\":{Int(at < 200)}"))
+  expect team.record(results).status() == 200
+  team
+}
+
+// The first ten buyers also have a power of two as their `tag`, so a mean of that names them.
+fn Team.with_tagged_buyers(self, saw_current: fn(Int) -> Bool) -> Team {
+  plan = bot_plan.replace(`}],`, `},{"name":"tag","kind":"amount","purpose":"recorded"}],`)
+  team = @with_visitors(even_split, plan, saw_current)
   results = List.filled_by(2_000, at => {
-    "\{\"visitor\":\"v{at}\",\"values\":\{\"bought\":{Int(at < 200)}}}"
+    ("v{at}", "\"bought\":{Int(at < 200)},\"tag\":{if at < 10 { 1 << at } else { 0 }}")
   })
 
-  body = "\{\"results\":[{results.join(",")}]}"
-  expect team.analyst.post("{team.path}/results", body).status() == 200
+  expect team.record(results).status() == 200
   team
 }
 
@@ -75,6 +88,52 @@ test "an analyst sees the codes only while the data is frozen, and the client al
     expect team.close().json_at("verdict") == `{"outcome":"inconclusive"}`
     expect team.analysts_report().body == by_code.body
     expect team.clients_report().body == by_code.body
+  })
+}
+
+// The body of an even split's report, without its two codes.
+fn without_codes(report: Reply) -> Text {
+  report.body
+    .replace(report.text_at("groups.0.code"), "")
+    .replace(report.text_at("groups.1.code"), "")
+}
+
+test "an analyst isn't shown a code's means until the test is closed" {
+  set_time_limit(120s)
+  with_server(() => {
+    team = Team("cleo").with_tagged_buyers(at => at % 2 == 0)
+    expect team.finish().status() == 200
+    frozen = team.analysts_report()
+    counts = `{"code":"","assigned":1000,"counted":1000}`
+    expect without_codes(frozen).ends_with("\"groups\":[{counts},{counts}]}")
+    for check in [
+      "assigned_split.passed", "counted_split.passed", "crossover.passed", "enough_visitors",
+    ] {
+      expect frozen.json_at("checks.{check}") == "true"
+    }
+
+    expect frozen.int_at("visitors_needed") == 0
+    for_client = team.clients_report()
+    expect for_client.contains(`"means":{"bought":0.100000,"tag":0.341000}`)
+    expect for_client.contains(`"means":{"bought":0.100000,"tag":0.682000}`)
+
+    expect team.reopen().status() == 200 and not team.analysts_report().contains("groups")
+    expect team.finish().status() == 200 and team.analysts_report().body == frozen.body
+
+    expect team.close().json_at("verdict") == `{"outcome":"inconclusive"}`
+    expect team.analysts_report().body == for_client.body
+    expect team.clients_report().body == for_client.body
+  })
+}
+
+test "an analyst's frozen report is the same if all the buyers saw one version" {
+  set_time_limit(120s)
+  with_server(() => {
+    people = Team("cleo")
+    mixed = people.with_tagged_buyers(at => at % 2 == 0)
+    lopsided = people.with_tagged_buyers(at => at < 1_000)
+    expect mixed.finish().status() == 200 and lopsided.finish().status() == 200
+    expect without_codes(mixed.analysts_report()) == without_codes(lopsided.analysts_report())
   })
 }
 

@@ -58,6 +58,12 @@ pub fn Team.report(self, rows: [(Text, Int)]) -> Reply {
   @analyst.post("{@path}/results", "\{\"results\":[{results.join(",")}]}")
 }
 
+// Each row is a visitor and the members of their `values`, as in `"bought":1`.
+pub fn Team.record(self, rows: [(Text, Text)]) -> Reply {
+  results = rows.map(((visitor, values)) => "\{\"visitor\":\"{visitor}\",\"values\":\{{values}}}")
+  @analyst.post("{@path}/results", "\{\"results\":[{results.join(",")}]}")
+}
+
 // `reason` is JSON.
 pub fn Team.flag(self, visitor: Str, reason: Str = `"bot"`) -> Reply {
   @analyst.post("{@path}/flags", "\{\"flags\":[\{\"visitor\":\"{visitor}\",\"reason\":{reason}}]}")

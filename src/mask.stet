@@ -9,7 +9,7 @@ import ./design { Version }
 import ./plan { Number, Plan }
 import ./probability { PValue }
 import ./shortfall { is_needed }
-import ./tally { Accounting, Group, Tally }
+import ./tally { Accounting, Group, Tally, have_same_counts }
 
 pub type Mask { codes: List<Text> }  // in the order of the experiment's versions
 pub Mask is store.Row

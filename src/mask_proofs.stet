@@ -156,6 +156,41 @@ proof fn Mask.lists_alike(
   prove is_permutation(other_listed, listed)
 }
 
+// Until the test is closed, the visitors may have seen any versions that leave each its two counts,
+// and an analyst's report is the same.
+pub proof fn analysts_report_has_only_counts(
+  versions: [Version],
+  mask: Mask,
+  tally: Tally,
+  report: MaskedReport,
+  other_tally: Tally,
+  other_report: MaskedReport,
+  reader: Reader,
+) {
+  require reader is :cleaning_analyst | :finished_analyst, mask.suits(versions.size)
+  require tally.groups.size == versions.size, other_tally.groups.size == versions.size
+  require other_tally.looks_like(tally)
+  require have_same_counts(versions.size, tally.screen.plan, other_tally.added, tally.added)
+  require mask.shows(report, versions, tally, reader)
+  require mask.shows(other_report, versions, other_tally, reader)
+  claim identical(report, other_report)
+
+  other_tally.totals_are_blind(tally, other_report.visitors, report.visitors)
+  prove other_tally.groups.map(group => Int(group.assigned))
+    == tally.groups.map(group => Int(group.assigned))
+  prove other_tally.groups.map(group => Int(group.counted))
+    == tally.groups.map(group => Int(group.counted))
+  prove report.checks == other_report.checks
+  prove report.visitors_needed == other_report.visitors_needed
+  if report.groups is some(listed) and other_report.groups is some(other_listed) {
+    spec labeled = mask.label(tally.screen.plan, tally.groups)
+    prove identical(mask.label(tally.screen.plan, other_tally.groups), labeled)
+    prove labeled.all_distinct(group => group.code)
+    prove listed.all_distinct(group => group.code)
+    prove is_permutation(other_listed, listed)
+  }
+}
+
 // Where the reader doesn't see the codes, the visitors may have seen any versions under any codes.
 // All that can differ is whether the traffic check passes, in the client's report, and
 // `visitors_needed`, in the client's or once the test is closed.

@@ -141,3 +141,59 @@ pub fn versions_seen_change_no_report(
 
   proof_only(identical(one, other))
 }
+
+// Let the visitors have seen any other versions, so long as each version keeps its two counts.
+// Until the test is closed, anyone but its client gets the same answer.
+pub fn only_counts_change_a_report(
+  state: State,
+  changed: State,
+  caller: SignedIn<Text>,
+  id: Str,
+) -> ProofOnly<Bool> fails nothing {
+  proved require state.has_same_setup(changed, id)
+  proved require changed.experiments.row(id)?.mask == state.experiments.row(id)?.mask
+  proved require state.experiments.row(id) is some(row)
+    and row.stage is not :closed
+    and row.client.id != caller.id
+    and row.mask.suits(row.versions.size)
+    and state.plans.row(id) is some(sealed)
+    and have_same_counts(
+      row.versions.size,
+      sealed.plan,
+      changed.visitors_in(id),
+      state.visitors_in(id),
+    )
+  proved require changed.visitors_in(id).map(it => it.blinded())
+    == state.visitors_in(id).map(it => it.blinded())
+  claim result
+
+  (one, other) = (state.report_outcome(caller, id), changed.report_outcome(caller, id))
+  proof {
+    if one is :replied(report)
+        and other is :replied(other_report)
+        and state.experiments.row(id) is some(row)
+        and changed.experiments.row(id) is some(other_row) {
+      prove identical(other_row, row)
+      prove every tally: Tally {
+        every other_tally: Tally {
+          if state.is_reported_from(caller.id, id, tally, report)
+              and changed.is_reported_from(caller.id, id, other_tally, other_report) {
+            identical(report, other_report)
+          }
+        }
+      } by {
+        analysts_report_has_only_counts(
+          row.versions,
+          row.mask,
+          tally,
+          report,
+          other_tally,
+          other_report,
+          row.reader(caller.id),
+        )
+      }
+    }
+  }
+
+  proof_only(identical(one, other))
+}

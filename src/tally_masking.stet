@@ -41,6 +41,14 @@ proof fn reason_is_blind(reason: Str, plan: Plan, visitors: [Visitor]) {
     == excluded_for(reason, plan, visitors)
 }
 
+// Each version was assigned as many of `a` as of `b`, and has as many of them counted.
+pub spec fn have_same_counts(versions: Int, plan: Plan, a: [Visitor], b: [Visitor]) -> Bool {
+  every version in 0..versions {
+    assigned_to(version, a) == assigned_to(version, b)
+      and counted_in(version, plan, a) == counted_in(version, plan, b)
+  }
+}
+
 // It's of the same visitors as `other`, but those who saw version `i` saw `j`, and the reverse.
 pub spec fn Tally.is_swap_of(self, other: Tally, i: Size, j: Size) -> Bool {
   @screen.plan == other.screen.plan

@@ -23,8 +23,8 @@
    exploratory.
 7. Only a test's client and its analysts can see it or change it.
 8. Only the client says what a visitor saw, and only the analysts what they did.
-9. While the analysts can change the data, nothing that the service tells them depends on which one
-   version any visitor saw.
+9. Until a test is closed, what the service tells its analysts depends on who saw which version only
+   through each code's two counts, and while it's collecting not at all.
 10. No newly sealed plan has an `alpha` or a `max_crossover` above 0.2.
 11. No challenger wins unless, on each guardrail with a `max_loss`, its interval rules out a larger
     loss.
@@ -82,9 +82,9 @@
 - Versions are compared only with the control. So a winner among several had the largest gain, but
   wasn't shown to beat the others.
 - The masked report has no comparisons, and stays masked after closing, except that everyone on the
-  team then gets `visitors_needed`, in any split.
-- Where `visitors_needed` is withheld, the field is left out. That goes by the role, the stage and
-  the weights, and never by the data.
+  team then gets `visitors_needed`, in any split, and the means of any codes that it shows.
+- Where `visitors_needed` or `means` is withheld, the field is left out. That goes by the role, the
+  stage and the weights, and never by the data.
 - Closing a closed test returns the same readout.
 - An exploratory analysis may test any measure in the plan, and use only the flags in it. Holm's
   correction is applied within that one analysis.

@@ -74,7 +74,7 @@ experiments. The rest are under `/experiments/:id`, whose stage goes from `plann
 | `POST /results` | analyst | collecting | Records each visitor's value of every measure, or corrects them |
 | `POST /flags` | analyst | collecting | Flags visitors with a sealed reason. A `null` reason lifts a flag |
 | `GET /visitors` | either | from collecting | Lists each visitor as counted or with their reason, and once closed their version |
-| `GET /report` | either | from collecting | Shows the counts, and the checks, `visitors_needed` and each code's means as below |
+| `GET /report` | either | from collecting | Shows the counts, and the checks, `visitors_needed` and each code's figures as below |
 | `POST /finish` | analyst | collecting | Ends the cleaning, and freezes the data |
 | `POST /reopen` | client | cleaned | Goes back to collecting |
 | `POST /close` | client | cleaned | Unmasks the versions, and issues the readout |
@@ -93,16 +93,18 @@ depends on who asks, and when.
 | Who | In an even split | In an uneven split |
 |-|-|-|
 | An analyst, while it's `collecting` | Nothing more | Nothing more |
-| An analyst, once it's `cleaned` or `closed` | Every check, `visitors_needed`, and each code's counts and means in `groups` | Nothing more until it's `closed`, and then `visitors_needed` |
-| The client | Every check, `visitors_needed` and `groups` | Whether `assigned_split` passed, and `visitors_needed` |
+| An analyst, while it's `cleaned` | Every check, `visitors_needed`, and `groups`, with each `code` and its `assigned` and `counted` | Nothing more |
+| An analyst, once it's `closed` | The same as the client | `visitors_needed` |
+| The client | Every check, `visitors_needed`, and `groups`, with each code's `means` too | Whether `assigned_split` passed, and `visitors_needed` |
 
 So the analysts see the codes only while the data is frozen. If that last look shows that something
 is broken, they can ask the client to reopen the test, which hides the codes again.
 
-**The limit that's left:** before a reopening, the analysts may have seen each code's totals. From
-those they can work out which code a visitor is under, and then clean so that one code wins. So
-reopen only for a good reason. The experiment's `times_reopened` counts how often that was done. And
-the client shouldn't pass on their own report, which in an even split has the codes at every stage.
+**The limit that's left:** before each reopening, the analysts may still have seen each code's two
+counts. How those move from one look to the next can tell them which code a flagged visitor is
+under, and they can then clean so that one code wins. So reopen only for a good reason. The
+experiment's `times_reopened` counts how often that was done. And the client shouldn't pass on their
+own report, which in an even split has each code's means at every stage.
 
 **Don't reuse a closed test's exposures with the same analysts.** Experiments may share visitors, as
 tests on one site do. But a closed test's list names each visitor's version, so if you send the same
@@ -234,6 +236,9 @@ what else masking can't hide.
 - **Proved:** In an even split, an analyst's report has the codes just while the data is frozen, and
   the client's always has them. Neither says which version is behind a code: each is the same if any
   two versions trade their codes and their visitors.
+- **Proved:** Until a test is closed, an analyst's report or its refusal depends on who saw which
+  version only through each code's two counts. A code has its means just in the client's report, or
+  once the test is closed.
 - **Proved:** In an uneven split, the report is the same whichever one version each visitor saw,
   with two exceptions. The client alone is told whether `assigned_split` passes. And
   `visitors_needed` goes to the client, and to an analyst once the test is closed.

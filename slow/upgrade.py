@@ -4,6 +4,7 @@
 Give it the full paths of that release's server and of this one, and optionally a free port.
 """
 import os
+import re
 import sys
 import tempfile
 import urllib.request
@@ -70,6 +71,8 @@ with tempfile.TemporaryDirectory() as data:
             if path.endswith("/report"):
                 body = body.replace(b',"groups":', b',"visitors_needed":0,"groups":')
                 assert b"visitors_needed" in body
+            if (who, path) == (analyst, cleaned + "/report"):
+                body = re.sub(rb',"means":{[^}]*}', b"", body)
             assert body_of(who, path) == body, path
         assert body_of(client, closed + "/close", b"") == readout
 

@@ -4,7 +4,7 @@ import tasks
 import server/access_test { Customer }
 import server/request_search
 import server/scenarios { anonymous, kill, start }
-import ./team { Team, even_split, is_refused, sign_up, usual_plan }
+import ./team { Team, even_split, is_refused, sign_up, usual_plan, without_means }
 
 pub fn with_server(scenario: fn()) { scenarios.run(main, scenario) }
 
@@ -341,9 +341,9 @@ test "the versions appear only under codes, and in an uneven split not at all" w
     expect for_client.json_at("checks.assigned_split.passed") == "true"
     expect for_client.contains("p_value") == is_even
     if is_even {
-      expect for_client.body == report.body
+      expect without_means(for_client) == report.body
       expect report.text_at("groups.0.code") < report.text_at("groups.1.code")
-      expect report.contains(
+      expect for_client.contains(
         `"assigned":8,"counted":8,"means":{"bought":0.250000,"spent":2.625000}`
       )
     }
@@ -382,7 +382,8 @@ test "only the client closes a test, once it's cleaned, and that unmasks it" wit
     expect is_refused(team.readout(), 409, "not_closed")
     expect is_refused(Team { ..team, client: team.analyst }.close(), 403, "not_client")
     expect not team.visitors().contains("current")
-    masked = team.analyst.get("{team.path}/report")
+    masked = team.clients_report()
+    expect team.analysts_report().body == without_means(masked)
 
     closed = team.close()
     expect closed.json_at("verdict") == `{"outcome":"winner","version":"redesign"}`
@@ -587,10 +588,10 @@ test "the codes and the readout are the same after a restart" with scenarios {
     team = Team("cleo")
     team.collect()
     expect team.finish().status() == 200
-    (masked, closed) = (team.analyst.get("{team.path}/report"), team.close())
+    (masked, closed) = (team.clients_report(), team.close())
     kill()
     start([])
-    expect team.analyst.get("{team.path}/report").body == masked.body
+    expect team.analysts_report().body == masked.body
     expect team.readout().body == closed.body
   })
 }

@@ -38,7 +38,7 @@ pub fn Mask.draw(versions: Size) -> Mask {
   Mask { codes }
 }
 
-pub data CodedGroup { code: Text, assigned: Int, counted: Int, means: Map<Text, Number> }
+pub data CodedGroup { code: Text, assigned: Int, counted: Int, means: Map<Text, Number>? }
 
 pub data MaskedSplit { p_value: PValue?, passed: Bool }
 
@@ -68,7 +68,8 @@ pub type Reader = client | cleaning_analyst | finished_analyst | unmasked_analys
 // they're withheld too. The way that the check before exclusions moves after a batch says what the
 // visitors in it saw. So only the client, who sent the batch, is then told whether that one passes.
 // `visitors_needed` gives away one group's size, so it's withheld with the codes, except from those
-// who already know what each visitor saw.
+// who already know what each visitor saw. Only they get a code's means, since an analyst can choose
+// values whose mean spells out who is under it.
 pub fn Mask.report(
   self,
   versions: [Version],
@@ -85,6 +86,10 @@ pub fn Mask.report(
   }
 
   claim (result.groups is not none) == sees_codes(reader, versions)
+  claim if result.groups is some(groups) {
+    every group in groups { (group.means is not none) == sees_means(reader) }
+  }
+
   claim if result.groups is none {
     (result.checks.assigned_split is not none) == (reader is :client)
       and result.checks.assigned_split?.p_value is none
@@ -115,30 +120,32 @@ pub fn Mask.report(
     } else {
       none
     },
-    groups: if is_by_code { @coded_groups(plan, tally) } else { none },
+    groups: if is_by_code { @coded_groups(plan, tally, has_means: knows_versions) } else { none },
   }
 }
 
-fn Mask.coded_groups(self, plan: Plan, tally: Tally) -> List<CodedGroup> {
-  claim @lists(result, plan, tally.groups)
+fn Mask.coded_groups(self, plan: Plan, tally: Tally, has_means: Bool) -> List<CodedGroup> {
+  claim @lists(result, plan, tally.groups, has_means)
+  claim every group in result { (group.means is not none) == has_means }
 
-  groups = List.filled_by(tally.groups.size, at => coded(@codes[at], plan, tally.groups[at]))
+  groups =
+    List.filled_by(tally.groups.size, at => coded(@codes[at], plan, tally.groups[at], has_means))
 
   // Making the list shows that each call of `coded` returns.
-  prove identical(groups, @label(plan, tally.groups))
+  prove identical(groups, @label(plan, tally.groups, has_means))
 
   // In the versions' order, the first would be the control.
   groups.sorted_by(group => group.code[..])
 }
 
-fn coded(code: Str, plan: Plan, group: Group) -> CodedGroup {
+fn coded(code: Str, plan: Plan, group: Group, has_means: Bool) -> CodedGroup {
   claim result.code == code
 
   CodedGroup {
     code,
     assigned: group.assigned,
     counted: group.counted,
-    means: group.means(plan.measures),
+    means: if has_means { group.means(plan.measures) } else { none },
   }
 }
 

@@ -94,22 +94,30 @@ test "while collecting, no route tells an analyst which code a visitor is under"
   })
 }
 
-// Two visitors trade codes here, so each code keeps its counts and gets other results and flags.
+// Two counted visitors trade codes here, and so do two who are excluded. So each code keeps its
+// counts, and gets other results and flags.
 test "until closing, no route tells an analyst more of a code than its two counts" {
   set_time_limit(5m)
-  (one, other) = each(("a", "b"), ("bot", "bulk"))
   two_worlds.run(with_server, worlds => {
     team = Team("cleo")
-    expect team.seal().status() == 201
+    expect team.seal().status() == 201 and team.expose([("c", "current")]).status() == 200
     _ = worlds.secretly_either(
       owner: team.client,
       outsiders: [team.analyst],
-      () => team.expose([("{one}", "current"), ("{other}", "redesign")]),
-      () => team.expose([("{one}", "redesign"), ("{other}", "current")]),
+      () => team.expose([
+        ("a", "current"),
+        ("bot", "current"),
+        ("b", "redesign"),
+        ("bulk", "redesign"),
+      ]),
+      () => team.expose([
+        ("a", "redesign"),
+        ("bot", "redesign"),
+        ("b", "current"),
+        ("bulk", "current"),
+      ]),
     )
 
-    rest = ["a", "b", "c", "bot", "bulk"].filter(name => name != one and name != other)
-    expect team.expose(rest.map(name => ("{name}", "current"))).status() == 200
     expect team.report([("a", 0), ("b", 7), ("c", 30), ("bot", 5), ("bulk", 501)]).status() == 200
     expect team.flag("bot").status() == 200 and team.finish().status() == 200
   })

@@ -51,6 +51,13 @@ pub fn State.masked_report(self, caller: SignedIn<Text>, id: Str) -> MaskedRepor
         and (shown.client.id == caller.id or shown.stage is :cleaned or shown.stage is :closed))
   }
 
+  // A code has its means just for the client, or once it's closed.
+  claim if succeeds and @experiments.row(id) is some(shown) and result.groups is some(groups) {
+    every group in groups {
+      (group.means is not none) == (shown.client.id == caller.id or shown.stage is :closed)
+    }
+  }
+
   // An analyst is told how many visitors are needed just with the codes, or once it's closed.
   claim if succeeds and @experiments.row(id) is some(shown) {
     (result.visitors_needed is not none)

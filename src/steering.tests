@@ -2,7 +2,7 @@
 import json
 import server/scenarios { Reply }
 import ./main { with_server }
-import ./team { Team, even_split, is_refused }
+import ./team { Team, even_split, is_refused, without_means }
 
 with scenarios
 
@@ -76,7 +76,7 @@ test "an analyst sees the codes only while the data is frozen, and the client al
 
     for _ in 0..2 {
       expect team.finish().status() == 200
-      expect team.analysts_report().body == by_code.body
+      expect team.analysts_report().body == without_means(by_code)
       expect team.clients_report().body == by_code.body
 
       expect team.reopen().status() == 200

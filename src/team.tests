@@ -93,6 +93,16 @@ pub fn Team.collect(self, plan: Str = usual_plan) {
   @load("redesign", 40, 20)
 }
 
+// The body of a report, less each group's means.
+pub fn without_means(report: Reply) -> Text {
+  var body = report.body
+  for at in 0..report.int_at("groups.size") {
+    body = body.replace(",\"means\":{report.json_at("groups.{at}.means")}", "")
+  }
+
+  body
+}
+
 pub fn is_refused(reply: Reply, status: Int, code: Str) -> Bool {
   reply.status() == status and reply.text_at("error") == code
 }

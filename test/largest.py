@@ -107,7 +107,10 @@ def read_out(client, analyst, path):
     assert len(call(analyst, path + "/visitors?limit=1000")["visitors"]) > 0
 
     call(analyst, path + "/finish", {})
-    assert len(call(analyst, path + "/report")["groups"]) == len(VERSIONS)
+    groups = call(analyst, path + "/report")["groups"]
+    assert [list(group) for group in groups] == [["code", "assigned", "counted"]] * len(VERSIONS)
+    groups = call(client, path + "/report")["groups"]
+    assert [list(group["means"]) for group in groups] == [MEASURES] * len(VERSIONS)
     readout = call(client, path + "/close", {})
     assert readout["verdict"] == {"outcome": "winner", "version": VERSIONS[WINNER]}
     comparisons = readout["findings"]["comparisons"]

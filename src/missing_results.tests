@@ -1,0 +1,94 @@
+// These check that a test can't be finished while too many of its visitors have no result.
+import server/scenarios
+import ./main { with_server }
+import ./team { Team, is_refused }
+
+with scenarios
+
+fn named(prefix: Str, visitors: Size) -> List<Text> {
+  List.filled_by(visitors, at => "{prefix}{at}")
+}
+
+fn Team.show(self, visitors: [Text], version: Text) {
+  expect @expose(visitors.map(visitor => (visitor, version))).status() == 200
+}
+
+fn Team.record_all(self, visitors: [Text], values: Text) {
+  expect @record(visitors.map(visitor => (visitor, values))).status() == 200
+}
+
+test "a test can't be finished with only its buyers' results" {
+  set_time_limit(120s)
+  with_server(() => {
+    team = Team("cleo")
+    plan = `{"measures":[{"name":"spent","kind":"amount","purpose":"primary"}]}`
+    expect team.seal(plan).status() == 201
+    (current, redesign) = (named("c", 10_000), named("r", 10_000))
+    team.show(current, "current")
+    team.show(redesign, "redesign")
+    team.record_all(current[..130], `"spent":40`)
+    team.record_all(current[130..260], `"spent":60`)
+    team.record_all(redesign[..100], `"spent":45`)
+    team.record_all(redesign[100..200], `"spent":65`)
+
+    refused = team.finish()
+    expect is_refused(refused, 409, "missing_results")
+    expect refused.text_at("message").contains("19540")
+    expect refused.text_at("message").contains("did nothing")
+    expect team.client.get(team.path).text_at("stage") == "collecting"
+    expect is_refused(team.close(), 409, "still_collecting")
+
+    team.record_all(current[260..], `"spent":0`)
+    team.record_all(redesign[200..], `"spent":0`)
+    expect team.finish().status() == 200
+    closed = team.close()
+    expect closed.json_at("verdict") == `{"outcome":"inconclusive"}`
+    expect closed.json_at("findings.comparisons.0.gain") == "-0.200000"
+    expect closed.json_at("findings.comparisons.0.p_value") == "0.076206074"
+  })
+}
+
+// Each version has 500 visitors. m0 to m200 have no result, and this many of them saw the control.
+// Another 50 saw both and have no result, and 300 more have a result but no exposure.
+fn Team.with_201_missing(self, in_current: Size) -> Team {
+  team = @with_new_experiment()
+  plan = `{"measures":[{"name":"bought","kind":"rate","purpose":"primary"}],`
+    + `"exclusions":[{"type":"flag","reason":"bot"}]}`
+  expect team.seal(plan).status() == 201
+  (missing, present, both) = (named("m", 201), named("p", 799), named("both", 50))
+  team.show(missing[..in_current] + present[..500 - in_current] + both, "current")
+  team.show(missing[in_current..] + present[500 - in_current..] + both, "redesign")
+  team.record_all(present + named("stray", 300), `"bought":0`)
+  team
+}
+
+test "a fifth of those who saw one version may have no result, flagged or not, and no more" {
+  set_time_limit(120s)
+  with_server(() => {
+    people = Team("cleo")
+    team = people.with_201_missing(in_current: 100)
+    refused = team.finish()
+    expect is_refused(refused, 409, "missing_results")
+    expect refused.text_at("message").contains("201")
+    for in_current in [0, 201] {
+      expect people.with_201_missing(in_current).finish().body == refused.body
+    }
+
+    for visitor in named("m", 201) { expect team.flag(visitor).status() == 200 }
+    expect team.finish().body == refused.body
+
+    team.record_all(["m0"], `"bought":0`)
+    expect team.finish().status() == 200
+    expect team.reopen().status() == 200
+    team.show(["late"], "current")
+    expect is_refused(team.finish(), 409, "missing_results")
+  })
+}
+
+test "a test with nothing uploaded can be finished" {
+  with_server(() => {
+    team = Team("cleo")
+    expect team.seal().status() == 201 and team.finish().status() == 200
+    expect team.close().json_at("verdict") == `{"outcome":"too_few_visitors"}`
+  })
+}

@@ -290,8 +290,19 @@ test "the pages of the list, the report and the readout agree with what was uplo
         == places.count(((_, place)) => place == reason)
     }
 
+    // If too many have no result, it takes just enough more of them to finish.
+    saw_one =
+      places.count(((_, place)) => place != "no_exposure" and place != "saw_several_versions")
+    var missing = places.filter(((_, place)) => place == "no_result")
+    while missing.size > saw_one / 5 {
+      expect is_refused(team.finish(), 409, "missing_results")
+      (visitor, _) = missing.pop() else panic("some are missing")
+      expect team.report([(visitor, 0)]).status() == 200
+    }
+
+    final = team.analysts_report()
     expect team.finish().status() == 200
-    expect team.close().json_at("findings.visitors") == report.json_at("visitors")
+    expect team.close().json_at("findings.visitors") == final.json_at("visitors")
   })
 }
 

@@ -17,7 +17,7 @@ import ./mask {
 import ./plan { Plan, Value }
 import ./readout { Readout }
 import ./tally { Tally, counted_in, have_same_counts }
-import ./visitor { Visitor }
+import ./visitor { Visitor, has_enough_results }
 
 pub data ExperimentIndexes { client: store.Index<Text>, member: store.Index<Text> }
 
@@ -164,8 +164,16 @@ pub State is saved_state.Stored {
       tx.keeps_rule("a readout is issued on closing, and never changes", issued_once)
     proved require kept_issued_once
 
-    // These two are only proved, since they use spec functions.
+    // These are only proved, since they use spec functions.
     if not tx.skips_proof {
+      // No route freezes the data while too many results are missing.
+      proved require every id: Text {
+        if before.experiments.row(id)?.stage == some(:collecting)
+            and experiments.row(id)?.stage == some(:cleaned) {
+          has_enough_results(after.visitors_in(id))
+        }
+      }
+
       // Each version of a new experiment has a code of its own, which the proofs of masking need.
       proved require every id: Text {
         if before.experiments.row(id) is none and experiments.row(id) is some(created) {

@@ -41,3 +41,9 @@ pub spec fn Visitor.with_swap(self, i: Size, j: Size) -> Visitor {
   if @seen == :one(i) { return Visitor { ..self, seen: :one(j) } }
   if @seen == :one(j) { Visitor { ..self, seen: :one(i) } } else { self }
 }
+
+// At most a fifth of those who saw just one version have no result.
+pub spec fn has_enough_results(visitors: [Visitor]) -> Bool {
+  5 * visitors.count(it => it.seen is :one(_) and it.values is none)
+    <= visitors.count(it => it.seen is :one(_))
+}

@@ -33,6 +33,8 @@
 13. If the report's `visitors_needed` is 0 and the data doesn't change, closing never gives
     `too_few_visitors`.
 14. If it's above 0 and the data doesn't change, closing never names a winner.
+15. No `finish` succeeds while more than a fifth of the visitors who saw just one version have no
+    result.
 
 ## Other rules
 - The client doesn't have to accept the plan. They can read it before they send any exposure.

@@ -75,7 +75,7 @@ experiments. The rest are under `/experiments/:id`, whose stage goes from `plann
 | `POST /flags` | analyst | collecting | Flags visitors with a sealed reason. A `null` reason lifts a flag |
 | `GET /visitors` | either | from collecting | Lists each visitor as counted or with their reason, and once closed their version |
 | `GET /report` | either | from collecting | Shows the counts, and the checks, `visitors_needed` and each code's figures as below |
-| `POST /finish` | analyst | collecting | Ends the cleaning, and freezes the data |
+| `POST /finish` | analyst | collecting | Ends the cleaning, and freezes the data, unless too many results are missing |
 | `POST /reopen` | client | cleaned | Goes back to collecting |
 | `POST /close` | client | cleaned | Unmasks the versions, and issues the readout |
 | `GET /readout` | either | closed | Shows the verdict, the standings, the key to the codes and the findings |
@@ -147,6 +147,10 @@ above 0 and at most a billion, with up to 6 places. For a rate it's below 1, as 
 A visitor is excluded for the first reason that applies: `no_exposure`, `saw_several_versions`,
 `no_result`, and then the plan's exclusions in their order. So upload a result for every visitor,
 including those who bought nothing.
+
+`finish` gets 409 `missing_results` while more than a fifth of the visitors who saw just one version
+have no result, flagged or not. The message says how many are missing, and the test stays
+`collecting`. A test that was cleaned before there was that limit still closes, unless it's reopened.
 
 | Threshold | Default | Meaning |
 |-|-|-|
@@ -263,6 +267,11 @@ what else masking can't hide.
   check is given the stored visitors' counts, and passes or fails by its own sealed threshold.
 - **Only tested:** The chi-square p-value that's worked out from those counts and the weights.
 
+### Most results have to be in
+- **Proved:** No route finishes a test while more than a fifth of the visitors who saw just one
+  version have no result. Otherwise, nothing in its data stops an analyst from finishing it.
+- **Only tested:** The refusal's status and message.
+
 ### The advice agrees with closing
 - **Proved:** A report has `visitors_needed` just as the table above says. It's the fewest that
   would bring each version's stored, counted visitors up to the sealed `min_visitors`, or a billion
@@ -313,6 +322,7 @@ numbers are right is only tested.
 - **Only tested:** Which status each refusal has, and that valid writes are accepted.
 
 `test/largest.py` takes the widest experiment through the built server. `slow/million.sh` does that
-with a million visitors, where a report or a close takes up to 0.6 s. `slow/one_client.py` checks
+with a million visitors, where a report or a close takes up to 0.6 s. A `finish` then takes about
+0.2 s, and other writes wait for it. `slow/one_client.py` checks
 that all the experiments, readouts and analyses that one client may have fit in a 1 GB server.
 `slow/upgrade.py` starts the server on the data of a release from before there were intervals.

@@ -19,8 +19,12 @@ pub fn add_routes(edit router: http.Router<Text>) {
   router.write("PUT /experiments/:id/analysts", set_analysts)
   router.write("POST /experiments/:id/plan", seal)
   router.read("GET /experiments/:id/plan", show_plan)
-  router.write("POST /experiments/:id/finish", finish_cleaning)
   router.write("POST /experiments/:id/reopen", reopen)
+
+  // This looks at every visitor, and a million of them come close to the usual limit.
+  router.with(http.Options { cpu: 5s }, group => {
+    group.write("POST /experiments/:id/finish", finish_cleaning)
+  })
 }
 
 data ExperimentView is Json {

@@ -314,6 +314,8 @@ test "the report checks the split before and after exclusions, and the crossover
     expect team.expose(List.filled_by(50, at => ("r{at}", "redesign"))).status() == 200
     expect team.expose([("r0", "current"), ("r1", "current")]).status() == 200
 
+    // All of the redesign's visitors are excluded, as bulk orders.
+    expect team.report(List.filled_by(50, at => ("r{at}", 501))).status() == 200
     expect team.finish().status() == 200
     report = team.analyst.get("{team.path}/report")
     expect report.json_at("checks.assigned_split.passed") == "true"

@@ -166,6 +166,13 @@ const first_steps: List<Step> = [
   :spent(2, :nothing),
 ]
 
+// With these two, the one result that `first_steps` leave out doesn't stop a finish, though a
+// second one does.
+fn Team.add_bystanders(self, behind: [Text]) {
+  expect @expose([("w0", behind[1]), ("w1", behind[2])]).status() == 200
+  expect @report([("w0", 0), ("w1", 9)]).status() == 200
+}
+
 // The reply to a step, and all that these members can read after it, less the experiment's id.
 fn Team.transcript(self, reply: Reply, readers: [TestClient]) -> List<Text> {
   var replies: List<Reply> = [reply]
@@ -191,6 +198,8 @@ fn expect_blind(steps: [Step], order: Order) {
     var behind = copy names
     for version, place in places_in(order) { behind[place] = names[version] }
 
+    plain.add_bystanders(names)
+    moved.add_bystanders(behind)
     both = [people.client, people.analyst]
     for step in first_steps + steps {
       expect plain.transcript(plain.play(step, names), both)
@@ -198,7 +207,11 @@ fn expect_blind(steps: [Step], order: Order) {
     }
 
     // The keys did differ.
-    for team in [plain, moved] { _ = team.finish() }
+    for team in [plain, moved] {
+      _ = team.report(List.filled_by(5, who => ("v{who}", 0)))
+      _ = team.finish()
+    }
+
     expect plain.close().json_at("key") != moved.close().json_at("key")
   })
 }
@@ -251,10 +264,10 @@ test "while an analyst can change the data, nothing they're told depends on who 
     (plain, moved) =
       (people.with_codes(versions, [0, 1, 2]), people.with_codes(versions, [0, 1, 2]))
 
-    var is_frozen = false
+    for team in [plain, moved] { team.add_bystanders(names) }
     for step in first_steps + steps {
       (reply, other_reply) = (plain.play(step, names), moved.play(step.shifted(shifts), names))
-      if step is :finished | :reopened { is_frozen = step is :finished }
+      is_frozen = people.client.get(plain.path).text_at("stage") == "cleaned"
       readers: List<TestClient> = if is_frozen { [] } else { [people.analyst] }
       expect plain.transcript(reply, readers) == moved.transcript(other_reply, readers)
     }

@@ -1,4 +1,5 @@
 // These check that a test can't be finished while too many of its visitors have no result.
+import tasks
 import server/scenarios
 import ./main { with_server }
 import ./team { Team, is_refused }
@@ -90,5 +91,35 @@ test "a test with nothing uploaded can be finished" {
     team = Team("cleo")
     expect team.seal().status() == 201 and team.finish().status() == 200
     expect team.close().json_at("verdict") == `{"outcome":"too_few_visitors"}`
+  })
+}
+
+test "an exposure that races with finishing can't leave too many results missing" {
+  with_server(() => {
+    team = Team("cleo")
+    expect team.seal().status() == 201
+    team.load("current", 4, 0)
+    team.show(["silent"], "redesign")
+    replies = simulate(only: [], () => tasks.map_index(2, racer => {
+      if racer == 0 { team.finish() } else { team.expose([("late", "redesign")]) }
+    }))
+
+    if replies[0].status() == 200 {
+      expect is_refused(replies[1], 409, "frozen")
+    } else {
+      expect is_refused(replies[0], 409, "missing_results") and replies[1].status() == 200
+    }
+  })
+}
+
+test "another experiment's visitors don't count, either way" {
+  with_server(() => {
+    empty = Team("cleo")
+    full = empty.with_new_experiment()
+    full.collect()
+    expect empty.seal().status() == 201
+    empty.show(named("v", 21), "current")
+    expect empty.finish().text_at("message").contains("21 of the 21")
+    expect full.finish().status() == 200
   })
 }

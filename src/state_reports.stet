@@ -105,6 +105,44 @@ fn State.tally(self, id: Str, tallied: Experiment, plan: Plan) -> Tally {
   tally
 }
 
+// How many of those who saw just one version have no result, and how many saw just one. Other
+// changes wait for this, and a whole tally would take twice as long.
+fn State.count_missing_results(self, id: Str) -> (Size, Size) {
+  claim result.0 == @visitors_in(id).count(it => it.seen is :one(_) and it.values is none)
+  claim result.1 == @visitors_in(id).count(it => it.seen is :one(_))
+
+  var missing: Size = 0, saw_one: Size = 0
+  spec var walked: [VisitorRow] = []
+  for row in @visitors.all().under(id) {
+    invariant missing
+      == walked.map(entry => entry.1).count(it => it.seen is :one(_) and it.values is none)
+    invariant saw_one == walked.map(entry => entry.1).count(it => it.seen is :one(_))
+    invariant walked.all_distinct(entry => entry.0)
+    invariant every entry in walked {
+      entry.0.0 == id
+        and @visitors.row(entry.0) == some(entry.1)
+        and not _rest.rows_left().has(entry.0)
+    }
+
+    invariant every entry in @rows_in(id) { _rest.rows_left().has(entry.0) or walked.has(entry) }
+
+    (seen, has_result) = row.read(visitor => (visitor.seen, visitor.values is not none))
+    if seen is :one(_) {
+      saw_one += 1
+      if not has_result { missing += 1 }
+    }
+
+    spec walked = walked + [(row.key(), row.value())]
+  }
+
+  prove @visitors.entries().all_distinct(entry => entry.0)
+  prove @rows_in(id).all_distinct(entry => entry.0)
+  prove every entry in walked { @rows_in(id).has(entry) }
+  proof same_rows_in_any_order(walked, @rows_in(id))
+  proof permutation_map(walked, @rows_in(id), entry => entry.1)
+  (missing, saw_one)
+}
+
 proof fn same_rows_in_any_order(a: [VisitorRow], b: [VisitorRow]) {
   require a.all_distinct(entry => entry.0), b.all_distinct(entry => entry.0)
   require every entry in a { b.has(entry) }, every entry in b { a.has(entry) }

@@ -66,9 +66,26 @@ pub fn State.sealed_plan(self, caller: SignedIn<Text>, id: Str) -> SealedPlan {
   @plan_of(id)
 }
 
+// The results are counted in the change itself, so that no upload can come in between.
 pub fn State.finish_cleaning(edit self, tx: Tx, id: Str) -> Experiment {
+  // An analyst can finish just if enough results are in, whichever versions the visitors saw.
+  claim succeeds
+    == ((old self).experiments.row(id) is some(was)
+      and was.role_of(tx.user_id) == some(:analyst)
+      and was.stage is :collecting
+      and has_enough_results((old self).visitors_in(id)))
+
   var row = @find_as(:analyst, tx.user_id, id)
   require_stage(row, :collecting)
+  (missing, saw_one) = @count_missing_results(id)
+  if 5 * missing > saw_one {
+    advice: error.Sentence = "At most a fifth may be. Those who did nothing need a result too."
+    fail error.conflict(
+      "Results are missing for {missing} of the {saw_one} who saw just one version. {advice}",
+      code: "missing_results",
+    )
+  }
+
   row.stage = :cleaned
   @experiments.put(id, row)
   row

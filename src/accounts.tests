@@ -1,0 +1,47 @@
+import json
+import server/scenarios { Reply, anonymous }
+import ./main { with_server }
+import ./team { Team, even_split, is_refused }
+
+with scenarios
+
+fn send(path: Str, name: Str) -> Reply {
+  anonymous()
+    .post(path, json.object().put("name", name).put("password", "a long password").finish())
+}
+
+fn Team.set_analyst(self, name: Text) -> Reply {
+  @client.put("{@path}/analysts", json.object().put("analysts", [name]).finish())
+}
+
+test "nobody signs up with an email address" {
+  with_server(() => {
+    for name in ["ana@agency.example", "ana@agency", "ana@"] {
+      refused = send("/join", name)
+      expect is_refused(refused, 400, "bad_name") and refused.text_at("field") == "name"
+      expect refused.text_at("message").contains("can't be an email address")
+      expect send("/login", name).status() == 401
+    }
+  })
+}
+
+test "a name that begins with an @, or has a dot, can be an analyst's" {
+  with_server(() => {
+    team = Team("cleo")
+    for name in ["@ana", "ana.lee", "@ana@agency.example"] {
+      expect send("/join", name).status() == 200
+      expect team.create(even_split, [name]).text_at("analysts.0") == name
+      expect team.set_analyst(name).text_at("analysts.0") == name
+    }
+  })
+}
+
+test "a client who names an email address is told why that can't be an analyst" {
+  with_server(() => {
+    (team, name) = (Team("cleo"), "ana@agency.example")
+    for refused in [team.create(even_split, [name]), team.set_analyst(name)] {
+      expect is_refused(refused, 400, "bad_request") and refused.text_at("field") == "analysts[0]"
+      expect refused.text_at("message").ends_with("an analyst's name can't be an email address")
+    }
+  })
+}

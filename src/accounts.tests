@@ -45,3 +45,21 @@ test "a client who names an email address is told why that can't be an analyst" 
     }
   })
 }
+
+// This tries every name of up to three of these characters.
+test "any name that sign-up accepts can be named as an analyst" {
+  set_time_limit(120s)
+  chars = ["", "a", "İ", "@", "＠", ".", " "]
+  first = each(chars)
+  with_server(() => {
+    team = Team("cleo")
+    for second in chars {
+      for third in chars {
+        name = "{first}{second}{third}"
+        if send("/join", name).status() != 200 { continue }
+        expect team.create(even_split, [name]).status() == 201
+        expect team.set_analyst(name).text_at("analysts.0") == name
+      }
+    }
+  })
+}

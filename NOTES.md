@@ -35,11 +35,14 @@
 14. If it's above 0 and the data doesn't change, closing never names a winner.
 15. No `finish` succeeds while more than a fifth of the visitors who saw just one version have no
     result.
+16. Any name that sign-up accepts can be named as an analyst by another member.
 
 ## Other rules
 - The client doesn't have to accept the plan. They can read it before they send any exposure.
 - Anyone may sign up, and an analyst is named without their consent. Quotas hold for an account, and
   not for a person.
+- Signing up with an email address gets the error `bad_name`. Naming one as an analyst gets the same
+  400 whether or not a member has that name.
 - An analyst who is replaced loses access at once. If they then repeat an earlier write's
   `idempotency-key`, in any experiment, they get 409 `already_done` in place of the first reply.
 - No experiment can be deleted, so that an unwelcome verdict can't be buried. Nor can an account, a

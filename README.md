@@ -12,8 +12,8 @@ could be.
 `HOST`, `PORT` and `DATA` change those, and `HOSTS` lists the names that it answers to.
 
 **If you host it, let only your own clients and agencies reach it,** as by a private network or a
-proxy that checks who is calling. Anyone who can reach it can sign up, and name any member as an
-analyst. Quotas are for each account, so a few accounts can fill the server's memory.
+proxy that checks who is calling. Anyone who can reach it can sign up, and name other members as
+analysts. Quotas are for each account, so a few accounts can fill the server's memory.
 
 ## An example
 This needs curl and jq.
@@ -81,6 +81,10 @@ experiments. The rest are under `/experiments/:id`, whose stage goes from `plann
 | `GET /readout` | either | closed | Shows the verdict, the standings, the key to the codes and the findings |
 | `POST /analyses` | either | closed | Adds an exploratory analysis. `exclusions` and `alpha` default to the sealed ones |
 | `GET /analyses` | either | any | Lists those |
+
+A name can't be an email address, since the service can't confirm one and a client would trust it.
+So `POST /join` refuses a name that has an `@` but doesn't begin with one. A member who already has
+such a name keeps their account and can be a client, but needs another to be an analyst.
 
 A list takes `?limit=`, and `?from=` with the last page's `next`. An outsider gets 404, the wrong
 role 403, and the wrong stage 409, each with `{"error", "message"}`. A write may carry an
@@ -320,6 +324,8 @@ numbers are right is only tested.
 - **Only tested:** That the other replies have nothing from anyone else's experiments, including the
   lists of experiments, visitors and analyses.
 - **Only tested:** Which status each refusal has, and that valid writes are accepted.
+- **Only tested:** That sign-up refuses an email address, and that any name it accepts can be named
+  as an analyst.
 
 `test/largest.py` takes the widest experiment through the built server. `slow/million.sh` does that
 with a million visitors, where a report or a close takes up to 0.6 s. A `finish` then takes about

@@ -1,4 +1,5 @@
 // Signing up, logging in and logging out.
+import error
 import server/http { Anyone, NoLimit, Request, Response, SignedIn }
 import server/members
 import server/saved_state { Tx }
@@ -18,7 +19,13 @@ pub fn add_routes(edit router: http.Router<Text>) {
 
 // server/members limits the rate of these two itself.
 fn join(_: Anyone<NoLimit>, request: Request) -> Response {
-  members.sign_up_by_name(request, database)
+  login = members.login_in(request, "name")
+  if is_address(login.name) {
+    problem: error.Sentence = "can't be an email address, since this service can't confirm one"
+    fail error.with_field(error.bad_request(problem, code: "bad_name"), "name")
+  }
+
+  members.sign_up_and_log_in(request, login, database, (_, new) => new.to_member().to_response())
 }
 
 fn log_in(_: Anyone<NoLimit>, request: Request) -> Response {
@@ -28,6 +35,9 @@ fn log_in(_: Anyone<NoLimit>, request: Request) -> Response {
 fn log_out(caller: SignedIn<Text>, request: Request) -> Response {
   members.log_out(request, caller, database)
 }
+
+// server/members takes such a name for an email address, and won't look it up until it's confirmed.
+pub fn is_address(name: Str) -> Bool { name.contains("@") and not name.starts_with("@") }
 
 // The member who is making a change.
 pub fn author(tx: Tx) -> Person {

@@ -119,6 +119,10 @@ fn find_analysts(tx: Tx, names: [Text]) -> List<Person> {
   var analysts = List<Person>()
   for at, name in names {
     field = "analysts[{at}]"
+    if accounts.is_address(name) {
+      fail error.with_field(error.bad_request("an analyst's name can't be an email address"), field)
+    }
+
     member = error.check_field(field, tx.members.by_name(name), "isn't a member's name")
     if member.id == tx.user_id {
       fail error.with_field(error.bad_request("a client can't be their own analyst"), field)

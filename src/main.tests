@@ -89,6 +89,25 @@ test "an analyst seals the plan once" with scenarios {
   })
 }
 
+test "a rate's min_gain is below 1, and an amount's needn't be" with scenarios {
+  with_server(() => {
+    team = Team("cleo")
+    for min_gain in ["2", "1"] {
+      refused = team.seal(usual_plan.replace(`"min_visitors":2`, "\"min_gain\":{min_gain}"))
+      expect is_refused(refused, 400, "bad_request")
+      expect refused.text_at("field") == "thresholds.min_gain"
+      expect refused.text_at("message").contains("0.02 is two points")
+    }
+
+    expect team.client.get(team.path).text_at("stage") == "planning"
+    expect team.seal(usual_plan.replace(`"min_visitors":2`, `"min_gain":0.999999`)).status() == 201
+
+    by_amount = `{"measures":[{"name":"bought","kind":"rate","purpose":"guardrail"},`
+      + `{"name":"spent","kind":"amount","purpose":"primary"}],"thresholds":{"min_gain":2}}`
+    expect team.with_new_experiment().seal(by_amount).status() == 201
+  })
+}
+
 test "when two plans are sealed at once, the one that's accepted is kept" with scenarios {
   with_server(() => {
     team = Team("cleo")

@@ -144,6 +144,21 @@ pub State is saved_state.Stored {
       tx.keeps_rule("a new plan's alpha and max_crossover are at most 0.2", strict_enough)
     proved require kept_strict_enough
 
+    // So does this. No rate rises by more than 1, and only from nobody to everybody.
+    within_reach = plans.all_new_values(
+      before.plans,
+      sealed => sealed.plan,
+      plan => {
+        plan.thresholds.min_gain < 1
+          or plan.measures.all(
+            measure => measure.purpose is not :primary or measure.kind is :amount
+          )
+      },
+    )
+
+    kept_within_reach = tx.keeps_rule("a new plan's min_gain for a rate is below 1", within_reach)
+    proved require kept_within_reach
+
     while_collecting = visitors.all_changes(before.visitors, ((id, _), was, now) => {
       now is some(saved)
         and before.experiments.get(id) is some(row)

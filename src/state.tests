@@ -3,7 +3,7 @@
 import json
 import ./design { Version }
 import ./mask { Mask }
-import ./plan { Alpha, Plan, Share, Thresholds }
+import ./plan { Alpha, Kind, Measure, Plan, Share, Thresholds }
 import ./team { usual_plan }
 import ./visitor { Seen }
 
@@ -89,6 +89,18 @@ test "no plan is sealed with an alpha or a max_crossover above 0.2" {
   var new = sealed("ana")
   new.plan.thresholds = Thresholds { alpha, max_crossover }
   expect is_strict == is_allowed(:planning, "ana", state => {
+    change(edit state, row => row.stage = :collecting)
+    state.plans.insert("e", new)
+  })
+}
+
+test "no plan is sealed with a min_gain of 1 or more for a rate" {
+  (kind, min_gain, is_in_reach): (Kind, Share, Bool) =
+    each((Kind.rate, 0.999999, true), (Kind.rate, 1, false), (Kind.amount, 1, true))
+  var new = sealed("ana")
+  new.plan.measures = [Measure { name: "spent", kind, purpose: :primary }]
+  new.plan.thresholds = Thresholds { min_gain }
+  expect is_in_reach == is_allowed(:planning, "ana", state => {
     change(edit state, row => row.stage = :collecting)
     state.plans.insert("e", new)
   })

@@ -25,7 +25,8 @@
 8. Only the client says what a visitor saw, and only the analysts what they did.
 9. Until a test is closed, what the service tells its analysts depends on who saw which version only
    through each code's two counts, and while it's collecting not at all.
-10. No newly sealed plan has an `alpha` or a `max_crossover` above 0.2.
+10. No newly sealed plan has an `alpha` or a `max_crossover` above 0.2, or a `min_gain` of 1 or more
+    for a rate.
 11. No challenger wins unless, on each guardrail with a `max_loss`, its interval rules out a larger
     loss.
 12. Every interval contains its gain. It never crosses 0 if the comparison is significant, and

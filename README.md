@@ -159,12 +159,12 @@ have no result, flagged or not. The message says how many are missing, and the t
 | Threshold | Default | Meaning |
 |-|-|-|
 | `alpha` | 0.05 | The significance level, for all of the comparisons together. At most 0.2 |
-| `min_gain` | 0 | The smallest winning gain in the primary measure's mean. For a rate, 0.02 is two points |
+| `min_gain` | 0 | The smallest winning gain in the primary measure's mean. For a rate it's below 1, as 0.02 is two points |
 | `traffic_alpha` | 0.001 | The traffic check fails at or below this p-value |
 | `max_crossover` | 0.01 | The largest share of exposed visitors who may have seen several versions. At most 0.2 |
 | `min_visitors` | 100 | The fewest counted visitors that each version needs |
 
-A plan that was sealed before there were those two limits keeps its thresholds, whatever they are.
+A plan that was sealed before there were those limits keeps its thresholds, whatever they are.
 A later analysis decides nothing, so its `alpha` may be anything above 0 and below 1.
 
 The traffic check is a chi-square test against the planned weights, both before and after the
@@ -223,7 +223,7 @@ right caller and experiment, and sends its answer as JSON, is only tested. No ro
   visitor outside the collecting stage. A test changes stage only by the moves above, each by its
   own role, and never starts collecting without a plan. These are also checked on every change.
 - **Proved, and checked on every change:** No route seals a plan whose `alpha` or `max_crossover` is
-  above 0.2.
+  above 0.2, or whose primary measure is a rate with a `min_gain` of 1 or more.
 - **Only tested:** That such a plan gets 400, as does a bad `max_loss`, that any other is sealed
   just as it was sent, and that one from before those limits still closes.
 - **Proved:** Every readout that's saved has the sealed plan's reasons, comparisons and thresholds,

@@ -54,6 +54,11 @@ pub fn State.seal(edit self, tx: Tx, id: Str, take sealed: SealedPlan) {
   }
 
   require_stage(row, :planning)
+  if sealed.plan.primary().kind is :rate and sealed.plan.thresholds.min_gain >= 1 {
+    refusal = error.bad_request("must be below 1 for a rate, as 0.02 is two points")
+    fail error.with_field(refusal, "thresholds.min_gain")
+  }
+
   row.stage = :collecting
   @experiments.put(id, row)
   @plans.insert(id, sealed)

@@ -60,6 +60,34 @@ test "only the client replaces the analysts, who then lose their access" with sc
   })
 }
 
+test "an analyst or an outsider who names themselves isn't taken for the client" with scenarios {
+  with_server(() => {
+    (ana, otto) = (sign_up("ana"), sign_up("otto"))
+    team = Team { client: sign_up("cleo"), analyst: ana }.with_new_experiment()
+    for names in [`["ana","otto"]`, `["ana"]`, `["nobody"]`] {
+      expect is_refused(
+        ana.put("{team.path}/analysts", "\{\"analysts\":{names}}"),
+        403,
+        "not_client",
+      )
+    }
+
+    for names in [`["otto"]`, `["nobody"]`] {
+      expect otto.put("{team.path}/analysts", "\{\"analysts\":{names}}").status() == 404
+    }
+
+    for (names, problem) in [
+      (`["cleo"]`, "a client can't be their own analyst"),
+      (`["nobody"]`, "isn't a member's name"),
+    ] {
+      refused = team.client.put("{team.path}/analysts", "\{\"analysts\":{names}}")
+      expect refused.status() == 400 and refused.text_at("message") == "analysts[0]: {problem}"
+    }
+
+    expect team.client.get(team.path).json_at("analysts") == `["ana"]`
+  })
+}
+
 test "repeating a write gets its first reply, until the analyst is replaced" with scenarios {
   with_server(() => {
     (team, _) = (Team("cleo"), sign_up("nina"))

@@ -1,0 +1,56 @@
+// These check that the wrong caller is told so, and not what's wrong with the things they named.
+import json
+import server/scenarios { Reply }
+import ./main { with_server }
+import ./team { Team, is_refused, sign_up, usual_plan }
+
+with scenarios
+
+// `send` makes a write that belongs to one role, as the team that it's given.
+fn Team.expect_caller_first(self, outsider: Team, role: Str, send: fn(Team) -> Reply) {
+  swapped = Team { ..self, client: @analyst, analyst: @client }
+  expect is_refused(send(swapped), 403, "not_{role}")
+  expect is_refused(send(Team { ..outsider, path: @path }), 404, "not_found")
+}
+
+fn outsiders() -> Team {
+  otto = sign_up("otto")
+  Team { client: otto, analyst: otto }
+}
+
+test "whoever a list of analysts names, an analyst gets 403 and an outsider 404" {
+  set_time_limit(120s)
+  with_server(() => {
+    (team, outsider) = (Team("cleo"), outsiders())
+    names: List<Text> = ["cleo", "cleoanalyst", "otto", "nobody", "ana@agency.example", ""]
+    var lists = names.map(name => List.filled(1, name))
+    for first in names {
+      for second in names { lists.push([first, second]) }
+    }
+
+    for size in [0, 50, 51] { lists.push(List.filled(size, names[2])) }
+    for list in lists {
+      body = json.object().put("analysts", list).finish()
+      team.expect_caller_first(outsider, "client", it => it.client.put("{it.path}/analysts", body))
+    }
+
+    expect team.client.get(team.path).json_at("analysts") == `["cleoanalyst"]`
+  })
+}
+
+test "every other write checks its caller before it holds the body against what's stored" {
+  with_server(() => {
+    (team, outsider) = (Team("cleo"), outsiders())
+    out_of_reach = usual_plan.replace(`"min_visitors":2`, `"min_gain":2`)
+    team.expect_caller_first(outsider, "analyst", it => it.seal(out_of_reach))
+
+    expect team.seal().status() == 201 and team.expose([("v1", "current")]).status() == 200
+    team.expect_caller_first(outsider, "client", it => it.expose([("v1", "no such version")]))
+    team.expect_caller_first(outsider, "analyst", it => it.record([("v1", `"clicks":1`)]))
+    team.expect_caller_first(outsider, "analyst", it => it.flag("nobody", `"no such reason"`))
+    team.expect_caller_first(outsider, "analyst", it => it.finish())
+
+    question = `{"title":"Clicks","measures":["clicks"]}`
+    expect is_refused(Team { ..outsider, path: team.path }.explore(question), 404, "not_found")
+  })
+}

@@ -84,10 +84,16 @@ fn show(caller: SignedIn<Text>, request: Request, id: Str) -> ExperimentView {
 
 data NewAnalysts is Json { analysts: AnalystNames }
 
-fn set_analysts(caller: SignedIn<Text>, request: Request, id: Str, new: NewAnalysts) -> Response {
+fn set_analysts(
+  caller: SignedIn<Text>,
+  request: Request,
+  id: Str,
+  new: http.Later<NewAnalysts>,
+) -> Response {
   database.write(request, caller, (state, tx) => {
-    analysts = find_analysts(tx, new.analysts)
-    http.json_of(200, view(id, state.set_analysts(edit tx, id, analysts)))
+    changed =
+      state.set_analysts(edit tx, id, clients_tx => find_analysts(clients_tx, new.read().analysts))
+    http.json_of(200, view(id, changed))
   })
 }
 

@@ -30,13 +30,15 @@ pub fn State.create(edit self, edit tx: Tx, take new: Experiment) -> Text {
   id
 }
 
+// `read` is only called once the caller is known to be the client.
 pub fn State.set_analysts(
   edit self,
   edit tx: Tx,
   id: Str,
-  take analysts: List<Person>,
+  read: fn(Tx) -> List<Person> fails error.Error,
 ) -> Experiment {
   var row = @find_as(:client, tx.user_id, id)
+  analysts = read(tx)
   for former in row.analysts {
     // Otherwise repeating an idempotency key would still show them an earlier reply.
     if not analysts.has(former) { tx.withhold_stored_responses(former.id) }

@@ -331,4 +331,5 @@ numbers are right is only tested.
 with a million visitors, where a report or a close takes up to 0.6 s. A `finish` then takes about
 0.2 s, and other writes wait for it. `slow/one_client.py` checks
 that all the experiments, readouts and analyses that one client may have fit in a 1 GB server.
-`slow/upgrade.py` starts the server on the data of a release from before there were intervals.
+`slow/upgrade.py` starts the server on the data of a release from before there were intervals, and
+`slow/upgrade_refusals.py` on that of one from before missing results were limited.

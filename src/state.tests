@@ -244,6 +244,19 @@ fn closing_of(state: State) -> Closing {
   }
 }
 
+test "a test that was cleaned with too many results missing closes, but can't be finished again" {
+  var before = state_at(:cleaned)
+  before.visitors.put(("e", "v1"), Visitor { seen: :one(0) })
+  var after = copy before, tx = saved_state.fake_tx("cleo", Moment.epoch())
+  _ = after.close(tx, closing_of(before))
+  saved_state.run_rules(before, after, edit tx)
+  expect tx.broken_rule is none
+
+  _ = before.reopen(tx, "e")
+  analyst = saved_state.fake_tx("ana", Moment.epoch())
+  expect before.finish_cleaning(analyst, "e") fails error.Error { status: 409, .. }
+}
+
 test "findings from before a reopening can't close the experiment" {
   var state = state_at(:cleaned)
   closing = closing_of(state)

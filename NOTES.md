@@ -1,17 +1,5 @@
 # Notes
 
-## Open questions about the spec
-- **Should the analysts be told `visitors_needed` sooner?** The ticket wants it to help them judge
-  when to finish. But it goes by each version's count, so it would break two rules that the ticket
-  doesn't name. Those are kept, and an analyst's report leaves the number out:
-  - While the test is collecting (rule 9). With 60 and 90 visitors, flagging one takes it from 80 to
-    82 just if they saw the smaller version, so cleaning could be aimed at one version again.
-  - While an uneven split is cleaned but not closed (rule 2). The weights say whose shortfall it is.
-    At 9 to 1, a rise of 10 after a reopening says that the visitor who was flagged saw `redesign`.
-
-  A number that's made from the total alone would be safe, but would break rule 13 or 14. So for now
-  it's the client, who always has the number, who says when to stop collecting.
-
 ## Rules that must always hold
 1. Our plan is sealed before any data comes in, and nobody can change it afterward.
 2. The service doesn't say which version is which until the analysts have finished and the client
@@ -45,26 +33,29 @@
 - Signing up with an email address gets the error `bad_name`. Naming one as an analyst gets the same
   400 whether or not a member has that name.
 - An analyst who is replaced loses access at once. If they then repeat an earlier write's
-  `idempotency-key`, in any experiment, they get 409 `already_done` in place of the first reply.
+  `idempotency-key`, in any experiment, they get 409 `already_done` in place of the first reply, or
+  404 if it added an analysis to the one that they've left.
 - No experiment can be deleted, so that an unwelcome verdict can't be buried. Nor can an account, a
   visitor or an analysis, so quotas are for life. An exposure can't be withdrawn, so a mistake in
   one, or in a sealed plan, takes a new experiment.
 - The client uploads the exposures, since an analyst whose file named the versions would never be
   blind. The service joins them to the results by the visitor's id.
+- `PUT /analysts` checks its caller before it reads the body. Other writes give 400 first for a body
+  that's malformed or outside a fixed limit.
 - Closing waits for an analyst's `finish`.
 - An uneven split shows nothing by code until it's closed, and then only in the readout's key, since
   the size of a code's group would name its version.
 - The masking covers what the service says. It can't stop an analyst who learns a visitor's version
-  elsewhere, as by visiting the site, from flagging that visitor. Nor can it hide a client's
-  uploading one version at a time, or tell that two accounts are one person. The client has the
-  exposures, so they can work the key out.
+  elsewhere, as by visiting the site, from flagging that visitor. Nor can it tell that two accounts
+  are one person. The client has the exposures, so they can work the key out.
 - Experiments may share visitors, as tests on one site do, and each is masked by itself.
 - Too many crossovers rule out a winner. That check is reported apart from the traffic check.
 - A guardrail rules out only a challenger. It doesn't stop the control from winning.
 - A `max_loss` of `null` is the same as leaving it out.
 - A challenger's `guardrails_missed` is filled in whatever its standing is.
-- A batch is saved whole or not at all, and sending it again changes nothing. A batch of results or
-  flags that names a visitor twice is refused. Visitors' ids are compared exactly.
+- A batch is saved whole or not at all, and sending it again changes nothing, except that it undoes
+  any correction that came in between. A batch of results or flags that names a visitor twice is
+  refused. Visitors' ids are compared exactly.
 - A result has every measure of the plan, and no others. A different result replaces the earlier
   one, keeps the visitor's flag, and marks them as `corrected`. Reports say how many are.
 - A visitor has at most one flag, and has to be uploaded before they're flagged.

@@ -110,6 +110,13 @@ under, and they can then clean so that one code wins. So reopen only for a good 
 experiment's `times_reopened` counts how often that was done. And the client shouldn't pass on their
 own report, which in an even split has each code's means at every stage.
 
+**Don't upload one version at a time.** The analysts can list the visitors after each batch, so a
+batch with only one version tells them who saw it. Mix the versions in every batch.
+
+**Don't stop when the means look good.** Your report has them while the test is collecting, but the
+plan's `alpha` only allows for one look, at the end. Stopping once they looked good gave identical
+pages a winner in 23 runs of 100. Decide beforehand how long to collect, and keep to that.
+
 **Don't reuse a closed test's exposures with the same analysts.** Experiments may share visitors, as
 tests on one site do. But a closed test's list names each visitor's version, so if you send the same
 exposures to another, as after a mistake in the plan, those analysts are no longer blind.

@@ -117,7 +117,6 @@ fn State.count_missing_results(self, id: Str) -> (Size, Size) {
     invariant missing
       == walked.map(entry => entry.1).count(it => it.seen is :one(_) and it.values is none)
     invariant saw_one == walked.map(entry => entry.1).count(it => it.seen is :one(_))
-    invariant walked.all_distinct(entry => entry.0)
     invariant every entry in walked {
       entry.0.0 == id
         and @visitors.row(entry.0) == some(entry.1)
@@ -137,9 +136,7 @@ fn State.count_missing_results(self, id: Str) -> (Size, Size) {
 
   prove @visitors.entries().all_distinct(entry => entry.0)
   prove @rows_in(id).all_distinct(entry => entry.0)
-  prove every entry in walked { @rows_in(id).has(entry) }
   proof same_rows_in_any_order(walked, @rows_in(id))
-  proof permutation_map(walked, @rows_in(id), entry => entry.1)
   (missing, saw_one)
 }
 

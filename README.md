@@ -161,7 +161,7 @@ including those who bought nothing.
 
 `finish` gets 409 `missing_results` while more than a fifth of the visitors who saw just one version
 have no result, flagged or not. The message says how many are missing, and the test stays
-`collecting`. A test that was cleaned before there was that limit still closes, unless it's reopened.
+`collecting`. One that was cleaned before there was that limit still closes, unless it's reopened.
 
 | Threshold | Default | Meaning |
 |-|-|-|
@@ -336,7 +336,7 @@ numbers are right is only tested.
 
 `test/largest.py` takes the widest experiment through the built server. `slow/million.sh` does that
 with a million visitors, where a report or a close takes up to 0.6 s. A `finish` then takes about
-0.2 s, and other writes wait for it. `slow/one_client.py` checks
-that all the experiments, readouts and analyses that one client may have fit in a 1 GB server.
-`slow/upgrade.py` starts the server on the data of a release from before there were intervals, and
-`slow/upgrade_refusals.py` on that of one from before missing results were limited.
+0.2 s, and other writes wait for it. `slow/one_client.py` checks that all the experiments, readouts
+and analyses that one client may have fit in a 1 GB server. `slow/upgrade.py` starts the server on
+the data of a release from before there were intervals, and `slow/upgrade_refusals.py` on that of
+one from before missing results were limited.

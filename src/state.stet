@@ -144,15 +144,13 @@ pub State is saved_state.Stored {
       tx.keeps_rule("a new plan's alpha and max_crossover are at most 0.2", strict_enough)
     proved require kept_strict_enough
 
-    // So does this. No rate rises by more than 1, and only from nobody to everybody.
+    // This too leaves an older plan alone. A rate gains 1 only by going from nobody to everybody.
     within_reach = plans.all_new_values(
       before.plans,
       sealed => sealed.plan,
       plan => {
-        plan.thresholds.min_gain < 1
-          or plan.measures.all(
-            measure => measure.purpose is not :primary or measure.kind is :amount
-          )
+        is_by_rate = plan.measures.any(it => it.purpose is :primary and it.kind is :rate)
+        not is_by_rate or plan.thresholds.min_gain < 1
       },
     )
 

@@ -3,28 +3,25 @@
 ## Rules that must always hold
 1. Our plan is sealed before any data comes in, and nobody can change it afterward.
 2. The service doesn't say which version is which until the analysts have finished and the client
-   has closed the test.
+   has closed the test. Until then, what it tells the analysts depends on who saw which version only
+   through each code's two counts, and while the test is collecting not at all.
 3. Every visitor is counted once, or excluded for one recorded reason.
 4. A test that fails the traffic check never declares a winner.
-5. A version wins only by the sealed thresholds, after Holm's correction.
+5. A version wins only by the sealed thresholds, after Holm's correction. A challenger also needs,
+   on each guardrail with a `max_loss`, an interval that rules out a larger loss.
 6. Nothing that's done after unmasking alters the verdict, and any later analysis is labeled
    exploratory.
 7. Only a test's client and its analysts can see it or change it.
 8. Only the client says what a visitor saw, and only the analysts what they did.
-9. Until a test is closed, what the service tells its analysts depends on who saw which version only
-   through each code's two counts, and while it's collecting not at all.
-10. No newly sealed plan has an `alpha` or a `max_crossover` above 0.2, or a `min_gain` of 1 or more
-    for a rate.
-11. No challenger wins unless, on each guardrail with a `max_loss`, its interval rules out a larger
-    loss.
-12. Every interval contains its gain. It never crosses 0 if the comparison is significant, and
+9. No newly sealed plan has an `alpha` or a `max_crossover` above 0.2, or a `min_gain` of 1 or more
+   for a rate.
+10. Every interval contains its gain. It never crosses 0 if the comparison is significant, and
     always includes 0 if it isn't.
-13. If the report's `visitors_needed` is 0 and the data doesn't change, closing never gives
-    `too_few_visitors`.
-14. If it's above 0 and the data doesn't change, closing never names a winner.
-15. No `finish` succeeds while more than a fifth of the visitors who saw just one version have no
+11. So long as the data doesn't change, closing never gives `too_few_visitors` after a report whose
+    `visitors_needed` is 0, and never names a winner after one where it's above 0.
+12. No `finish` succeeds while more than a fifth of the visitors who saw just one version have no
     result.
-16. Any name that sign-up accepts can be named as an analyst by another member.
+13. Any name that sign-up accepts can be named as an analyst by another member.
 
 ## Other rules
 - The client doesn't have to accept the plan. They can read it before they send any exposure.

@@ -34,20 +34,18 @@ fn Team.closed_with(self, plan: Str, arms: [Arm]) -> Team {
   team = @with_new_experiment("[{versions.join(",")}]")
   expect team.seal(plan).status() == 201
 
-  var exposures = List<(Text, Text)>(), results = List<Text>()
+  var exposures = List<(Text, Text)>(), results = List<(Text, Text)>()
   for arm in arms {
     for (visitors, values) in arm.runs {
       for _ in 0..visitors {
         visitor = "v{results.size}"
         exposures.push((visitor, arm.version))
-        results.push("\{\"visitor\":\"{visitor}\",\"values\":\{{values}}}")
+        results.push((visitor, values))
       }
     }
   }
 
-  expect team.expose(exposures).status() == 200
-  body = "\{\"results\":[{results.join(",")}]}"
-  expect team.analyst.post("{team.path}/results", body).status() == 200
+  expect team.expose(exposures).status() == 200 and team.record(results).status() == 200
   expect team.finish().status() == 200 and team.close().status() == 200
   team
 }

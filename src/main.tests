@@ -4,7 +4,7 @@ import tasks
 import server/access_test { Customer }
 import server/request_search
 import server/scenarios { anonymous, kill, start }
-import ./team { Team, even_split, is_refused, sign_up, usual_plan, without_means }
+import ./team { Team, even_split, is_refused, sign_up, usual_plan, visitor_ids, without_means }
 
 pub fn with_server(scenario: fn()) { scenarios.run(main, scenario) }
 
@@ -151,12 +151,12 @@ test "no data is taken before the plan is sealed, or from the wrong side" with s
   with_server(() => {
     team = Team("cleo")
     expect is_refused(team.expose([("v1", "current")]), 409, "not_sealed")
-    expect is_refused(team.report([("v1", 5)]), 409, "not_sealed")
+    expect is_refused(team.record_spending([("v1", 5)]), 409, "not_sealed")
 
     expect team.seal().status() == 201
     swapped = Team { ..team, client: team.analyst, analyst: team.client }
     expect is_refused(swapped.expose([("v1", "current")]), 403, "not_client")
-    expect is_refused(swapped.report([("v1", 5)]), 403, "not_analyst")
+    expect is_refused(swapped.record_spending([("v1", 5)]), 403, "not_analyst")
     expect team.visitors().int_at("visitors.size") == 0
   })
 }
@@ -166,8 +166,8 @@ test "a visitor has one row, and a different result corrects it" with scenarios 
     team = Team("cleo")
     expect team.seal().status() == 201
     expect team.expose([("v1", "current"), ("v1", "current")]).int_at("received") == 2
-    expect team.report([("v1", 5), ("v2", 5)]).status() == 200
-    expect team.report([("v1", 5), ("v2", 7)]).status() == 200
+    expect team.record_spending([("v1", 5), ("v2", 5)]).status() == 200
+    expect team.record_spending([("v1", 5), ("v2", 7)]).status() == 200
 
     listed = team.visitors()
     expect listed.int_at("visitors.size") == 2
@@ -181,8 +181,7 @@ test "a result's values go by their names, in whatever order they're sent" with 
   with_server(() => {
     team = Team("cleo")
     expect team.seal().status() == 201
-    body = `{"results":[{"visitor":"v1","values":{"spent":7,"bought":1}}]}`
-    expect team.analyst.post("{team.path}/results", body).status() == 200
+    expect team.record([("v1", `"spent":7,"bought":1`)]).status() == 200
     expect team.visitors().json_at("visitors.0.values") == `{"bought":1.000000,"spent":7.000000}`
   })
 }
@@ -192,16 +191,15 @@ test "a batch with one bad row is refused whole, and the row is named" with scen
     team = Team("cleo")
     expect team.seal().status() == 201
     expect team.expose([("v1", "current"), ("v2", "x")]).text_at("field") == "exposures[1].version"
-    expect team.report([("v1", 5), ("v1", 6)]).text_at("field") == "results[1].visitor"
+    expect team.record_spending([("v1", 5), ("v1", 6)]).text_at("field") == "results[1].visitor"
     for (values, field) in [
-      (`{"bought":1}`, "values.spent"),
-      (`{"bought":0.5,"spent":1}`, "values.bought"),
-      (`{"bought":1,"spent":1e10}`, "values.spent"),
-      (`{"bought":1,"spent":0.0000001}`, "values.spent"),
-      (`{"bought":1,"spent":1,"other":1}`, "values"),
+      (`"bought":1`, "values.spent"),
+      (`"bought":0.5,"spent":1`, "values.bought"),
+      (`"bought":1,"spent":1e10`, "values.spent"),
+      (`"bought":1,"spent":0.0000001`, "values.spent"),
+      (`"bought":1,"spent":1,"other":1`, "values"),
     ] {
-      body = `{"results":[{"visitor":"v1","values":` + values + "}]}"
-      expect team.analyst.post("{team.path}/results", body).text_at("field") == "results[0].{field}"
+      expect team.record([("v1", values)]).text_at("field") == "results[0].{field}"
     }
 
     expect team.visitors().int_at("visitors.size") == 0
@@ -214,7 +212,7 @@ test "an analyst flags a visitor only for a sealed reason, and can lift the flag
     expect team.seal().status() == 201
     expect team.expose([("v1", "current")]).status() == 200
     expect team.visitors().text_at("visitors.0.reason") == "no_result"
-    expect team.report([("v1", 5)]).status() == 200
+    expect team.record_spending([("v1", 5)]).status() == 200
     expect team.visitors().json_at("visitors.0.counted") == "true"
 
     expect team.flag("v1", `"spoils_our_result"`).text_at("field") == "flags[0].reason"
@@ -230,7 +228,7 @@ test "an analyst flags a visitor only for a sealed reason, and can lift the flag
 
     // A flag outlasts a corrected result.
     expect team.flag("v1").status() == 200
-    expect team.report([("v1", 6)]).status() == 200
+    expect team.record_spending([("v1", 6)]).status() == 200
     expect team.visitors().json_at("visitors.0.counted") == "false"
     expect team.visitors().text_at("visitors.0.reason") == "bot"
 
@@ -246,7 +244,7 @@ test "the report accounts for every visitor, whatever order the uploads land in"
     statuses = simulate(only: [], () => tasks.map_index(4, upload => match upload {
       0 => team.expose([("ok", "current"), ("both", "current"), ("silent", "current")]).status()
       1 => team.expose([("ok", "current"), ("both", "redesign"), ("big", "redesign")]).status()
-      else => team.report([("ok", 5), ("both", 5), ("big", 501), ("stray", 5)]).status()
+      else => team.record_spending([("ok", 5), ("both", 5), ("big", 501), ("stray", 5)]).status()
     }))
 
     expect statuses == [200, 200, 200, 200]
@@ -319,7 +317,7 @@ test "the pages of the list, the report and the readout agree with what was uplo
       _ = match upload {
         :saw(who, is_redesign) =>
           team.expose([("v{who}", if is_redesign { "redesign" } else { "current" })])
-        :spent(who, is_bulk) => team.report([("v{who}", if is_bulk { 501 } else { 500 })])
+        :spent(who, is_bulk) => team.record_spending([("v{who}", if is_bulk { 501 } else { 500 })])
         :flagged(who, is_bot) => team.flag("v{who}", if is_bot { `"bot"` } else { "null" })
       }
     }
@@ -344,7 +342,7 @@ test "the pages of the list, the report and the readout agree with what was uplo
     while missing.size > saw_one / 5 {
       expect is_refused(team.finish(), 409, "missing_results")
       (visitor, _) = missing.pop() else panic("some are missing")
-      expect team.report([(visitor, 0)]).status() == 200
+      expect team.record_spending([(visitor, 0)]).status() == 200
     }
 
     final = team.analysts_report()
@@ -357,12 +355,12 @@ test "the report checks the split before and after exclusions, and the crossover
   with_server(() => {
     team = Team("cleo")
     expect team.seal().status() == 201
-    team.load("current", 50, 5)
-    expect team.expose(List.filled_by(50, at => ("r{at}", "redesign"))).status() == 200
-    expect team.expose([("r0", "current"), ("r1", "current")]).status() == 200
+    team.load(visitor_ids("c", 50), "current", buyers: 5)
+    team.expose_all(visitor_ids("r", 50), "redesign")
+    team.expose_all(["r0", "r1"], "current")
 
     // All of the redesign's visitors are excluded, as bulk orders.
-    expect team.report(List.filled_by(50, at => ("r{at}", 501))).status() == 200
+    team.record_all(visitor_ids("r", 50), `"bought":1,"spent":501`)
     expect team.finish().status() == 200
     report = team.analyst.get("{team.path}/report")
     expect report.json_at("checks.assigned_split.passed") == "true"
@@ -380,8 +378,8 @@ test "the versions appear only under codes, and in an uneven split not at all" w
       if is_even { even_split } else { `[{"name":"current","weight":4},{"name":"redesign"}]` },
     )
     expect team.seal().status() == 201
-    team.load("current", 8, 2)
-    team.load("redesign", 2, 2)
+    team.load(visitor_ids("c", 8), "current", buyers: 2)
+    team.load(visitor_ids("r", 2), "redesign", buyers: 2)
     for member in [team.analyst, team.client] {
       for page in ["report", "visitors"] {
         reply = member.get("{team.path}/{page}")
@@ -416,18 +414,18 @@ test "finishing freezes the data, until the client reopens it" with scenarios {
     swapped = Team { ..team, client: team.analyst, analyst: team.client }
     expect is_refused(team.finish(), 409, "not_sealed")
     expect team.seal().status() == 201
-    team.load("current", 1, 1)
+    team.load(visitor_ids("c", 1), "current", buyers: 1)
     expect is_refused(team.reopen(), 409, "still_collecting")
     expect is_refused(swapped.finish(), 403, "not_analyst")
 
     expect team.finish().text_at("stage") == "cleaned"
     expect is_refused(team.expose([("v1", "current")]), 409, "frozen")
-    expect is_refused(team.report([("v1", 5)]), 409, "frozen")
+    expect is_refused(team.record_spending([("v1", 5)]), 409, "frozen")
     expect is_refused(team.flag("v1"), 409, "frozen")
     expect is_refused(swapped.reopen(), 403, "not_client")
 
     expect team.reopen().int_at("times_reopened") == 1
-    expect team.report([("v1", 5)]).status() == 200
+    expect team.record_spending([("v1", 5)]).status() == 200
     expect is_refused(team.seal(), 409, "already_sealed")
   })
 }
@@ -449,7 +447,11 @@ test "only the client closes a test, once it's cleaned, and that unmasks it" wit
     expect closed.json_at("verdict") == `{"outcome":"winner","version":"redesign"}`
     expect closed.json_at("findings.comparisons.0.gain") == "0.400000"
     expect closed.json_at("findings.visitors") == masked.json_at("visitors")
-    expect team.visitors().text_at("visitors.0.version") == "redesign"
+    listed = team.visitors()
+    expect listed.text_at("visitors.0.visitor") == "c0"
+    expect listed.text_at("visitors.0.version") == "current"
+    expect listed.text_at("visitors.40.visitor") == "r0"
+    expect listed.text_at("visitors.40.version") == "redesign"
 
     // The key leads from each masked group to the same figures under its version's name.
     for version in 0..2 {
@@ -465,7 +467,12 @@ test "only the client closes a test, once it's cleaned, and that unmasks it" wit
         == closed.json_at("findings.groups.{version}.means")
     }
 
-    for refused in [team.report([("v1", 5)]), team.flag("v1"), team.finish(), team.reopen()] {
+    for refused in [
+      team.record_spending([("v1", 5)]),
+      team.flag("v1"),
+      team.finish(),
+      team.reopen(),
+    ] {
       expect is_refused(refused, 409, "closed")
     }
 
@@ -477,7 +484,7 @@ test "a landslide has no winner if the traffic wasn't split as planned" with sce
   with_server(() => {
     team = Team("cleo")
     team.collect()
-    team.load("redesign", 60, 60, prefix: "more")
+    team.load(visitor_ids("more", 60), "redesign", buyers: 60)
     expect team.finish().status() == 200
     closed = team.close()
     expect closed.json_at("findings.comparisons.0.significant") == "true"
@@ -492,8 +499,8 @@ test "a version doesn't win on an amount just because a small group had no buyer
     expect team.seal(plan).status() == 201
 
     // If one visitor in a hundred buys, a hundred of them include no buyer 37% of the time.
-    team.load("current", 100, 0)
-    team.load("redesign", 900, 9)
+    team.load(visitor_ids("c", 100), "current", buyers: 0)
+    team.load(visitor_ids("r", 900), "redesign", buyers: 9)
     expect team.finish().status() == 200
     expect team.close().json_at("verdict") == `{"outcome":"inconclusive"}`
   })
@@ -503,16 +510,11 @@ test "a significant loss trips a guardrail, even if it's under a millionth" with
   with_server(() => {
     team = Team("cleo")
     expect team.seal().status() == 201
-    team.load("current", 40, 0)
-    team.load("redesign", 40, 0)
+    team.load(visitor_ids("c", 40), "current", buyers: 0)
+    team.load(visitor_ids("r", 40), "redesign", buyers: 0)
 
     // Half of the redesign's visitors bought, and each of those lost a millionth.
-    buyers = List.filled_by(20, at => {
-      "\{\"visitor\":\"v114-{at}\",\"values\":\{\"bought\":1,\"spent\":-0.000001}}"
-    })
-
-    body = "\{\"results\":[{buyers.join(",")}]}"
-    expect team.analyst.post("{team.path}/results", body).status() == 200
+    team.record_all(visitor_ids("r", 20), `"bought":1,"spent":-0.000001`)
     expect team.finish().status() == 200
     closed = team.close()
     expect closed.json_at("findings.comparisons.1.significant") == "true"
@@ -543,8 +545,8 @@ test "the sealed traffic_alpha decides each check of the split" with scenarios {
     for (threshold, verdict) in [("0.0455", "winner"), ("0.045501", "failed_traffic_check")] {
       expect verdict == verdict_under(team, `"traffic_alpha":` + threshold, it => {
         silent = if is_before_exclusions { "redesign" } else { "current" }
-        expect it.expose(List.filled_by(20, at => ("silent{at}", "{silent}"))).status() == 200
-        if not is_before_exclusions { it.load("redesign", 20, 10, prefix: "more") }
+        it.expose_all(visitor_ids("silent", 20), silent)
+        if not is_before_exclusions { it.load(visitor_ids("more", 20), "redesign", buyers: 10) }
       })
     }
   })
@@ -555,9 +557,7 @@ test "the sealed max_crossover decides the crossover check" with scenarios {
     team = Team("cleo")
     for (threshold, verdict) in [("0.2", "winner"), ("0.199999", "too_many_crossovers")] {
       expect verdict == verdict_under(team, `"max_crossover":` + threshold, it => {
-        for version in ["current", "redesign"] {
-          expect it.expose(List.filled_by(20, at => ("both{at}", "{version}"))).status() == 200
-        }
+        for version in ["current", "redesign"] { it.expose_all(visitor_ids("both", 20), version) }
       })
     }
   })
@@ -587,7 +587,7 @@ test "a close that races with a reopening is about the data that's stored" with 
     simulate(only: [], () => {
       _ = tasks.map_index(2, racer => {
         if racer == 0 { return team.close().status() }
-        if team.reopen().status() == 200 { expect team.flag("v99-0").status() == 200 }
+        if team.reopen().status() == 200 { expect team.flag("c0").status() == 200 }
         team.finish().status()
       })
     })
@@ -601,7 +601,7 @@ test "a later analysis is labeled exploratory, and leaves the verdict alone" wit
   with_server(() => {
     team = Team("cleo")
     team.collect()
-    expect team.report([("v99-0", 900)]).status() == 200
+    expect team.record_spending([("c0", 900)]).status() == 200
     expect team.finish().status() == 200
     question = `{"title":"With bulk orders","measures":["spent"],"exclusions":[],"alpha":0.9}`
     expect is_refused(team.explore(question), 409, "not_closed")
@@ -711,7 +711,7 @@ test "to an outsider or a replaced analyst, a closed experiment doesn't exist" w
     for reply in [
       intruder.seal(),
       intruder.expose([("v1", "no such version")]),
-      intruder.report([("v1", 5)]),
+      intruder.record_spending([("v1", 5)]),
       intruder.flag("v1"),
       intruder.finish(),
       intruder.reopen(),
@@ -743,7 +743,7 @@ fn set_up_customer(name: Str) -> Customer {
   team = Team { client: sign_up(name), analyst }.with_new_experiment(versions, also: [spare.name])
   expect team.seal().status() == 201
   expect team.expose([("{name}1", "current"), ("{name}2", "redesign")]).status() == 200
-  expect team.report([("{name}1", 0), ("{name}2", 5)]).status() == 200
+  expect team.record_spending([("{name}1", 0), ("{name}2", 5)]).status() == 200
   expect team.flag("{name}1").status() == 200
   expect team.finish().status() == 200 and team.reopen().status() == 200
 

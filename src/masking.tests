@@ -21,7 +21,7 @@ fn Team.with_codes(self, versions: Str, places: [Int]) -> Team {
 }
 
 // Shows `first` to a1, a2 and a3, and `second` to b1. Returns the experiment as the client sees it.
-fn show(people: Team, versions: Str, first: Text, second: Text) -> Reply {
+fn set_up_world(people: Team, versions: Str, first: Text, second: Text) -> Reply {
   team = people.with_codes(versions, if first == "current" { [0, 1] } else { [1, 0] })
   expect team.expose([("a1", first), ("b1", second), ("a2", first), ("a3", first)]).status() == 200
   expect team.expose([("both", first), ("both", second)]).status() == 200
@@ -39,12 +39,14 @@ fn clean_blind(edit worlds: two_worlds.Worlds, versions: Str, is_finished: Bool)
   shown = worlds.secretly_either(
     owner: people.client,
     outsiders: [people.analyst],
-    () => show(people, versions, "current", "redesign"),
-    () => show(people, versions, "redesign", "current"),
+    () => set_up_world(people, versions, "current", "redesign"),
+    () => set_up_world(people, versions, "redesign", "current"),
   )
 
   team = Team { ..people, path: "/experiments/{shown.text_at("id")}" }
-  expect team.report([("a1", 0), ("a2", 7), ("a3", 501), ("b1", 30), ("stray", 1)]).status() == 200
+  expect team.record_spending([("a1", 0), ("a2", 7), ("a3", 501), ("b1", 30), ("stray", 1)])
+      .status()
+    == 200
   expect team.analyst.get("{team.path}/report").int_at("visitors.counted") == 3
   expect team.flag("a1").status() == 200
 
@@ -82,7 +84,7 @@ test "while collecting, no route tells an analyst which code a visitor is under"
       () => team.expose([("a", "current"), ("b", "redesign"), ("moved", "redesign")]),
     )
 
-    expect team.report([("a", 0), ("b", 7), ("moved", 30)]).status() == 200
+    expect team.record_spending([("a", 0), ("b", 7), ("moved", 30)]).status() == 200
     expect team.flag("a").status() == 200
     if is_reopened {
       expect team.finish().status() == 200 and team.reopen().status() == 200
@@ -118,7 +120,8 @@ test "until closing, no route tells an analyst more of a code than its two count
       ]),
     )
 
-    expect team.report([("a", 0), ("b", 7), ("c", 30), ("bot", 5), ("bulk", 501)]).status() == 200
+    expect team.record_spending([("a", 0), ("b", 7), ("c", 30), ("bot", 5), ("bulk", 501)]).status()
+      == 200
     expect team.flag("bot").status() == 200 and team.finish().status() == 200
   })
 }
@@ -150,7 +153,7 @@ fn Team.play(self, step: Step, behind: [Text]) -> Reply {
     :saw(who, shown) => @expose([("v{who}", behind[shown])])
     :saw_two(who, shown, other, also) =>
       @expose([("v{who}", behind[shown]), ("v{other}", behind[also])])
-    :spent(who, spent) => @report([("v{who}", [0, 10 + Int(who), 501][Int(spent)])])
+    :spent(who, spent) => @record_spending([("v{who}", [0, 10 + Int(who), 501][Int(spent)])])
     :flagged(who, is_bot) => @flag("v{who}", if is_bot { `"bot"` } else { "null" })
     :finished => @finish()
     :reopened => @reopen()
@@ -170,7 +173,7 @@ const first_steps: List<Step> = [
 // second one does.
 fn Team.add_bystanders(self, behind: [Text]) {
   expect @expose([("w0", behind[1]), ("w1", behind[2])]).status() == 200
-  expect @report([("w0", 0), ("w1", 9)]).status() == 200
+  expect @record_spending([("w0", 0), ("w1", 9)]).status() == 200
 }
 
 // The reply to a step, and all that these members can read after it, less the experiment's id.
@@ -208,7 +211,7 @@ fn expect_blind(steps: [Step], order: Order) {
 
     // The keys did differ.
     for team in [plain, moved] {
-      _ = team.report(List.filled_by(5, who => ("v{who}", 0)))
+      _ = team.record_spending(List.filled_by(5, who => ("v{who}", 0)))
       _ = team.finish()
     }
 

@@ -2,21 +2,9 @@
 import tasks
 import server/scenarios
 import ./main { with_server }
-import ./team { Team, is_refused }
+import ./team { Team, is_refused, visitor_ids }
 
 with scenarios
-
-fn named(prefix: Str, visitors: Size) -> List<Text> {
-  List.filled_by(visitors, at => "{prefix}{at}")
-}
-
-fn Team.show(self, visitors: [Text], version: Text) {
-  expect @expose(visitors.map(visitor => (visitor, version))).status() == 200
-}
-
-fn Team.record_all(self, visitors: [Text], values: Text) {
-  expect @record(visitors.map(visitor => (visitor, values))).status() == 200
-}
 
 test "a test can't be finished with only its buyers' results" {
   set_time_limit(120s)
@@ -24,9 +12,9 @@ test "a test can't be finished with only its buyers' results" {
     team = Team("cleo")
     plan = `{"measures":[{"name":"spent","kind":"amount","purpose":"primary"}]}`
     expect team.seal(plan).status() == 201
-    (current, redesign) = (named("c", 10_000), named("r", 10_000))
-    team.show(current, "current")
-    team.show(redesign, "redesign")
+    (current, redesign) = (visitor_ids("c", 10_000), visitor_ids("r", 10_000))
+    team.expose_all(current, "current")
+    team.expose_all(redesign, "redesign")
     team.record_all(current[..130], `"spent":40`)
     team.record_all(current[130..260], `"spent":60`)
     team.record_all(redesign[..100], `"spent":45`)
@@ -56,10 +44,10 @@ fn Team.with_201_missing(self, in_current: Size) -> Team {
   plan = `{"measures":[{"name":"bought","kind":"rate","purpose":"primary"}],`
     + `"exclusions":[{"type":"flag","reason":"bot"}]}`
   expect team.seal(plan).status() == 201
-  (missing, present, both) = (named("m", 201), named("p", 799), named("both", 50))
-  team.show(missing[..in_current] + present[..500 - in_current] + both, "current")
-  team.show(missing[in_current..] + present[500 - in_current..] + both, "redesign")
-  team.record_all(present + named("stray", 300), `"bought":0`)
+  (missing, present, both) = (visitor_ids("m", 201), visitor_ids("p", 799), visitor_ids("both", 50))
+  team.expose_all(missing[..in_current] + present[..500 - in_current] + both, "current")
+  team.expose_all(missing[in_current..] + present[500 - in_current..] + both, "redesign")
+  team.record_all(present + visitor_ids("stray", 300), `"bought":0`)
   team
 }
 
@@ -75,13 +63,13 @@ test "a fifth of those who saw one version may have no result, flagged or not, a
       expect people.with_201_missing(in_current).finish().body == refused.body
     }
 
-    for visitor in named("m", 201) { expect team.flag(visitor).status() == 200 }
+    for visitor in visitor_ids("m", 201) { expect team.flag(visitor).status() == 200 }
     expect team.finish().body == refused.body
 
     team.record_all(["m0"], `"bought":0`)
     expect team.finish().status() == 200
     expect team.reopen().status() == 200
-    team.show(["late"], "current")
+    team.expose_all(["late"], "current")
     expect is_refused(team.finish(), 409, "missing_results")
   })
 }
@@ -98,8 +86,8 @@ test "an exposure that races with finishing can't leave too many results missing
   with_server(() => {
     team = Team("cleo")
     expect team.seal().status() == 201
-    team.load("current", 4, 0)
-    team.show(["silent"], "redesign")
+    team.load(visitor_ids("c", 4), "current", buyers: 0)
+    team.expose_all(["silent"], "redesign")
     replies = simulate(only: [], () => tasks.map_index(2, racer => {
       if racer == 0 { team.finish() } else { team.expose([("late", "redesign")]) }
     }))
@@ -118,7 +106,7 @@ test "another experiment's visitors don't count, either way" {
     full = empty.with_new_experiment()
     full.collect()
     expect empty.seal().status() == 201
-    empty.show(named("v", 21), "current")
+    empty.expose_all(visitor_ids("v", 21), "current")
     expect empty.finish().text_at("message").contains("21 of the 21")
     expect full.finish().status() == 200
   })

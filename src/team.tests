@@ -39,6 +39,11 @@ pub const usual_plan = """
 
 pub fn Team.seal(self, plan: Str = usual_plan) -> Reply { @analyst.post("{@path}/plan", plan) }
 
+// With the prefix "v", they're v0, v1 and so on.
+pub fn visitor_ids(prefix: Str, visitors: Size) -> List<Text> {
+  List.filled_by(visitors, at => "{prefix}{at}")
+}
+
 // Each row is a visitor and a version.
 pub fn Team.expose(self, rows: [(Text, Text)]) -> Reply {
   exposures = rows.map(((visitor, version)) => {
@@ -48,20 +53,26 @@ pub fn Team.expose(self, rows: [(Text, Text)]) -> Reply {
   @client.post("{@path}/exposures", "\{\"exposures\":[{exposures.join(",")}]}")
 }
 
-// Each row is a visitor and what they spent. Whoever spent anything has bought.
-pub fn Team.report(self, rows: [(Text, Int)]) -> Reply {
-  results = rows.map(((visitor, spent)) => {
-    values = json.object().put("bought", Int(spent > 0)).put("spent", spent)
-    json.object().put("visitor", visitor).object("values", values).finish()
-  })
-
-  @analyst.post("{@path}/results", "\{\"results\":[{results.join(",")}]}")
-}
-
 // Each row is a visitor and the members of their `values`, as in `"bought":1`.
 pub fn Team.record(self, rows: [(Text, Text)]) -> Reply {
   results = rows.map(((visitor, values)) => "\{\"visitor\":\"{visitor}\",\"values\":\{{values}}}")
   @analyst.post("{@path}/results", "\{\"results\":[{results.join(",")}]}")
+}
+
+// Records results for the usual plan, from what each visitor spent. Whoever spent anything bought.
+pub fn Team.record_spending(self, rows: [(Text, Int)]) -> Reply {
+  @record(
+    rows.map(((visitor, spent)) => (visitor, "\"bought\":{Int(spent > 0)},\"spent\":{spent}"))
+  )
+}
+
+// This and `record_all` upload the same thing for every visitor, and expect it to be accepted.
+pub fn Team.expose_all(self, visitors: [Text], version: Text) {
+  expect @expose(visitors.map(visitor => (visitor, version))).status() == 200
+}
+
+pub fn Team.record_all(self, visitors: [Text], values: Text) {
+  expect @record(visitors.map(visitor => (visitor, values))).status() == 200
 }
 
 // `reason` is JSON.
@@ -69,12 +80,12 @@ pub fn Team.flag(self, visitor: Str, reason: Str = `"bot"`) -> Reply {
   @analyst.post("{@path}/flags", "\{\"flags\":[\{\"visitor\":\"{visitor}\",\"reason\":{reason}}]}")
 }
 
-// Uploads `visitors` who saw `version`, of whom the first `buyers` spent 10 or 11.
-pub fn Team.load(self, version: Str, visitors: Size, buyers: Size, prefix: Str = "v") {
-  names = List.filled_by(visitors, at => "{prefix}{Int(version[0])}-{at}")
-  expect @expose(names.map(name => (name, "{version}"))).status() == 200
-  spending = List.filled_by(visitors, at => (names[at], if at < buyers { 10 + at % 2 } else { 0 }))
-  expect @report(spending).status() == 200
+// Uploads visitors who saw `version`, of whom the first `buyers` spent 10 or 11.
+pub fn Team.load(self, visitors: [Text], version: Text, buyers: Size) {
+  @expose_all(visitors, version)
+  spending =
+    List.filled_by(visitors.size, at => (visitors[at], if at < buyers { 10 + at % 2 } else { 0 }))
+  expect @record_spending(spending).status() == 200
 }
 
 pub fn Team.finish(self) -> Reply { @analyst.post("{@path}/finish", "") }
@@ -86,11 +97,12 @@ pub fn Team.visitors(self) -> Reply { @analyst.get("{@path}/visitors") }
 pub fn Team.analysts_report(self) -> Reply { @analyst.get("{@path}/report") }
 pub fn Team.clients_report(self) -> Reply { @client.get("{@path}/report") }
 
-// Seals a plan, and uploads a test that the redesign wins under the usual one.
+// Seals a plan, and uploads a test that the redesign wins under the usual one. c0 to c39 saw the
+// control, and r0 to r39 the redesign.
 pub fn Team.collect(self, plan: Str = usual_plan) {
   expect @seal(plan).status() == 201
-  @load("current", 40, 4)
-  @load("redesign", 40, 20)
+  @load(visitor_ids("c", 40), "current", buyers: 4)
+  @load(visitor_ids("r", 40), "redesign", buyers: 20)
 }
 
 // The body of a report, less each group's means.

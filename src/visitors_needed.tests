@@ -2,7 +2,7 @@
 import json
 import server/scenarios { Reply }
 import ./main { with_server }
-import ./team { Team, is_refused }
+import ./team { Team, is_refused, visitor_ids }
 
 with scenarios
 
@@ -22,27 +22,14 @@ fn plan_with(thresholds: Str) -> Text {
     + "\"thresholds\":\{{thresholds}}}"
 }
 
-// They're called current0, current1 and so on.
-fn visitors_of(version: Str, visitors: Size) -> List<Text> {
-  List.filled_by(visitors, at => "{version}{at}")
-}
-
-fn Team.show(self, visitors: [Text], version: Text) {
-  expect @expose(visitors.map(visitor => (visitor, version))).status() == 200
-}
-
-fn Team.record_no_sales(self, visitors: [Text]) {
-  results = visitors.map(visitor => "\{\"visitor\":\"{visitor}\",\"values\":\{\"bought\":0}}")
-  expect @analyst.post("{@path}/results", "\{\"results\":[{results.join(",")}]}").status() == 200
-}
-
 // A new experiment that's collecting, with these numbers of counted visitors.
 fn Team.collecting(self, weights: [Int], counted: [Size], thresholds: Str = "") -> Team {
   team = @with_weights(weights)
   expect team.seal(plan_with(thresholds)).status() == 201
   for at, visitors in counted {
-    team.show(visitors_of(names[at], visitors), names[at])
-    team.record_no_sales(visitors_of(names[at], visitors))
+    ids = visitor_ids(names[at], visitors)
+    team.expose_all(ids, names[at])
+    team.record_all(ids, `"bought":0`)
   }
 
   team
@@ -82,11 +69,11 @@ test "the visitors that are needed are shared out by the weights" {
 test "only counted visitors are taken off what's needed" {
   with_server(() => {
     team = Team("cleo").collecting([1, 1], [])
-    (current, redesign) = (visitors_of("current", 100), visitors_of("redesign", 100))
-    team.show(current, "current")
-    team.show(redesign, "redesign")
+    (current, redesign) = (visitor_ids("current", 100), visitor_ids("redesign", 100))
+    team.expose_all(current, "current")
+    team.expose_all(redesign, "redesign")
     expect team.needed() == 200
-    team.record_no_sales(current + redesign)
+    team.record_all(current + redesign, `"bought":0`)
     expect team.needed() == 0
 
     for visitor in redesign[..3] { expect team.flag(visitor).status() == 200 }
@@ -94,9 +81,9 @@ test "only counted visitors are taken off what's needed" {
     expect team.flag(redesign[0], "null").status() == 200
     expect team.needed() == 4
 
-    team.show(current[..1], "redesign")
+    team.expose_all(current[..1], "redesign")
     expect team.needed() == 4
-    team.show(current[1..3], "redesign")
+    team.expose_all(current[1..3], "redesign")
     expect team.needed() == 6
   })
 }

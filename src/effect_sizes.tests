@@ -4,17 +4,11 @@ import json
 import server/scenarios { Reply }
 import ./main { with_server }
 import ./plan { Number }
-import ./team { Team, is_refused }
+import ./team { Team, bought, is_refused, plan_of, spent }
 
 with scenarios
 
-const bought = `{"name":"bought","kind":"rate","purpose":"primary"}`
-const spent = `{"name":"spent","kind":"amount","purpose":"guardrail"}`
 const wait = `{"name":"wait","kind":"amount","purpose":"guardrail","better":"lower"}`
-
-fn plan_of(measures: [Str], thresholds: Str = "") -> Text {
-  "\{\"measures\":[{measures.join(",")}],\"thresholds\":\{{thresholds}}}"
-}
 
 fn capped(measure: Str, max_loss: Str?) -> Text {
   measure.replace("}", ",\"max_loss\":{max_loss else return measure}}")
@@ -74,13 +68,13 @@ fn standings(readout: Reply) -> List<Text> {
 test "a gain has an interval, in whichever direction is better" {
   with_server(() => {
     (team, arms) = (Team("cleo"), [buying("current", 48, 80), buying("redesign", 56, 70)])
-    higher = team.closed_with(plan_of([bought], `"min_visitors":2`), arms).readout()
+    higher = team.closed_with(plan_of([bought], thresholds: `"min_visitors":2`), arms).readout()
     expect compared(higher, 0, "gain") == "0.200000"
     expect compared(higher, 0, "interval") == between(0.052431, 0.333873)
     expect outcome(higher) == "redesign" and standings(higher) == ["redesign qualified []"]
 
     unwanted = bought.replace("}", `,"better":"lower"}`)
-    lower = team.closed_with(plan_of([unwanted], `"min_visitors":2`), arms).readout()
+    lower = team.closed_with(plan_of([unwanted], thresholds: `"min_visitors":2`), arms).readout()
     expect compared(lower, 0, "interval") == between(-0.333873, -0.052431)
     expect outcome(lower) == "current" and standings(lower) == ["redesign ruled_out []"]
   })
@@ -91,7 +85,9 @@ test "a challenger that did no better is ruled out once its interval is below mi
   (min_gain, standing) = each(("0", "undecided"), ("0.026424", "undecided"), ("0.03", "ruled_out"))
   with_server(() => {
     arms = [buying("current", 100), buying("redesign", 100)]
-    readout = Team("cleo").closed_with(plan_of([bought], "\"min_gain\":{min_gain}"), arms).readout()
+    readout = Team("cleo")
+      .closed_with(plan_of([bought], thresholds: "\"min_gain\":{min_gain}"), arms)
+      .readout()
     expect compared(readout, 0, "interval") == between(-0.026424, 0.026424)
     expect outcome(readout) == "inconclusive" and standings(readout) == ["redesign {standing} []"]
   })
@@ -243,7 +239,7 @@ test "the widest interval stops at two billion" {
       Arm { version: "redesign", runs: [(1, `"spent":1000000000`), (1, `"spent":-1000000000`)] },
     ]
 
-    plan = plan_of([only_spent], `"min_visitors":2,"alpha":0.000001`)
+    plan = plan_of([only_spent], thresholds: `"min_visitors":2,"alpha":0.000001`)
     readout = Team("cleo").closed_with(plan, arms).readout()
     expect compared(readout, 0, "interval") == between(-2_000_000_000, 2_000_000_000)
     expect outcome(readout) == "inconclusive"
@@ -254,7 +250,7 @@ test "a readout has no standings if it has too few visitors or too many crossove
   (least, verdict) = each((41, "too_few_visitors"), (40, "too_many_crossovers"))
   with_server(() => {
     team = Team("cleo")
-    team.collect(plan_of([bought, spent], "\"min_visitors\":{least}"))
+    team.collect(plan_of([bought, spent], thresholds: "\"min_visitors\":{least}"))
     if verdict == "too_many_crossovers" {
       expect team.expose([("both", "current"), ("both", "redesign")]).status() == 200
     }

@@ -2,7 +2,7 @@
 import tasks
 import server/scenarios
 import ./main { with_server }
-import ./team { Team, is_refused, visitor_ids }
+import ./team { Team, bot, bought, is_refused, plan_of, visitor_ids }
 
 with scenarios
 
@@ -41,9 +41,7 @@ test "a test can't be finished with only its buyers' results" {
 // Another 50 saw both and have no result, and 300 more have a result but no exposure.
 fn Team.with_201_missing(self, in_current: Size) -> Team {
   team = @with_new_experiment()
-  plan = `{"measures":[{"name":"bought","kind":"rate","purpose":"primary"}],`
-    + `"exclusions":[{"type":"flag","reason":"bot"}]}`
-  expect team.seal(plan).status() == 201
+  expect team.seal(plan_of([bought], [bot])).status() == 201
   (missing, present, both) = (visitor_ids("m", 201), visitor_ids("p", 799), visitor_ids("both", 50))
   team.expose_all(missing[..in_current] + present[..500 - in_current] + both, "current")
   team.expose_all(missing[in_current..] + present[500 - in_current..] + both, "redesign")

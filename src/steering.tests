@@ -2,14 +2,9 @@
 import json
 import server/scenarios { Reply }
 import ./main { with_server }
-import ./team { Team, even_split, is_refused, without_means }
+import ./team { Team, bot, bought, even_split, is_refused, plan_of, without_means }
 
 with scenarios
-
-const bot_plan = """
-  \{"measures":[\{"name":"bought","kind":"rate","purpose":"primary"}],
-  "exclusions":[\{"type":"flag","reason":"bot"}]}
-  """
 
 // A new experiment with the visitors v0 to v1999, who have no results yet.
 fn Team.with_visitors(self, versions: Str, plan: Str, saw_current: fn(Int) -> Bool) -> Team {
@@ -23,7 +18,7 @@ fn Team.with_visitors(self, versions: Str, plan: Str, saw_current: fn(Int) -> Bo
 
 // The first 200 of them bought.
 fn Team.with_alike_pages(self, versions: Str, saw_current: fn(Int) -> Bool) -> Team {
-  team = @with_visitors(versions, bot_plan, saw_current)
+  team = @with_visitors(versions, plan_of([bought], [bot]), saw_current)
   results = List.filled_by(2_000, at => ("v{at}", "\"bought\":{Int(at < 200)}"))
   expect team.record(results).status() == 200
   team
@@ -31,7 +26,7 @@ fn Team.with_alike_pages(self, versions: Str, saw_current: fn(Int) -> Bool) -> T
 
 // The first ten buyers also have a power of two as their `tag`, so a mean of that names them.
 fn Team.with_tagged_buyers(self, saw_current: fn(Int) -> Bool) -> Team {
-  plan = bot_plan.replace(`}],`, `},{"name":"tag","kind":"amount","purpose":"recorded"}],`)
+  plan = plan_of([bought, `{"name":"tag","kind":"amount","purpose":"recorded"}`], [bot])
   team = @with_visitors(even_split, plan, saw_current)
   results = List.filled_by(2_000, at => {
     ("v{at}", "\"bought\":{Int(at < 200)},\"tag\":{if at < 10 { 1 << at } else { 0 }}")
@@ -151,16 +146,12 @@ test "in an uneven split, an analyst's report has no codes at any stage" {
   })
 }
 
-fn plan_with(thresholds: Str) -> Text {
-  bot_plan.replace(`"exclusions"`, "\"thresholds\":\{{thresholds}},\"exclusions\"")
-}
-
 test "a plan's alpha and max_crossover are at most 0.2, though a later analysis's needn't be" {
   with_server(() => {
     team = Team("cleo")
     for threshold in ["alpha", "max_crossover"] {
       for value in ["0.200001", "0.99", "1", "2"] {
-        refused = team.seal(plan_with("\"{threshold}\":{value}"))
+        refused = team.seal(plan_of([bought], [bot], "\"{threshold}\":{value}"))
         expect is_refused(refused, 400, "bad_request")
         expect refused.text_at("field") == "thresholds.{threshold}"
         expect refused.text_at("message").ends_with(" 0.2")
@@ -170,7 +161,7 @@ test "a plan's alpha and max_crossover are at most 0.2, though a later analysis'
     expect team.client.get(team.path).text_at("stage") == "planning"
     expect is_refused(team.client.get("{team.path}/plan"), 409, "not_sealed")
 
-    expect team.seal(plan_with(`"alpha":0.2,"max_crossover":0.2`)).status() == 201
+    expect team.seal(plan_of([bought], [bot], `"alpha":0.2,"max_crossover":0.2`)).status() == 201
     expect team.finish().status() == 200 and team.close().status() == 200
     expect team.explore(`{"title":"Lax","measures":["bought"],"alpha":0.9}`).status() == 201
   })

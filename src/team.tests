@@ -27,15 +27,21 @@ pub fn Team.create(self, versions: Str, analysts: [Text]) -> Reply {
   @client.post("/experiments", "{body}\"analysts\":{json.encode(copy analysts)}}")
 }
 
-pub const usual_plan = """
-  \{"measures":[
-    \{"name":"bought","kind":"rate","purpose":"primary"},
-    \{"name":"spent","kind":"amount","purpose":"guardrail"}],
-  "exclusions":[
-    \{"type":"flag","reason":"bot"},
-    \{"type":"outside","reason":"bulk_order","measure":"spent","max":500}],
-  "thresholds":\{"min_visitors":2}}
-  """
+// The measures and exclusions that most plans are made of.
+pub const bought = `{"name":"bought","kind":"rate","purpose":"primary"}`
+pub const spent = `{"name":"spent","kind":"amount","purpose":"guardrail"}`
+pub const bot = `{"type":"flag","reason":"bot"}`
+const bulk_order = `{"type":"outside","reason":"bulk_order","measure":"spent","max":500}`
+
+// `thresholds` has the members of that object, as in `"alpha":0.1`. What's empty is left out.
+pub fn plan_of(measures: [Str], exclusions: [Str] = [], thresholds: Str = "") -> Text {
+  var members = "\"measures\":[{measures.join(",")}]"
+  if not exclusions.is_empty() { members += ",\"exclusions\":[{exclusions.join(",")}]" }
+  if not thresholds.is_empty() { members += ",\"thresholds\":\{{thresholds}}" }
+  "\{{members}}"
+}
+
+pub const usual_plan = plan_of([bought, spent], [bot, bulk_order], `"min_visitors":2`)
 
 pub fn Team.seal(self, plan: Str = usual_plan) -> Reply { @analyst.post("{@path}/plan", plan) }
 
@@ -61,9 +67,7 @@ pub fn Team.record(self, rows: [(Text, Text)]) -> Reply {
 
 // Records results for the usual plan, from what each visitor spent. Whoever spent anything bought.
 pub fn Team.record_spending(self, rows: [(Text, Int)]) -> Reply {
-  @record(
-    rows.map(((visitor, spent)) => (visitor, "\"bought\":{Int(spent > 0)},\"spent\":{spent}"))
-  )
+  @record(rows.map(((visitor, paid)) => (visitor, "\"bought\":{Int(paid > 0)},\"spent\":{paid}")))
 }
 
 // This and `record_all` upload the same thing for every visitor, and expect it to be accepted.

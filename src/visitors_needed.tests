@@ -2,7 +2,7 @@
 import json
 import server/scenarios { Reply }
 import ./main { with_server }
-import ./team { Team, is_refused, visitor_ids }
+import ./team { Team, bot, bought, is_refused, plan_of, visitor_ids }
 
 with scenarios
 
@@ -16,16 +16,10 @@ fn Team.with_weights(self, weights: [Int]) -> Team {
   @with_new_experiment("[{versions.join(",")}]")
 }
 
-fn plan_with(thresholds: Str) -> Text {
-  `{"measures":[{"name":"bought","kind":"rate","purpose":"primary"}],`
-    + `"exclusions":[{"type":"flag","reason":"bot"}],`
-    + "\"thresholds\":\{{thresholds}}}"
-}
-
 // A new experiment that's collecting, with these numbers of counted visitors.
 fn Team.collecting(self, weights: [Int], counted: [Size], thresholds: Str = "") -> Team {
   team = @with_weights(weights)
-  expect team.seal(plan_with(thresholds)).status() == 201
+  expect team.seal(plan_of([bought], [bot], thresholds)).status() == 201
   for at, visitors in counted {
     ids = visitor_ids(names[at], visitors)
     team.expose_all(ids, names[at])

@@ -10,10 +10,6 @@ fn send(path: Str, name: Str) -> Reply {
     .post(path, json.object().put("name", name).put("password", "a long password").finish())
 }
 
-fn Team.set_analyst(self, name: Text) -> Reply {
-  @client.put("{@path}/analysts", json.object().put("analysts", [name]).finish())
-}
-
 test "nobody signs up with an email address" {
   with_server(() => {
     for name in ["ana@agency.example", "ana@agency", "ana@"] {
@@ -27,19 +23,19 @@ test "nobody signs up with an email address" {
 
 test "a name that begins with an @, or has a dot, can be an analyst's" {
   with_server(() => {
-    team = Team("cleo")
+    team = Team()
     for name in ["@ana", "ana.lee", "@ana@agency.example"] {
       expect send("/join", name).status() == 200
       expect team.create(even_split, [name]).text_at("analysts.0") == name
-      expect team.set_analyst(name).text_at("analysts.0") == name
+      expect team.set_analysts([name]).text_at("analysts.0") == name
     }
   })
 }
 
 test "a client who names an email address is told why that can't be an analyst" {
   with_server(() => {
-    (team, name) = (Team("cleo"), "ana@agency.example")
-    for refused in [team.create(even_split, [name]), team.set_analyst(name)] {
+    (team, name) = (Team(), "ana@agency.example")
+    for refused in [team.create(even_split, [name]), team.set_analysts([name])] {
       expect is_refused(refused, 400, "bad_request") and refused.text_at("field") == "analysts[0]"
       expect refused.text_at("message").ends_with("an analyst's name can't be an email address")
     }
@@ -52,13 +48,13 @@ test "any name that sign-up accepts can be named as an analyst" {
   chars = ["", "a", "İ", "@", "＠", ".", " "]
   first = each(chars)
   with_server(() => {
-    team = Team("cleo")
+    team = Team()
     for second in chars {
       for third in chars {
         name = "{first}{second}{third}"
         if send("/join", name).status() != 200 { continue }
         expect team.create(even_split, [name]).status() == 201
-        expect team.set_analyst(name).text_at("analysts.0") == name
+        expect team.set_analysts([name]).text_at("analysts.0") == name
       }
     }
   })

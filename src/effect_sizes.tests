@@ -67,7 +67,7 @@ fn standings(readout: Reply) -> List<Text> {
 
 test "a gain has an interval, in whichever direction is better" {
   with_server(() => {
-    (team, arms) = (Team("cleo"), [buying("current", 48, 80), buying("redesign", 56, 70)])
+    (team, arms) = (Team(), [buying("current", 48, 80), buying("redesign", 56, 70)])
     higher = team.closed_with(plan_of([bought], thresholds: `"min_visitors":2`), arms).readout()
     expect compared(higher, 0, "gain") == "0.200000"
     expect compared(higher, 0, "interval") == between(0.052431, 0.333873)
@@ -85,9 +85,8 @@ test "a challenger that did no better is ruled out once its interval is below mi
   (min_gain, standing) = each(("0", "undecided"), ("0.026424", "undecided"), ("0.03", "ruled_out"))
   with_server(() => {
     arms = [buying("current", 100), buying("redesign", 100)]
-    readout = Team("cleo")
-      .closed_with(plan_of([bought], thresholds: "\"min_gain\":{min_gain}"), arms)
-      .readout()
+    readout =
+      Team().closed_with(plan_of([bought], thresholds: "\"min_gain\":{min_gain}"), arms).readout()
     expect compared(readout, 0, "interval") == between(-0.026424, 0.026424)
     expect outcome(readout) == "inconclusive" and standings(readout) == ["redesign {standing} []"]
   })
@@ -110,7 +109,7 @@ test "the intervals share alpha, and a later analysis has its own" {
   set_time_limit(120s)
   (control_weight, verdict) = each((1, "redesign"), (2, "failed_traffic_check"))
   with_server(() => {
-    team = Team("cleo").closed_with(plan_of([bought, spent]), smaller_orders(control_weight))
+    team = Team().closed_with(plan_of([bought, spent]), smaller_orders(control_weight))
     readout = team.readout()
     expect compared(readout, 0, "significant") == "true"
     expect compared(readout, 0, "interval") == between(0.007398, 0.072704)
@@ -140,7 +139,7 @@ test "a capped guardrail blocks a challenger that hasn't ruled out a larger loss
   )
   with_server(() => {
     plan = plan_of([bought, capped(spent, max_loss)])
-    readout = Team("cleo").closed_with(plan, smaller_orders()).readout()
+    readout = Team().closed_with(plan, smaller_orders()).readout()
     expect outcome(readout) == verdict and standings(readout) == [line]
   })
 }
@@ -165,7 +164,7 @@ test "a guardrail's significant loss blocks a challenger, unless it's within the
   )
   with_server(() => {
     plan = plan_of([bought, capped(wait, max_loss)])
-    readout = Team("cleo").closed_with(plan, waiting((1, 1.2), (1.02, 1.22))).readout()
+    readout = Team().closed_with(plan, waiting((1, 1.2), (1.02, 1.22))).readout()
     expect compared(readout, 1, "significant") == "true"
     expect compared(readout, 1, "interval") == between(-0.030037, -0.009963)
     expect outcome(readout) == verdict and standings(readout) == [line]
@@ -180,7 +179,7 @@ test "an amount that never varies has no interval, so it can't clear a cap" {
   )
   with_server(() => {
     plan = plan_of([bought, capped(wait, max_loss)])
-    readout = Team("cleo").closed_with(plan, waiting((1, 1), (1, 1))).readout()
+    readout = Team().closed_with(plan, waiting((1, 1), (1, 1))).readout()
     expect not readout.json_at("findings.comparisons.1").contains("interval")
     expect outcome(readout) == verdict and standings(readout) == [line]
   })
@@ -190,7 +189,7 @@ test "a significant gain's interval stops at 0" {
   set_time_limit(120s)
   with_server(() => {
     arms = [buying("current", 100), buying("redesign", 160), buying("minimal", 130)]
-    readout = Team("cleo").closed_with(plan_of([bought]), arms).readout()
+    readout = Team().closed_with(plan_of([bought]), arms).readout()
     expect compared(readout, 0, "interval") == between(0.026348, 0.093744)
     expect compared(readout, 1, "p_value") == "0.041904549"
     expect compared(readout, 1, "significant") == "true"
@@ -204,7 +203,7 @@ test "the interval of a gain that isn't significant reaches 0" {
   set_time_limit(120s)
   with_server(() => {
     arms = [buying("current", 100), buying("redesign", 128)]
-    readout = Team("cleo").closed_with(plan_of([bought]), arms).readout()
+    readout = Team().closed_with(plan_of([bought]), arms).readout()
     expect compared(readout, 0, "p_value") == "0.057288298"
     expect compared(readout, 0, "interval") == between(0, 0.055969)
     expect standings(readout) == ["redesign undecided []"]
@@ -227,7 +226,7 @@ test "in an uneven split, an amount gets the wider interval" {
       Arm { version: "redesign", runs: [(10, "\"spent\":{redesign}"), (90, `"spent":0`)] },
     ]
 
-    readout = Team("cleo").closed_with(plan_of([only_spent]), arms).readout()
+    readout = Team().closed_with(plan_of([only_spent]), arms).readout()
     expect compared(readout, 0, "interval") == expected
   })
 }
@@ -240,7 +239,7 @@ test "the widest interval stops at two billion" {
     ]
 
     plan = plan_of([only_spent], thresholds: `"min_visitors":2,"alpha":0.000001`)
-    readout = Team("cleo").closed_with(plan, arms).readout()
+    readout = Team().closed_with(plan, arms).readout()
     expect compared(readout, 0, "interval") == between(-2_000_000_000, 2_000_000_000)
     expect outcome(readout) == "inconclusive"
   })
@@ -249,7 +248,7 @@ test "the widest interval stops at two billion" {
 test "a readout has no standings if it has too few visitors or too many crossovers" {
   (least, verdict) = each((41, "too_few_visitors"), (40, "too_many_crossovers"))
   with_server(() => {
-    team = Team("cleo")
+    team = Team()
     team.collect(plan_of([bought, spent], thresholds: "\"min_visitors\":{least}"))
     if verdict == "too_many_crossovers" {
       expect team.expose([("both", "current"), ("both", "redesign")]).status() == 200
@@ -266,7 +265,7 @@ const stayed = `{"name":"stayed","kind":"rate","purpose":"guardrail"}`
 
 test "only a guardrail has a max_loss, which is above 0 and within its measure's range" {
   with_server(() => {
-    team = Team("cleo")
+    team = Team()
     for (plan, field) in [
       (plan_of([bought, capped(spent, "0")]), "measures[1].max_loss"),
       (plan_of([bought, capped(spent, "-1")]), "measures[1].max_loss"),

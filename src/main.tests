@@ -10,10 +10,10 @@ pub fn with_server(scenario: fn()) { scenarios.run(main, scenario) }
 
 test "an experiment is seen by its client and its analysts, and nobody else" with scenarios {
   with_server(() => {
-    team = Team("cleo", `[{"name":"current"},{"name":"redesign","weight":3}]`)
+    team = Team(`[{"name":"current"},{"name":"redesign","weight":3}]`)
     for member in [team.client, team.analyst] {
       shown = member.get(team.path)
-      expect shown.text_at("client") == "cleo" and shown.text_at("analysts.0") == "cleoanalyst"
+      expect shown.text_at("client") == "cleo" and shown.text_at("analysts.0") == "ana"
       expect shown.int_at("versions.0.weight") == 1 and shown.int_at("versions.1.weight") == 3
       expect member.get("/experiments").int_at("experiments.size") == 1
     }
@@ -27,60 +27,45 @@ test "an experiment is seen by its client and its analysts, and nobody else" wit
 
 test "an experiment needs two different versions, each with some traffic" with scenarios {
   with_server(() => {
-    team = Team("cleo")
+    team = Team()
     for versions in [
       `[]`,
       `[{"name":"a"}]`,
       `[{"name":"a"},{"name":"a"}]`,
       `[{"name":"a"},{"name":"b","weight":0}]`,
     ] {
-      expect team.create(versions, ["cleoanalyst"]).status() == 400
+      expect team.create(versions, ["ana"]).status() == 400
     }
   })
 }
 
 test "an analyst is a member other than the client" with scenarios {
   with_server(() => {
-    team = Team("cleo")
+    team = Team()
     expect team.create(even_split, []).status() == 400
     expect team.create(even_split, ["nobody"]).text_at("field") == "analysts[0]"
-    expect team.create(even_split, ["cleoanalyst", "CLEO"]).text_at("field") == "analysts[1]"
+    expect team.create(even_split, ["ana", "CLEO"]).text_at("field") == "analysts[1]"
   })
 }
 
-test "only the client replaces the analysts, who then lose their access" with scenarios {
+test "the client replaces the analysts, who then lose their access" with scenarios {
   with_server(() => {
-    (team, nina) = (Team("cleo"), sign_up("nina"))
-    (path, body) = ("{team.path}/analysts", `{"analysts":["nina"]}`)
-    expect is_refused(team.analyst.put(path, body), 403, "not_client")
-    expect team.client.put(path, body).status() == 200
+    (team, nina) = (Team(), sign_up("nina"))
+    expect team.set_analysts(["nina"]).status() == 200
     expect nina.get(team.path).status() == 200
     expect team.analyst.get(team.path).status() == 404
     expect team.analyst.get("/experiments").int_at("experiments.size") == 0
   })
 }
 
-test "an analyst or an outsider who names themselves isn't taken for the client" with scenarios {
+test "a new analyst is a member other than the client too" with scenarios {
   with_server(() => {
-    (ana, otto) = (sign_up("ana"), sign_up("otto"))
-    team = Team { client: sign_up("cleo"), analyst: ana }.with_new_experiment()
-    for names in [`["ana","otto"]`, `["ana"]`, `["nobody"]`] {
-      expect is_refused(
-        ana.put("{team.path}/analysts", "\{\"analysts\":{names}}"),
-        403,
-        "not_client",
-      )
-    }
-
-    for names in [`["otto"]`, `["nobody"]`] {
-      expect otto.put("{team.path}/analysts", "\{\"analysts\":{names}}").status() == 404
-    }
-
-    for (names, problem) in [
-      (`["cleo"]`, "a client can't be their own analyst"),
-      (`["nobody"]`, "isn't a member's name"),
+    team = Team()
+    for (name, problem) in [
+      ("cleo", "a client can't be their own analyst"),
+      ("nobody", "isn't a member's name"),
     ] {
-      refused = team.client.put("{team.path}/analysts", "\{\"analysts\":{names}}")
+      refused = team.set_analysts([name])
       expect refused.status() == 400 and refused.text_at("message") == "analysts[0]: {problem}"
     }
 
@@ -90,27 +75,26 @@ test "an analyst or an outsider who names themselves isn't taken for the client"
 
 test "repeating a write gets its first reply, until the analyst is replaced" with scenarios {
   with_server(() => {
-    (team, _) = (Team("cleo"), sign_up("nina"))
+    (team, _) = (Team(), sign_up("nina"))
     keyed = Team { ..team, analyst: team.analyst.with_header("idempotency-key", "sealing") }
     sealed = keyed.seal()
-    expect team.client.put("{team.path}/analysts", `{"analysts":["nina","cleoanalyst"]}`).status()
-      == 200
+    expect team.set_analysts(["nina", "ana"]).status() == 200
     expect sealed.status() == 201 and keyed.seal().body == sealed.body
 
-    expect team.client.put("{team.path}/analysts", `{"analysts":["nina"]}`).status() == 200
+    expect team.set_analysts(["nina"]).status() == 200
     expect is_refused(keyed.seal(), 409, "already_done")
   })
 }
 
 test "an analyst seals the plan once" with scenarios {
   with_server(() => {
-    team = Team("cleo")
+    team = Team()
     path = "{team.path}/plan"
     expect is_refused(team.client.get(path), 409, "not_sealed")
     expect is_refused(team.client.post(path, usual_plan), 403, "not_analyst")
 
     sealed = team.seal()
-    expect sealed.status() == 201 and sealed.text_at("sealed_by") == "cleoanalyst"
+    expect sealed.status() == 201 and sealed.text_at("sealed_by") == "ana"
     expect team.client.get(team.path).text_at("stage") == "collecting"
     expect is_refused(team.seal(usual_plan.replace("500", "900")), 409, "already_sealed")
     expect team.client.get(path).body == sealed.body
@@ -119,7 +103,7 @@ test "an analyst seals the plan once" with scenarios {
 
 test "a rate's min_gain is below 1, and an amount's needn't be" with scenarios {
   with_server(() => {
-    team = Team("cleo")
+    team = Team()
     for min_gain in ["2", "1"] {
       refused = team.seal(usual_plan.replace(`"min_visitors":2`, "\"min_gain\":{min_gain}"))
       expect is_refused(refused, 400, "bad_request")
@@ -138,7 +122,7 @@ test "a rate's min_gain is below 1, and an amount's needn't be" with scenarios {
 
 test "when two plans are sealed at once, the one that's accepted is kept" with scenarios {
   with_server(() => {
-    team = Team("cleo")
+    team = Team()
     plans = [usual_plan.replace("500", "600"), usual_plan.replace("500", "700")]
     replies = simulate(only: [], () => tasks.map_index(2, i => team.seal(plans[i])))
     accepted = replies.filter(reply => reply.status() == 201)
@@ -149,7 +133,7 @@ test "when two plans are sealed at once, the one that's accepted is kept" with s
 
 test "no data is taken before the plan is sealed, or from the wrong side" with scenarios {
   with_server(() => {
-    team = Team("cleo")
+    team = Team()
     expect is_refused(team.expose([("v1", "current")]), 409, "not_sealed")
     expect is_refused(team.record_spending([("v1", 5)]), 409, "not_sealed")
 
@@ -163,7 +147,7 @@ test "no data is taken before the plan is sealed, or from the wrong side" with s
 
 test "a visitor has one row, and a different result corrects it" with scenarios {
   with_server(() => {
-    team = Team("cleo")
+    team = Team()
     expect team.seal().status() == 201
     expect team.expose([("v1", "current"), ("v1", "current")]).int_at("received") == 2
     expect team.record_spending([("v1", 5), ("v2", 5)]).status() == 200
@@ -179,7 +163,7 @@ test "a visitor has one row, and a different result corrects it" with scenarios 
 
 test "a result's values go by their names, in whatever order they're sent" with scenarios {
   with_server(() => {
-    team = Team("cleo")
+    team = Team()
     expect team.seal().status() == 201
     expect team.record([("v1", `"spent":7,"bought":1`)]).status() == 200
     expect team.visitors().json_at("visitors.0.values") == `{"bought":1.000000,"spent":7.000000}`
@@ -188,7 +172,7 @@ test "a result's values go by their names, in whatever order they're sent" with 
 
 test "a batch with one bad row is refused whole, and the row is named" with scenarios {
   with_server(() => {
-    team = Team("cleo")
+    team = Team()
     expect team.seal().status() == 201
     expect team.expose([("v1", "current"), ("v2", "x")]).text_at("field") == "exposures[1].version"
     expect team.record_spending([("v1", 5), ("v1", 6)]).text_at("field") == "results[1].visitor"
@@ -208,7 +192,7 @@ test "a batch with one bad row is refused whole, and the row is named" with scen
 
 test "an analyst flags a visitor only for a sealed reason, and can lift the flag" with scenarios {
   with_server(() => {
-    team = Team("cleo")
+    team = Team()
     expect team.seal().status() == 201
     expect team.expose([("v1", "current")]).status() == 200
     expect team.visitors().text_at("visitors.0.reason") == "no_result"
@@ -239,7 +223,7 @@ test "an analyst flags a visitor only for a sealed reason, and can lift the flag
 
 test "the report accounts for every visitor, whatever order the uploads land in" with scenarios {
   with_server(() => {
-    team = Team("cleo")
+    team = Team()
     expect team.seal().status() == 201
     statuses = simulate(only: [], () => tasks.map_index(4, upload => match upload {
       0 => team.expose([("ok", "current"), ("both", "current"), ("silent", "current")]).status()
@@ -309,7 +293,7 @@ test "the pages of the list, the report and the readout agree with what was uplo
   set_time_limit(120s)
   with_server(() => {
     // The same people have another experiment, with a visitor of the same id.
-    other = Team("cleo")
+    other = Team()
     team = other.with_new_experiment()
     expect other.seal().status() == 201 and team.seal().status() == 201
     expect other.expose([("v0", "current"), ("v0", "redesign")]).status() == 200
@@ -353,7 +337,7 @@ test "the pages of the list, the report and the readout agree with what was uplo
 
 test "the report checks the split before and after exclusions, and the crossovers" with scenarios {
   with_server(() => {
-    team = Team("cleo")
+    team = Team()
     expect team.seal().status() == 201
     team.load(visitor_ids("c", 50), "current", buyers: 5)
     team.expose_all(visitor_ids("r", 50), "redesign")
@@ -373,10 +357,8 @@ test "the report checks the split before and after exclusions, and the crossover
 test "the versions appear only under codes, and in an uneven split not at all" with scenarios {
   with_server(() => {
     is_even = each(true, false)
-    team = Team(
-      "cleo",
-      if is_even { even_split } else { `[{"name":"current","weight":4},{"name":"redesign"}]` },
-    )
+    team =
+      Team(if is_even { even_split } else { `[{"name":"current","weight":4},{"name":"redesign"}]` })
     expect team.seal().status() == 201
     team.load(visitor_ids("c", 8), "current", buyers: 2)
     team.load(visitor_ids("r", 2), "redesign", buyers: 2)
@@ -410,7 +392,7 @@ test "the versions appear only under codes, and in an uneven split not at all" w
 
 test "finishing freezes the data, until the client reopens it" with scenarios {
   with_server(() => {
-    team = Team("cleo")
+    team = Team()
     swapped = Team { ..team, client: team.analyst, analyst: team.client }
     expect is_refused(team.finish(), 409, "not_sealed")
     expect team.seal().status() == 201
@@ -432,7 +414,7 @@ test "finishing freezes the data, until the client reopens it" with scenarios {
 
 test "only the client closes a test, once it's cleaned, and that unmasks it" with scenarios {
   with_server(() => {
-    team = Team("cleo")
+    team = Team()
     team.collect()
     expect is_refused(team.close(), 409, "still_collecting")
     expect is_refused(team.readout(), 409, "still_collecting")
@@ -482,7 +464,7 @@ test "only the client closes a test, once it's cleaned, and that unmasks it" wit
 
 test "a landslide has no winner if the traffic wasn't split as planned" with scenarios {
   with_server(() => {
-    team = Team("cleo")
+    team = Team()
     team.collect()
     team.load(visitor_ids("more", 60), "redesign", buyers: 60)
     expect team.finish().status() == 200
@@ -494,7 +476,7 @@ test "a landslide has no winner if the traffic wasn't split as planned" with sce
 
 test "a version doesn't win on an amount just because a small group had no buyers" with scenarios {
   with_server(() => {
-    team = Team("cleo", `[{"name":"current","weight":1},{"name":"redesign","weight":9}]`)
+    team = Team(`[{"name":"current","weight":1},{"name":"redesign","weight":9}]`)
     plan = usual_plan.replace("primary", "recorded").replace("guardrail", "primary")
     expect team.seal(plan).status() == 201
 
@@ -508,7 +490,7 @@ test "a version doesn't win on an amount just because a small group had no buyer
 
 test "a significant loss trips a guardrail, even if it's under a millionth" with scenarios {
   with_server(() => {
-    team = Team("cleo")
+    team = Team()
     expect team.seal().status() == 201
     team.load(visitor_ids("c", 40), "current", buyers: 0)
     team.load(visitor_ids("r", 40), "redesign", buyers: 0)
@@ -538,7 +520,7 @@ fn verdict_under(team: Team, threshold: Str, add_data: fn(Team)) -> Text {
 
 test "the sealed traffic_alpha decides each check of the split" with scenarios {
   with_server(() => {
-    (team, is_before_exclusions) = (Team("cleo"), each(true, false))
+    (team, is_before_exclusions) = (Team(), each(true, false))
 
     // Twenty more saw the redesign. Either they aren't counted, or the control was assigned as many
     // who aren't. So one split is 40 to 60, whose p-value is 0.045500264, and the other is even.
@@ -554,7 +536,7 @@ test "the sealed traffic_alpha decides each check of the split" with scenarios {
 
 test "the sealed max_crossover decides the crossover check" with scenarios {
   with_server(() => {
-    team = Team("cleo")
+    team = Team()
     for (threshold, verdict) in [("0.2", "winner"), ("0.199999", "too_many_crossovers")] {
       expect verdict == verdict_under(team, `"max_crossover":` + threshold, it => {
         for version in ["current", "redesign"] { it.expose_all(visitor_ids("both", 20), version) }
@@ -565,7 +547,7 @@ test "the sealed max_crossover decides the crossover check" with scenarios {
 
 test "the sealed alpha and min_gain decide whether a gain wins" with scenarios {
   with_server(() => {
-    team = Team("cleo")
+    team = Team()
 
     // The redesign gains 0.4, and the adjusted p-value of that is 0.000172425.
     for (threshold, verdict) in [
@@ -581,7 +563,7 @@ test "the sealed alpha and min_gain decide whether a gain wins" with scenarios {
 
 test "a close that races with a reopening is about the data that's stored" with scenarios {
   with_server(() => {
-    team = Team("cleo")
+    team = Team()
     team.collect()
     expect team.finish().status() == 200
     simulate(only: [], () => {
@@ -599,7 +581,7 @@ test "a close that races with a reopening is about the data that's stored" with 
 
 test "a later analysis is labeled exploratory, and leaves the verdict alone" with scenarios {
   with_server(() => {
-    team = Team("cleo")
+    team = Team()
     team.collect()
     expect team.record_spending([("c0", 900)]).status() == 200
     expect team.finish().status() == 200
@@ -628,7 +610,7 @@ test "a later analysis is labeled exploratory, and leaves the verdict alone" wit
 
 test "a later analysis can't pick its label, or use data that was never collected" with scenarios {
   with_server(() => {
-    team = Team("cleo")
+    team = Team()
     team.collect()
     expect team.finish().status() == 200 and team.close().status() == 200
     for rest in [
@@ -645,7 +627,7 @@ test "a later analysis can't pick its label, or use data that was never collecte
 
 test "the codes and the readout are the same after a restart" with scenarios {
   with_server(() => {
-    team = Team("cleo")
+    team = Team()
     team.collect()
     expect team.finish().status() == 200
     (masked, closed) = (team.clients_report(), team.close())
@@ -661,7 +643,7 @@ test "the codes and the readout are the same after a restart" with scenarios {
 test "whatever fails, a batch is saved whole or not at all, and a retry doesn't double it"
     with scenarios {
   with_server(() => {
-    team = Team("cleo")
+    team = Team()
     expect team.seal().status() == 201
     batch: List<(Text, Text)> = [("v1", "current"), ("v2", "redesign"), ("v3", "current")]
     reply = simulate(() => team.expose(batch))
@@ -677,7 +659,7 @@ test "whatever fails, a batch is saved whole or not at all, and a retry doesn't 
 
 test "whatever fails, a test is unmasked only with its readout, and has just one" with scenarios {
   with_server(() => {
-    team = Team("cleo")
+    team = Team()
     team.collect()
     expect team.finish().status() == 200
     replies = simulate(() => tasks.map_index(2, _ => team.close()))
@@ -693,13 +675,13 @@ test "whatever fails, a test is unmasked only with its readout, and has just one
 
 test "to an outsider or a replaced analyst, a closed experiment doesn't exist" with scenarios {
   with_server(() => {
-    (team, stranger, _) = (Team("cleo"), sign_up("otto"), sign_up("nina"))
+    (team, stranger, _) = (Team(), sign_up("otto"), sign_up("nina"))
     question = `{"title":"Spending","measures":["spent"]}`
     team.collect()
     expect team.finish().status() == 200 and team.close().status() == 200
     expect team.explore(question).status() == 201
 
-    expect team.client.put("{team.path}/analysts", `{"analysts":["nina"]}`).status() == 200
+    expect team.set_analysts(["nina"]).status() == 200
     outsider = if each(true, false) { stranger } else { team.analyst }
     missing = outsider.get("/experiments/unknown")
     expect missing.status() == 404

@@ -35,7 +35,7 @@ fn set_up_world(people: Team, versions: Str, first: Text, second: Text) -> Reply
 
 // After this scene, the analyst also calls every route that the server has, including new ones.
 fn clean_blind(edit worlds: two_worlds.Worlds, versions: Str, is_finished: Bool) {
-  (people, _) = (Team { client: sign_up("cleo"), analyst: sign_up("ana") }, sign_up("nina"))
+  (people, _) = (Team.signed_up(), sign_up("nina"))
   shown = worlds.secretly_either(
     owner: people.client,
     outsiders: [people.analyst],
@@ -75,7 +75,7 @@ test "while collecting, no route tells an analyst which code a visitor is under"
 
   // Finishing is meant to show the codes.
   two_worlds.run(with_server, except: ["POST /experiments/:id/finish"], worlds => {
-    team = Team("cleo")
+    team = Team()
     expect team.seal().status() == 201
     _ = worlds.secretly_either(
       owner: team.client,
@@ -101,7 +101,7 @@ test "while collecting, no route tells an analyst which code a visitor is under"
 test "until closing, no route tells an analyst more of a code than its two counts" {
   set_time_limit(5m)
   two_worlds.run(with_server, worlds => {
-    team = Team("cleo")
+    team = Team()
     expect team.seal().status() == 201 and team.expose([("c", "current")]).status() == 200
     _ = worlds.secretly_either(
       owner: team.client,
@@ -191,10 +191,7 @@ fn Team.transcript(self, reply: Reply, readers: [TestClient]) -> List<Text> {
 
 fn expect_blind(steps: [Step], order: Order) {
   with_server(() => {
-    (people, names) = (
-      Team { client: sign_up("cleo"), analyst: sign_up("ana") },
-      ["x", "y", "z"].map(name => "{name}"),
-    )
+    (people, names) = (Team.signed_up(), ["x", "y", "z"].map(name => "{name}"))
     versions = `[{"name":"x"},{"name":"y"},{"name":"z"}]`
     (plain, moved) =
       (people.with_codes(versions, [0, 1, 2]), people.with_codes(versions, places_in(order)))
@@ -263,7 +260,7 @@ test "while an analyst can change the data, nothing they're told depends on who 
   with_server(() => {
     names: List<Text> = ["x", "y", "z"]
     versions = `[{"name":"x"},{"name":"y"},{"name":"z","weight":` + "{1 + Int(is_uneven)}}]"
-    people = Team { client: sign_up("cleo"), analyst: sign_up("ana") }
+    people = Team.signed_up()
     (plain, moved) =
       (people.with_codes(versions, [0, 1, 2]), people.with_codes(versions, [0, 1, 2]))
 
@@ -279,7 +276,7 @@ test "while an analyst can change the data, nothing they're told depends on who 
 
 test "in an uneven split, the traffic check doesn't tell an analyst what a visitor saw" {
   with_server(() => {
-    people = Team { client: sign_up("cleo"), analyst: sign_up("ana") }
+    people = Team.signed_up()
     reports = ["current", "redesign"].map(version => {
       team = people.with_new_experiment(`[{"name":"current","weight":19},{"name":"redesign"}]`)
       expect team.seal().status() == 201 and team.expose([("v1", "{version}")]).status() == 200

@@ -9,7 +9,7 @@ with scenarios
 test "a test can't be finished with only its buyers' results" {
   set_time_limit(120s)
   with_server(() => {
-    team = Team("cleo")
+    team = Team()
     plan = `{"measures":[{"name":"spent","kind":"amount","purpose":"primary"}]}`
     expect team.seal(plan).status() == 201
     (current, redesign) = (visitor_ids("c", 10_000), visitor_ids("r", 10_000))
@@ -52,7 +52,7 @@ fn Team.with_201_missing(self, in_current: Size) -> Team {
 test "a fifth of those who saw one version may have no result, flagged or not, and no more" {
   set_time_limit(120s)
   with_server(() => {
-    people = Team("cleo")
+    people = Team()
     team = people.with_201_missing(in_current: 100)
     refused = team.finish()
     expect is_refused(refused, 409, "missing_results")
@@ -74,7 +74,7 @@ test "a fifth of those who saw one version may have no result, flagged or not, a
 
 test "a test with nothing uploaded can be finished" {
   with_server(() => {
-    team = Team("cleo")
+    team = Team()
     expect team.seal().status() == 201 and team.finish().status() == 200
     expect team.close().json_at("verdict") == `{"outcome":"too_few_visitors"}`
   })
@@ -82,7 +82,7 @@ test "a test with nothing uploaded can be finished" {
 
 test "an exposure that races with finishing can't leave too many results missing" {
   with_server(() => {
-    team = Team("cleo")
+    team = Team()
     expect team.seal().status() == 201
     team.load(visitor_ids("c", 4), "current", buyers: 0)
     team.expose_all(["silent"], "redesign")
@@ -100,7 +100,7 @@ test "an exposure that races with finishing can't leave too many results missing
 
 test "another experiment's visitors don't count, either way" {
   with_server(() => {
-    empty = Team("cleo")
+    empty = Team()
     full = empty.with_new_experiment()
     full.collect()
     expect empty.seal().status() == 201

@@ -1,5 +1,4 @@
 // These check that the wrong caller is told so, and not what's wrong with the things they named.
-import json
 import server/scenarios { Reply }
 import ./main { with_server }
 import ./team { Team, is_refused, sign_up, usual_plan }
@@ -21,8 +20,8 @@ fn outsiders() -> Team {
 test "whoever a list of analysts names, an analyst gets 403 and an outsider 404" {
   set_time_limit(120s)
   with_server(() => {
-    (team, outsider) = (Team("cleo"), outsiders())
-    names: List<Text> = ["cleo", "cleoanalyst", "otto", "nobody", "ana@agency.example", ""]
+    (team, outsider) = (Team(), outsiders())
+    names: List<Text> = ["cleo", "ana", "otto", "nobody", "ana@agency.example", ""]
     var lists = names.map(name => List.filled(1, name))
     for first in names {
       for second in names { lists.push([first, second]) }
@@ -30,17 +29,16 @@ test "whoever a list of analysts names, an analyst gets 403 and an outsider 404"
 
     for size in [0, 50, 51] { lists.push(List.filled(size, names[2])) }
     for list in lists {
-      body = json.object().put("analysts", list).finish()
-      team.expect_caller_first(outsider, "client", it => it.client.put("{it.path}/analysts", body))
+      team.expect_caller_first(outsider, "client", it => it.set_analysts(list))
     }
 
-    expect team.client.get(team.path).json_at("analysts") == `["cleoanalyst"]`
+    expect team.client.get(team.path).json_at("analysts") == `["ana"]`
   })
 }
 
 test "every other write checks its caller before it holds the body against what's stored" {
   with_server(() => {
-    (team, outsider) = (Team("cleo"), outsiders())
+    (team, outsider) = (Team(), outsiders())
     out_of_reach = usual_plan.replace(`"min_visitors":2`, `"min_gain":2`)
     team.expect_caller_first(outsider, "analyst", it => it.seal(out_of_reach))
 

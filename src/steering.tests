@@ -50,7 +50,7 @@ test "flagging a visitor doesn't tell an analyst their code" {
   set_time_limit(120s)
   (run_length, is_split) = each((1, true), (1_000, true), (2_000, false))
   with_server(() => {
-    team = Team("cleo").with_alike_pages(even_split, at => at / run_length % 2 == 0)
+    team = Team().with_alike_pages(even_split, at => at / run_length % 2 == 0)
     expect team.analysts_report().body == totals_with(bots: 0)
     expect team.flag("v0").status() == 200
     expect team.analysts_report().body == totals_with(bots: 1)
@@ -61,7 +61,7 @@ test "flagging a visitor doesn't tell an analyst their code" {
 test "an analyst sees the codes only while the data is frozen, and the client always does" {
   set_time_limit(120s)
   with_server(() => {
-    team = Team("cleo").with_alike_pages(even_split, at => at % 2 == 0)
+    team = Team().with_alike_pages(even_split, at => at % 2 == 0)
     expect team.flag("v0").status() == 200
     by_code = team.clients_report()
     expect by_code.int_at("groups.size") == 2
@@ -96,7 +96,7 @@ fn without_codes(report: Reply) -> Text {
 test "an analyst isn't shown a code's means until the test is closed" {
   set_time_limit(120s)
   with_server(() => {
-    team = Team("cleo").with_tagged_buyers(at => at % 2 == 0)
+    team = Team().with_tagged_buyers(at => at % 2 == 0)
     expect team.finish().status() == 200
     frozen = team.analysts_report()
     counts = `{"code":"","assigned":1000,"counted":1000}`
@@ -124,7 +124,7 @@ test "an analyst isn't shown a code's means until the test is closed" {
 test "an analyst's frozen report is the same if all the buyers saw one version" {
   set_time_limit(120s)
   with_server(() => {
-    people = Team("cleo")
+    people = Team()
     mixed = people.with_tagged_buyers(at => at % 2 == 0)
     lopsided = people.with_tagged_buyers(at => at < 1_000)
     expect mixed.finish().status() == 200 and lopsided.finish().status() == 200
@@ -136,7 +136,7 @@ test "in an uneven split, an analyst's report has no codes at any stage" {
   set_time_limit(120s)
   with_server(() => {
     versions = `[{"name":"current","weight":9},{"name":"redesign","weight":1}]`
-    team = Team("cleo").with_alike_pages(versions, at => at % 10 != 0)
+    team = Team().with_alike_pages(versions, at => at % 10 != 0)
     expect team.analysts_report().body == totals_with(bots: 0)
     expect team.finish().status() == 200
     expect team.analysts_report().body == totals_with(bots: 0)
@@ -148,7 +148,7 @@ test "in an uneven split, an analyst's report has no codes at any stage" {
 
 test "a plan's alpha and max_crossover are at most 0.2, though a later analysis's needn't be" {
   with_server(() => {
-    team = Team("cleo")
+    team = Team()
     for threshold in ["alpha", "max_crossover"] {
       for value in ["0.200001", "0.99", "1", "2"] {
         refused = team.seal(plan_of([bought], [bot], "\"{threshold}\":{value}"))

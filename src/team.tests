@@ -11,9 +11,11 @@ pub const even_split = `[{"name":"current"},{"name":"redesign"}]`
 // A client and an analyst, and the path of their experiment.
 pub data Team { client: TestClient, analyst: TestClient, path: Text = "" }
 
-// The client is called `name`, and the analyst `name` with "analyst" after it.
-pub fn Team.new(name: Str, versions: Str = even_split) -> Team {
-  Team { client: sign_up(name), analyst: sign_up("{name}analyst") }.with_new_experiment(versions)
+// The client cleo and the analyst ana, before they have an experiment.
+pub fn Team.signed_up() -> Team { Team { client: sign_up("cleo"), analyst: sign_up("ana") } }
+
+pub fn Team.new(versions: Str = even_split) -> Team {
+  Team.signed_up().with_new_experiment(versions)
 }
 
 pub fn Team.with_new_experiment(self, versions: Str = even_split, also: List<Text> = []) -> Team {
@@ -25,6 +27,10 @@ pub fn Team.with_new_experiment(self, versions: Str = even_split, also: List<Tex
 pub fn Team.create(self, versions: Str, analysts: [Text]) -> Reply {
   body = "\{\"title\":\"Checkout of {@client.name}\",\"versions\":{versions},"
   @client.post("/experiments", "{body}\"analysts\":{json.encode(copy analysts)}}")
+}
+
+pub fn Team.set_analysts(self, names: [Text]) -> Reply {
+  @client.put("{@path}/analysts", json.object().put("analysts", copy names).finish())
 }
 
 // The measures and exclusions that most plans are made of.

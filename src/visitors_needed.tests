@@ -38,7 +38,7 @@ fn advice_in(report: Reply) -> Int? {
 
 test "once the plan is sealed, the report says how many more visitors the test needs" {
   with_server(() => {
-    team = Team("cleo")
+    team = Team()
     expect is_refused(team.clients_report(), 409, "not_sealed")
     expect team.collecting([1, 1], []).needed() == 200
     expect team.collecting([1, 1], [60, 90]).needed() == 80
@@ -49,7 +49,7 @@ test "once the plan is sealed, the report says how many more visitors the test n
 
 test "the visitors that are needed are shared out by the weights" {
   with_server(() => {
-    team = Team("cleo")
+    team = Team()
     expect team.collecting([9, 1], [450, 50]).needed() == 500
     expect team.collecting([9, 1], [900, 99]).needed() == 10
     expect team.collecting([9, 1], [50, 100]).needed() == 56
@@ -62,7 +62,7 @@ test "the visitors that are needed are shared out by the weights" {
 
 test "only counted visitors are taken off what's needed" {
   with_server(() => {
-    team = Team("cleo").collecting([1, 1], [])
+    team = Team().collecting([1, 1], [])
     (current, redesign) = (visitor_ids("current", 100), visitor_ids("redesign", 100))
     team.expose_all(current, "current")
     team.expose_all(redesign, "redesign")
@@ -85,7 +85,7 @@ test "only counted visitors are taken off what's needed" {
 test "a test can be finished and closed while it's short, and the number stays in the report" {
   with_server(() => {
     (current, needed, verdict) = each((99, 2, "too_few_visitors"), (100, 0, "inconclusive"))
-    team = Team("cleo").collecting([1, 1], [current, 100])
+    team = Team().collecting([1, 1], [current, 100])
     expect team.finish().status() == 200
     expect team.needed() == needed and advice_in(team.analysts_report()) == needed
 
@@ -98,7 +98,7 @@ test "a test can be finished and closed while it's short, and the number stays i
 test "the number says nothing of the other checks" {
   with_server(() => {
     (current, needed) = each((100, 0), (99, 2))
-    team = Team("cleo").collecting([1, 1], [current, 300])
+    team = Team().collecting([1, 1], [current, 300])
     expect team.clients_report().json_at("checks.assigned_split.passed") == "false"
     expect team.needed() == needed
     expect team.finish().status() == 200
@@ -108,7 +108,7 @@ test "the number says nothing of the other checks" {
 
 test "the report shows at most a billion" {
   with_server(() => {
-    (team, vast) = (Team("cleo"), `"min_visitors":9000000000000000000`)
+    (team, vast) = (Team(), `"min_visitors":9000000000000000000`)
     expect team.collecting([999_999, 1], []).needed() == 100_000_000
     expect team.collecting([999_999, 1], [], vast).needed() == 1_000_000_000
   })
@@ -120,7 +120,7 @@ test "an analyst isn't told the number while it would show what a flagged visito
   with_server(() => {
     is_even = each(true, false)
     weights = if is_even { [1, 1] } else { [9, 1] }
-    people = Team("cleo")
+    people = Team()
     (quiet, telling) = (people.collecting(weights, [90, 60]), people.collecting(weights, [90, 60]))
     expect quiet.flag("current0").status() == 200 and telling.flag("redesign0").status() == 200
     expect (quiet.needed(), telling.needed()) == if is_even { (80, 82) } else { (400, 410) }

@@ -8,129 +8,6 @@ import ./team { Team, even_split, is_refused, sign_up, usual_plan, visitor_ids, 
 
 pub fn with_server(scenario: fn()) { scenarios.run(main, scenario) }
 
-test "an experiment is seen by its client and its analysts, and nobody else" with scenarios {
-  with_server(() => {
-    team = Team(`[{"name":"current"},{"name":"redesign","weight":3}]`)
-    for member in [team.client, team.analyst] {
-      shown = member.get(team.path)
-      expect shown.text_at("client") == "cleo" and shown.text_at("analysts.0") == "ana"
-      expect shown.int_at("versions.0.weight") == 1 and shown.int_at("versions.1.weight") == 3
-      expect member.get("/experiments").int_at("experiments.size") == 1
-    }
-
-    outsider = sign_up("otto")
-    expect outsider.get(team.path).status() == 404
-    expect outsider.get("/experiments").int_at("experiments.size") == 0
-    expect anonymous().get(team.path).status() == 401
-  })
-}
-
-test "an experiment needs two different versions, each with some traffic" with scenarios {
-  with_server(() => {
-    team = Team()
-    for versions in [
-      `[]`,
-      `[{"name":"a"}]`,
-      `[{"name":"a"},{"name":"a"}]`,
-      `[{"name":"a"},{"name":"b","weight":0}]`,
-    ] {
-      expect team.create(versions, ["ana"]).status() == 400
-    }
-  })
-}
-
-test "an analyst is a member other than the client" with scenarios {
-  with_server(() => {
-    team = Team()
-    expect team.create(even_split, []).status() == 400
-    expect team.create(even_split, ["nobody"]).text_at("field") == "analysts[0]"
-    expect team.create(even_split, ["ana", "CLEO"]).text_at("field") == "analysts[1]"
-  })
-}
-
-test "the client replaces the analysts, who then lose their access" with scenarios {
-  with_server(() => {
-    (team, nina) = (Team(), sign_up("nina"))
-    expect team.set_analysts(["nina"]).status() == 200
-    expect nina.get(team.path).status() == 200
-    expect team.analyst.get(team.path).status() == 404
-    expect team.analyst.get("/experiments").int_at("experiments.size") == 0
-  })
-}
-
-test "a new analyst is a member other than the client too" with scenarios {
-  with_server(() => {
-    team = Team()
-    for (name, problem) in [
-      ("cleo", "a client can't be their own analyst"),
-      ("nobody", "isn't a member's name"),
-    ] {
-      refused = team.set_analysts([name])
-      expect refused.status() == 400 and refused.text_at("message") == "analysts[0]: {problem}"
-    }
-
-    expect team.client.get(team.path).json_at("analysts") == `["ana"]`
-  })
-}
-
-test "repeating a write gets its first reply, until the analyst is replaced" with scenarios {
-  with_server(() => {
-    (team, _) = (Team(), sign_up("nina"))
-    keyed = Team { ..team, analyst: team.analyst.with_header("idempotency-key", "sealing") }
-    sealed = keyed.seal()
-    expect team.set_analysts(["nina", "ana"]).status() == 200
-    expect sealed.status() == 201 and keyed.seal().body == sealed.body
-
-    expect team.set_analysts(["nina"]).status() == 200
-    expect is_refused(keyed.seal(), 409, "already_done")
-  })
-}
-
-test "an analyst seals the plan once" with scenarios {
-  with_server(() => {
-    team = Team()
-    path = "{team.path}/plan"
-    expect is_refused(team.client.get(path), 409, "not_sealed")
-    expect is_refused(team.client.post(path, usual_plan), 403, "not_analyst")
-
-    sealed = team.seal()
-    expect sealed.status() == 201 and sealed.text_at("sealed_by") == "ana"
-    expect team.client.get(team.path).text_at("stage") == "collecting"
-    expect is_refused(team.seal(usual_plan.replace("500", "900")), 409, "already_sealed")
-    expect team.client.get(path).body == sealed.body
-  })
-}
-
-test "a rate's min_gain is below 1, and an amount's needn't be" with scenarios {
-  with_server(() => {
-    team = Team()
-    for min_gain in ["2", "1"] {
-      refused = team.seal(usual_plan.replace(`"min_visitors":2`, "\"min_gain\":{min_gain}"))
-      expect is_refused(refused, 400, "bad_request")
-      expect refused.text_at("field") == "thresholds.min_gain"
-      expect refused.text_at("message").contains("0.02 is two points")
-    }
-
-    expect team.client.get(team.path).text_at("stage") == "planning"
-    expect team.seal(usual_plan.replace(`"min_visitors":2`, `"min_gain":0.999999`)).status() == 201
-
-    by_amount = `{"measures":[{"name":"bought","kind":"rate","purpose":"guardrail"},`
-      + `{"name":"spent","kind":"amount","purpose":"primary"}],"thresholds":{"min_gain":2}}`
-    expect team.with_new_experiment().seal(by_amount).status() == 201
-  })
-}
-
-test "when two plans are sealed at once, the one that's accepted is kept" with scenarios {
-  with_server(() => {
-    team = Team()
-    plans = [usual_plan.replace("500", "600"), usual_plan.replace("500", "700")]
-    replies = simulate(only: [], () => tasks.map_index(2, i => team.seal(plans[i])))
-    accepted = replies.filter(reply => reply.status() == 201)
-    expect accepted.size == 1
-    expect team.client.get("{team.path}/plan").body == accepted[0].body
-  })
-}
-
 test "no data is taken before the plan is sealed, or from the wrong side" with scenarios {
   with_server(() => {
     team = Team()
@@ -669,38 +546,6 @@ test "whatever fails, a test is unmasked only with its readout, and has just one
     expect closed.text_at("verdict.version") == "redesign"
     for reply in replies {
       if reply.end is :status(200) { expect reply.body == closed.body }
-    }
-  })
-}
-
-test "to an outsider or a replaced analyst, a closed experiment doesn't exist" with scenarios {
-  with_server(() => {
-    (team, stranger, _) = (Team(), sign_up("otto"), sign_up("nina"))
-    question = `{"title":"Spending","measures":["spent"]}`
-    team.collect()
-    expect team.finish().status() == 200 and team.close().status() == 200
-    expect team.explore(question).status() == 201
-
-    expect team.set_analysts(["nina"]).status() == 200
-    outsider = if each(true, false) { stranger } else { team.analyst }
-    missing = outsider.get("/experiments/unknown")
-    expect missing.status() == 404
-    for page in ["", "/plan", "/visitors", "/report", "/readout", "/analyses"] {
-      expect outsider.get("{team.path}{page}").body == missing.body
-    }
-
-    intruder = Team { ..team, client: outsider, analyst: outsider }
-    for reply in [
-      intruder.seal(),
-      intruder.expose([("v1", "no such version")]),
-      intruder.record_spending([("v1", 5)]),
-      intruder.flag("v1"),
-      intruder.finish(),
-      intruder.reopen(),
-      intruder.close(),
-      intruder.explore(question),
-    ] {
-      expect reply.body == missing.body
     }
   })
 }

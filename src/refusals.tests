@@ -52,3 +52,35 @@ test "every other write checks its caller before it holds the body against what'
     expect is_refused(Team { ..outsider, path: team.path }.explore(question), 404, "not_found")
   })
 }
+
+test "to an outsider or a replaced analyst, a closed experiment doesn't exist" {
+  with_server(() => {
+    (team, stranger, _) = (Team(), sign_up("otto"), sign_up("nina"))
+    question = `{"title":"Spending","measures":["spent"]}`
+    team.collect()
+    expect team.finish().status() == 200 and team.close().status() == 200
+    expect team.explore(question).status() == 201
+
+    expect team.set_analysts(["nina"]).status() == 200
+    outsider = if each(true, false) { stranger } else { team.analyst }
+    missing = outsider.get("/experiments/unknown")
+    expect missing.status() == 404
+    for page in ["", "/plan", "/visitors", "/report", "/readout", "/analyses"] {
+      expect outsider.get("{team.path}{page}").body == missing.body
+    }
+
+    intruder = Team { ..team, client: outsider, analyst: outsider }
+    for reply in [
+      intruder.seal(),
+      intruder.expose([("v1", "no such version")]),
+      intruder.record_spending([("v1", 5)]),
+      intruder.flag("v1"),
+      intruder.finish(),
+      intruder.reopen(),
+      intruder.close(),
+      intruder.explore(question),
+    ] {
+      expect reply.body == missing.body
+    }
+  })
+}

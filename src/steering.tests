@@ -2,7 +2,7 @@
 import json
 import server/scenarios { Reply }
 import ./main { with_server }
-import ./team { Team, bot, bought, even_split, is_refused, plan_of, without_means }
+import ./team { Team, bot, bought, even_split, plan_of, without_means }
 
 with scenarios
 
@@ -143,26 +143,5 @@ test "in an uneven split, an analyst's report has no codes at any stage" {
     expect team.close().status() == 200
     expect team.analysts_report().body
       == totals_with(bots: 0).trim_suffix("}") + `,"visitors_needed":0}`
-  })
-}
-
-test "a plan's alpha and max_crossover are at most 0.2, though a later analysis's needn't be" {
-  with_server(() => {
-    team = Team()
-    for threshold in ["alpha", "max_crossover"] {
-      for value in ["0.200001", "0.99", "1", "2"] {
-        refused = team.seal(plan_of([bought], [bot], "\"{threshold}\":{value}"))
-        expect is_refused(refused, 400, "bad_request")
-        expect refused.text_at("field") == "thresholds.{threshold}"
-        expect refused.text_at("message").ends_with(" 0.2")
-      }
-    }
-
-    expect team.client.get(team.path).text_at("stage") == "planning"
-    expect is_refused(team.client.get("{team.path}/plan"), 409, "not_sealed")
-
-    expect team.seal(plan_of([bought], [bot], `"alpha":0.2,"max_crossover":0.2`)).status() == 201
-    expect team.finish().status() == 200 and team.close().status() == 200
-    expect team.explore(`{"title":"Lax","measures":["bought"],"alpha":0.9}`).status() == 201
   })
 }

@@ -1,13 +1,27 @@
 import json
-import server/scenarios { Reply, anonymous }
+import server/scenarios { Reply, anonymous, as_user }
 import ./main { with_server }
 import ./team { Team, even_split, is_refused }
 
 with scenarios
 
-fn send(path: Str, name: Str) -> Reply {
-  anonymous()
-    .post(path, json.object().put("name", name).put("password", "a long password").finish())
+fn send(path: Str, name: Str, password: Str = "a long password") -> Reply {
+  anonymous().post(path, json.object().put("name", name).put("password", password).finish())
+}
+
+test "a name is the same in any capitals, and logging out ends just one token" {
+  with_server(() => {
+    first = as_user("cleo").with_login(send("/join", "cleo"))
+    second = as_user("cleo").with_login(send("/login", "CLEO"))
+    expect second.get("/experiments").status() == 200
+
+    expect second.post("/logout", "").status() == 204
+    expect second.get("/experiments").status() == 401
+    expect first.get("/experiments").status() == 200
+
+    expect send("/login", "cleo", password: "a wrong password").status() == 401
+    expect is_refused(send("/join", "Cleo"), 409, "taken")
+  })
 }
 
 test "nobody signs up with an email address" {

@@ -1,10 +1,9 @@
 // These check what a readout says about how large each gain or loss could be, a
 // guardrail's cap on the loss, and where that leaves each challenger.
-import json
 import server/scenarios { Reply }
 import ./main { with_server }
 import ./plan { Number }
-import ./team { Team, bought, is_refused, plan_of, spent }
+import ./team { Arm, Team, between, bought, compared, is_refused, plan_of, spent }
 
 with scenarios
 
@@ -14,41 +13,9 @@ fn capped(measure: Str, max_loss: Str?) -> Text {
   measure.replace("}", ",\"max_loss\":{max_loss else return measure}}")
 }
 
-// Each run is a number of visitors, and the values that they all have.
-data Arm { version: Text, runs: List<(Size, Text)>, weight: Int = 1 }
-
 fn buying(version: Str, buyers: Size, visitors: Size = 1_000) -> Arm {
   Arm { version, runs: [(buyers, `"bought":1`), (visitors - buyers, `"bought":0`)] }
 }
-
-// Takes a new experiment all the way to its readout.
-fn Team.closed_with(self, plan: Str, arms: [Arm]) -> Team {
-  versions =
-    arms.map(arm => json.object().put("name", arm.version).put("weight", arm.weight).finish())
-  team = @with_new_experiment("[{versions.join(",")}]")
-  expect team.seal(plan).status() == 201
-
-  var exposures = List<(Text, Text)>(), results = List<(Text, Text)>()
-  for arm in arms {
-    for (visitors, values) in arm.runs {
-      for _ in 0..visitors {
-        visitor = "v{results.size}"
-        exposures.push((visitor, arm.version))
-        results.push((visitor, values))
-      }
-    }
-  }
-
-  expect team.expose(exposures).status() == 200 and team.record(results).status() == 200
-  expect team.finish().status() == 200 and team.close().status() == 200
-  team
-}
-
-fn compared(reply: Reply, at: Int, field: Str) -> Text {
-  reply.json_at("findings.comparisons.{at}.{field}")
-}
-
-fn between(low: Number, high: Number) -> Text { "\{\"low\":{low},\"high\":{high}}" }
 
 // The winner, or else the outcome.
 fn outcome(readout: Reply) -> Text {

@@ -22,6 +22,28 @@ test "an experiment is seen by its client and its analysts, and nobody else" {
   })
 }
 
+test "experiments are listed in pages, and a cursor that can't be read gets the first" {
+  with_server(() => {
+    team = Team.signed_up()
+    paths = List.filled_by(3, _ => team.with_new_experiment().path)
+    first = team.client.get("/experiments?limit=2")
+    last = team.client.get("/experiments?limit=2&from={first.text_at("next")}")
+    expect first.int_at("experiments.size") == 2 and last.int_at("experiments.size") == 1
+    expect last.json_at("next") == "null"
+    ids = [
+      first.text_at("experiments.0.id"),
+      first.text_at("experiments.1.id"),
+      last.text_at("experiments.0.id"),
+    ]
+    expect ids.map(id => "/experiments/{id}").sorted() == paths.sorted()
+
+    expect team.client.get("/experiments?limit=2&from=zzz").body == first.body
+    for (limit, status) in [(0, 400), (1_000, 200), (1_001, 400)] {
+      expect team.client.get("/experiments?limit={limit}").status() == status
+    }
+  })
+}
+
 test "an experiment needs two different versions, each with some traffic" {
   with_server(() => {
     team = Team()

@@ -1,7 +1,7 @@
 // These check the analyses that are added after closing.
 import server/scenarios
 import ./main { with_server }
-import ./team { Team, is_refused }
+import ./team { Team, between, compared, is_refused, sign_up }
 
 with scenarios
 
@@ -48,5 +48,24 @@ test "a later analysis can't pick its label, or use data that was never collecte
     ] {
       expect team.explore("\{\"title\":\"T\",{rest}}").status() == 400
     }
+  })
+}
+
+test "an analysis that's sent twice with one key is added once, and hidden from a replaced analyst" {
+  set_time_limit(120s)
+  with_server(() => {
+    (team, _) = (Team.signed_up().closed_with_rivals(minimal_buyers: 160), sign_up("otto"))
+    keyed = Team { ..team, analyst: team.analyst.with_header("idempotency-key", "spending") }
+    question = `{"title":"Spending","measures":["spent"]}`
+    (added, again) = (keyed.explore(question), keyed.explore(question))
+    expect added.status() == 201 and again.status() == 201 and again.body == added.body
+    expect team.analyst.get("{team.path}/analyses").int_at("analyses.size") == 1
+    for at in 0..2 {
+      expect compared(added, at, "gain") == "1.800000"
+      expect compared(added, at, "interval") == between(0.79142, 2.80858)
+    }
+
+    expect team.set_analysts(["otto", "OTTO"]).json_at("analysts") == `["otto"]`
+    expect keyed.explore(question).status() == 404
   })
 }

@@ -2,7 +2,7 @@
 import tasks
 import server/scenarios
 import ./main { with_server }
-import ./team { Team, bot, bought, is_refused, plan_of, usual_plan }
+import ./team { Team, bot, bought, is_refused, plan_of, sign_up, unguarded_plan, usual_plan }
 
 with scenarios
 
@@ -58,6 +58,23 @@ test "a rate's min_gain is below 1, and an amount's needn't be" {
     by_amount = `{"measures":[{"name":"bought","kind":"rate","purpose":"guardrail"},`
       + `{"name":"spent","kind":"amount","purpose":"primary"}],"thresholds":{"min_gain":2}}`
     expect team.with_new_experiment().seal(by_amount).status() == 201
+  })
+}
+
+test "a bad alpha is refused before the caller and the stage, and a bad min_gain after them" {
+  with_server(() => {
+    (team, otto) = (Team(), sign_up("otto"))
+    expect team.seal(unguarded_plan()).status() == 201
+    path = "{team.path}/plan"
+    for member in [otto, team.client, team.analyst] {
+      refused = member.post(path, unguarded_plan(`"alpha":0.5`))
+      expect refused.status() == 400 and refused.text_at("field") == "thresholds.alpha"
+    }
+
+    out_of_reach = unguarded_plan(`"min_gain":2`)
+    expect is_refused(otto.post(path, out_of_reach), 404, "not_found")
+    expect is_refused(team.client.post(path, out_of_reach), 403, "not_analyst")
+    expect is_refused(team.seal(out_of_reach), 409, "already_sealed")
   })
 }
 

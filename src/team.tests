@@ -1,6 +1,7 @@
 // Helpers for the tests that call the server.
 import json
 import server/scenarios { Reply, TestClient, anonymous, as_user }
+import ./plan { Number }
 
 pub fn sign_up(name: Str) -> TestClient {
   as_user(name).with_login(anonymous().post("/join", "name={name}&password={name}+password", :form))
@@ -37,6 +38,7 @@ pub fn Team.set_analysts(self, names: [Text]) -> Reply {
 pub const bought = `{"name":"bought","kind":"rate","purpose":"primary"}`
 pub const spent = `{"name":"spent","kind":"amount","purpose":"guardrail"}`
 pub const bot = `{"type":"flag","reason":"bot"}`
+const staff = `{"type":"flag","reason":"staff"}`
 const bulk_order = `{"type":"outside","reason":"bulk_order","measure":"spent","max":500}`
 
 // `thresholds` has the members of that object, as in `"alpha":0.1`. What's empty is left out.
@@ -48,6 +50,11 @@ pub fn plan_of(measures: [Str], exclusions: [Str] = [], thresholds: Str = "") ->
 }
 
 pub const usual_plan = plan_of([bought, spent], [bot, bulk_order], `"min_visitors":2`)
+
+// It only records `spent`, and has two flags.
+pub fn unguarded_plan(thresholds: Str = "") -> Text {
+  plan_of([bought, spent.replace("guardrail", "recorded")], [bot, staff], thresholds)
+}
 
 pub fn Team.seal(self, plan: Str = usual_plan) -> Reply { @analyst.post("{@path}/plan", plan) }
 
@@ -114,6 +121,52 @@ pub fn Team.collect(self, plan: Str = usual_plan) {
   @load(visitor_ids("c", 40), "current", buyers: 4)
   @load(visitor_ids("r", 40), "redesign", buyers: 20)
 }
+
+// Each run is a number of visitors, and the values that they all have.
+pub data Arm { version: Text, runs: List<(Size, Text)>, weight: Int = 1 }
+
+// Takes a new experiment all the way to its readout.
+pub fn Team.closed_with(self, plan: Str, arms: [Arm]) -> Team {
+  versions =
+    arms.map(arm => json.object().put("name", arm.version).put("weight", arm.weight).finish())
+  team = @with_new_experiment("[{versions.join(",")}]")
+  expect team.seal(plan).status() == 201
+
+  var exposures = List<(Text, Text)>(), results = List<(Text, Text)>()
+  for arm in arms {
+    for (visitors, values) in arm.runs {
+      for _ in 0..visitors {
+        visitor = "v{results.size}"
+        exposures.push((visitor, arm.version))
+        results.push((visitor, values))
+      }
+    }
+  }
+
+  expect team.expose(exposures).status() == 200 and team.record(results).status() == 200
+  expect team.finish().status() == 200 and team.close().status() == 200
+  team
+}
+
+// The redesign gets 160 buyers in 1,000 to the control's 100, so with 160 in `minimal` it's a tie.
+pub fn Team.closed_with_rivals(self, minimal_buyers: Size) -> Team {
+  arms = [("current", 100), ("redesign", 160), ("minimal", minimal_buyers)].map(
+    ((version, buyers)) => Arm {
+      version,
+      runs: [(buyers, `"bought":1,"spent":30`), (1_000 - buyers, `"bought":0,"spent":0`)],
+    }
+  )
+
+  @closed_with(unguarded_plan(), arms)
+}
+
+// A field of one of the comparisons in a readout or a later analysis.
+pub fn compared(reply: Reply, at: Int, field: Str) -> Text {
+  reply.json_at("findings.comparisons.{at}.{field}")
+}
+
+// An interval, as JSON.
+pub fn between(low: Number, high: Number) -> Text { "\{\"low\":{low},\"high\":{high}}" }
 
 // The body of a report, less each group's means.
 pub fn without_means(report: Reply) -> Text {

@@ -1,7 +1,7 @@
 // These check how exposures, results and flags are saved or refused.
 import server/scenarios
 import ./main { with_server }
-import ./team { Team, is_refused }
+import ./team { Team, is_refused, unguarded_plan, visitor_ids }
 
 with scenarios
 
@@ -92,6 +92,47 @@ test "an analyst flags a visitor only for a sealed reason, and can lift the flag
 
     expect team.flag("v1", "null").status() == 200
     expect team.visitors().json_at("visitors.0.counted") == "true"
+  })
+}
+
+test "sending a batch again undoes a correction, and a second flag replaces the first" {
+  with_server(() => {
+    team = Team()
+    expect team.seal(unguarded_plan()).status() == 201
+    team.expose_all(["v1"], "current")
+    for paid in [5, 7, 5] { expect team.record_spending([("v1", paid)]).status() == 200 }
+    expect team.visitors().json_at("visitors.0.values.spent") == "5.000000"
+    expect team.visitors().json_at("visitors.0.corrected") == "true"
+    expect team.analysts_report().int_at("visitors.corrected") == 1
+
+    expect team.flag("v1", `"bot"`).status() == 200 and team.flag("v1", `"staff"`).status() == 200
+    expect team.visitors().text_at("visitors.0.reason") == "staff"
+    expect team.flag("v1", "null").status() == 200
+    expect team.visitors().json_at("visitors.0.counted") == "true"
+  })
+}
+
+test "a batch has 1 to 10,000 rows, and an id has 1 to 128 bytes and is compared exactly" {
+  with_server(() => {
+    team = Team()
+    expect team.seal(unguarded_plan()).status() == 201
+    for rows in [0, 10_001] {
+      refused = team.expose(visitor_ids("v", rows).map(id => (id, "current")))
+      expect refused.status() == 400 and refused.text_at("field") == "exposures"
+    }
+
+    for id in ["", "x".repeat(129), "é".repeat(65)] {
+      refused = team.expose([(id, "current")])
+      expect refused.status() == 400 and refused.text_at("field") == "exposures[0].visitor"
+    }
+
+    ids: List<Text> = ["v1", "V1", "v1 ", "é".repeat(64)]
+    team.expose_all(ids, "current")
+    listed = team.visitors()
+    expect List.filled_by(
+      listed.int_at("visitors.size"),
+      at => listed.text_at("visitors.{at}.visitor"),
+    ) == ids.sorted()
   })
 }
 

@@ -1,7 +1,7 @@
 // These check that a verdict goes by the sealed plan, from the uploads to the readout.
 import server/scenarios
 import ./main { with_server }
-import ./team { Team, usual_plan, visitor_ids }
+import ./team { Team, between, compared, usual_plan, visitor_ids }
 
 with scenarios
 
@@ -44,6 +44,24 @@ test "a significant loss trips a guardrail, even if it's under a millionth" {
     closed = team.close()
     expect closed.json_at("findings.comparisons.1.significant") == "true"
     expect closed.json_at("verdict") == `{"outcome":"inconclusive"}`
+  })
+}
+
+test "two challengers with the same gain tie, and one more buyer breaks the tie" {
+  set_time_limit(120s)
+  with_server(() => {
+    people = Team.signed_up()
+    tied = people.closed_with_rivals(minimal_buyers: 160).readout()
+    expect tied.json_at("verdict") == `{"outcome":"tie"}`
+    for at in 0..2 {
+      expect tied.text_at("standings.{at}.standing") == "qualified"
+      expect compared(tied, at, "gain") == "0.060000"
+      expect compared(tied, at, "interval") == between(0.026348, 0.093744)
+      expect compared(tied, at, "adjusted_p_value") == "0.000165092"
+    }
+
+    won = people.closed_with_rivals(minimal_buyers: 161).readout()
+    expect won.json_at("verdict") == `{"outcome":"winner","version":"minimal"}`
   })
 }
 

@@ -40,36 +40,52 @@ pub fn Mask.draw(versions: Size) -> Mask {
 
 pub data CodedGroup { code: Text, assigned: Int, counted: Int, means: Map<Text, Number>? }
 
-pub data MaskedSplit { p_value: PValue?, passed: Bool }
+pub data MaskedSplit { p_value: PValue? = none, passed: Bool }
 
 pub data MaskedChecks {
-  assigned_split: MaskedSplit?,
-  counted_split: SplitCheck?,
+  assigned_split: MaskedSplit? = none,
+  counted_split: SplitCheck? = none,
   crossover: CrossoverCheck,
-  enough_visitors: Bool?,
+  enough_visitors: Bool? = none,
 }
 
 pub data MaskedReport {
   visitors: Accounting,
   checks: MaskedChecks,
-  visitors_needed: Int?,
-  groups: List<CodedGroup>?,
+  visitors_needed: Int? = none,
+  groups: List<CodedGroup>? = none,
 }
 
 pub MaskedReport is Json
 
-// Who a report is for. An analyst is cleaning whenever the data isn't frozen, and unmasked once
-// the test is closed.
-pub type Reader = client | cleaning_analyst | finished_analyst | unmasked_analyst
+// Who is told what, as in README.md's table. An analyst is cleaning whenever the data isn't frozen,
+// and unmasked once the test is closed.
+pub table Reader   | in_even_split: Disclosure   | in_uneven_split: Disclosure {
+  // They could flag a visitor, see which figure moves, and so aim their cleaning at one version.
+  cleaning_analyst | :totals                     | :totals
+  // They could have chosen values whose mean spells out who is under a code.
+  finished_analyst | :by_code(:counts)           | :totals
+  // These two know what each visitor saw. Only the client needs the early warning about traffic.
+  unmasked_analyst | :by_code(:counts_and_means) | :visitors_needed
+  client           | :by_code(:counts_and_means) | :visitors_needed_and_traffic
+}
 
-// Nothing is shown by code to an analyst who is cleaning, as they could flag a visitor, see which
-// code's count drops, and so aim their cleaning at one code. Nor is it in an uneven split, where a
-// group's size would name its version. The checks that cleaning can move would say as much, so
-// they're withheld too. The way that the check before exclusions moves after a batch says what the
-// visitors in it saw. So only the client, who sent the batch, is then told whether that one passes.
-// `visitors_needed` gives away one group's size, so it's withheld with the codes, except from those
-// who already know what each visitor saw. Only they get a code's means, since an analyst can choose
-// values whose mean spells out who is under it.
+// How much a report has. An uneven split never goes by code, as a group's size would name its
+// version. `visitors_needed` and the checks of the split also depend on the groups' sizes.
+pub type Disclosure =
+  | totals  // the visitors by reason and the crossover check, which the others have too
+  | visitors_needed
+  | visitors_needed_and_traffic  // and whether `assigned_split` passed
+  | by_code(Figures)             // every check, `visitors_needed` and the groups
+
+// What's shown of each code's group.
+pub type Figures = counts | counts_and_means
+
+fn Reader.disclosure(self, versions: [Version]) -> Disclosure {
+  is_even = versions.all(version => version.weight == versions[0].weight)
+  if is_even { @in_even_split } else { @in_uneven_split }
+}
+
 pub fn Mask.report(
   self,
   versions: [Version],
@@ -87,7 +103,9 @@ pub fn Mask.report(
 
   claim (result.groups is not none) == sees_codes(reader, versions)
   claim if result.groups is some(groups) {
-    every group in groups { (group.means is not none) == sees_means(reader) }
+    every group in groups {
+      (group.means is not none) == (figures_for(reader) is :counts_and_means)
+    }
   }
 
   claim if result.groups is none {
@@ -97,55 +115,56 @@ pub fn Mask.report(
       and result.checks.enough_visitors is none
   }
 
-  is_even = versions.all(version => version.weight == versions[0].weight)
-  is_by_code = is_even and reader is not :cleaning_analyst
-  knows_versions = reader is :client | :unmasked_analyst
-  counted = tally.groups.map(group => Int(group.counted))
   all = checks.run(versions, plan.thresholds, tally)
-  assigned_split = MaskedSplit {
-    p_value: if is_by_code { all.assigned_split.p_value } else { none },
-    passed: all.assigned_split.passed,
+  counted = tally.groups.map(group => Int(group.counted))
+  needed = shortfall.visitors_needed(versions, counted, plan.thresholds.min_visitors)
+  var report = MaskedReport {
+    visitors: tally.accounting(),
+    checks: MaskedChecks { crossover: all.crossover },
   }
 
-  MaskedReport {
-    visitors: tally.accounting(),
-    checks: MaskedChecks {
-      assigned_split: if is_by_code or reader is :client { assigned_split } else { none },
-      counted_split: if is_by_code { all.counted_split } else { none },
-      crossover: all.crossover,
-      enough_visitors: if is_by_code { all.enough_visitors } else { none },
-    },
-    visitors_needed: if is_by_code or knows_versions {
-      shortfall.visitors_needed(versions, counted, plan.thresholds.min_visitors)
-    } else {
-      none
-    },
-    groups: if is_by_code { @coded_groups(plan, tally, has_means: knows_versions) } else { none },
+  match reader.disclosure(versions) {
+    :totals => {}
+    :visitors_needed => report.visitors_needed = needed
+    :visitors_needed_and_traffic => {
+      report.visitors_needed = needed
+      report.checks.assigned_split = MaskedSplit { passed: all.assigned_split.passed }
+    }
+    :by_code(figures) => {
+      SplitCheck { p_value, passed } = all.assigned_split
+      report.checks.assigned_split = MaskedSplit { p_value, passed }
+      report.checks.counted_split = all.counted_split
+      report.checks.enough_visitors = all.enough_visitors
+      report.visitors_needed = needed
+      report.groups = @coded_groups(plan, tally, figures)
+    }
   }
+
+  report
 }
 
-fn Mask.coded_groups(self, plan: Plan, tally: Tally, has_means: Bool) -> List<CodedGroup> {
-  claim @lists(result, plan, tally.groups, has_means)
-  claim every group in result { (group.means is not none) == has_means }
+fn Mask.coded_groups(self, plan: Plan, tally: Tally, figures: Figures) -> List<CodedGroup> {
+  claim @lists(result, plan, tally.groups, figures)
+  claim every group in result { (group.means is not none) == (figures is :counts_and_means) }
 
   groups =
-    List.filled_by(tally.groups.size, at => coded(@codes[at], plan, tally.groups[at], has_means))
+    List.filled_by(tally.groups.size, at => coded(@codes[at], plan, tally.groups[at], figures))
 
   // Making the list shows that each call of `coded` returns.
-  prove identical(groups, @label(plan, tally.groups, has_means))
+  prove identical(groups, @label(plan, tally.groups, figures))
 
   // In the versions' order, the first would be the control.
   groups.sorted_by(group => group.code[..])
 }
 
-fn coded(code: Str, plan: Plan, group: Group, has_means: Bool) -> CodedGroup {
+fn coded(code: Str, plan: Plan, group: Group, figures: Figures) -> CodedGroup {
   claim result.code == code
 
   CodedGroup {
     code,
     assigned: group.assigned,
     counted: group.counted,
-    means: if has_means { group.means(plan.measures) } else { none },
+    means: if figures is :counts_and_means { group.means(plan.measures) } else { none },
   }
 }
 

@@ -30,7 +30,7 @@ pub spec fn Mask.shows(
         and split.judges(versions, counted, thresholds.traffic_alpha)
         and enough_visitors == some(counted.all(visitors => visitors >= thresholds.min_visitors))
         and report.groups is some(groups)
-        and @lists(groups, tally.screen.plan, tally.groups, sees_means(reader))
+        and @lists(groups, tally.screen.plan, tally.groups, figures_for(reader))
     } else {
       (match assigned_split {
         some(shown) => reader is :client and shown.p_value is none and any p_value: PValue {
@@ -46,6 +46,7 @@ pub spec fn Mask.shows(
     }
 }
 
+// This and the next three say who is told what, without reading `Reader`'s table.
 pub spec fn is_even_split(versions: [Version]) -> Bool {
   every version in versions { version.weight == versions[0].weight }
 }
@@ -54,7 +55,9 @@ pub spec fn sees_codes(reader: Reader, versions: [Version]) -> Bool {
   is_even_split(versions) and reader is :client | :finished_analyst | :unmasked_analyst
 }
 
-spec fn sees_means(reader: Reader) -> Bool { reader is :client | :unmasked_analyst }
+spec fn figures_for(reader: Reader) -> Figures {
+  if reader is :client | :unmasked_analyst { :counts_and_means } else { :counts }
+}
 
 // Whether the reader is told `visitors_needed`.
 spec fn is_advised(reader: Reader, versions: [Version]) -> Bool {
@@ -71,17 +74,17 @@ spec fn Mask.lists(
   listed: [CodedGroup],
   plan: Plan,
   groups: [Group],
-  has_means: Bool,
+  figures: Figures,
 ) -> Bool {
   groups.size <= @codes.size
-    and @label(plan, groups, has_means).map(group => group.code) == @codes[..groups.size]
-    and is_permutation(listed, @label(plan, groups, has_means))
+    and @label(plan, groups, figures).map(group => group.code) == @codes[..groups.size]
+    and is_permutation(listed, @label(plan, groups, figures))
     and listed.sorted((a, b) => a.code < b.code)
 }
 
-spec fn Mask.label(self, plan: Plan, groups: [Group], has_means: Bool) -> [CodedGroup] {
+spec fn Mask.label(self, plan: Plan, groups: [Group], figures: Figures) -> [CodedGroup] {
   range_list(0, min(groups.size, @codes.size))
-    .map(at => coded(@codes[at], plan, groups[at], has_means))
+    .map(at => coded(@codes[at], plan, groups[at], figures))
 }
 
 pub spec fn Mask.is_swap_of(self, other: Mask, i: Size, j: Size) -> Bool {
@@ -141,7 +144,16 @@ pub proof fn even_report_is_blind(
   }
 
   if report.groups is some(listed) and other_report.groups is some(other_listed) {
-    mask.lists_alike(other_mask, plan, tally.groups, sees_means(reader), i, j, listed, other_listed)
+    mask.lists_alike(
+      other_mask,
+      plan,
+      tally.groups,
+      figures_for(reader),
+      i,
+      j,
+      listed,
+      other_listed,
+    )
   }
 }
 
@@ -150,22 +162,22 @@ proof fn Mask.lists_alike(
   other: Mask,
   plan: Plan,
   groups: [Group],
-  has_means: Bool,
+  figures: Figures,
   i: Size,
   j: Size,
   listed: [CodedGroup],
   other_listed: [CodedGroup],
 ) {
   require @suits(groups.size), other.is_swap_of(self, i, j)
-  require @lists(listed, plan, groups, has_means)
-  require other.lists(other_listed, plan, groups.swapped(i, j), has_means)
+  require @lists(listed, plan, groups, figures)
+  require other.lists(other_listed, plan, groups.swapped(i, j), figures)
   claim identical(listed, other_listed)
 
   prove identical(
-    other.label(plan, groups.swapped(i, j), has_means),
-    @label(plan, groups, has_means).swapped(i, j),
+    other.label(plan, groups.swapped(i, j), figures),
+    @label(plan, groups, figures).swapped(i, j),
   )
-  prove @label(plan, groups, has_means).all_distinct(group => group.code)
+  prove @label(plan, groups, figures).all_distinct(group => group.code)
   prove listed.all_distinct(group => group.code)
   prove is_permutation(other_listed, listed)
 }
@@ -197,8 +209,8 @@ pub proof fn analysts_report_has_only_counts(
   prove report.checks == other_report.checks
   prove report.visitors_needed == other_report.visitors_needed
   if report.groups is some(listed) and other_report.groups is some(other_listed) {
-    spec labeled = mask.label(tally.screen.plan, tally.groups, has_means: false)
-    prove identical(mask.label(tally.screen.plan, other_tally.groups, has_means: false), labeled)
+    spec labeled = mask.label(tally.screen.plan, tally.groups, :counts)
+    prove identical(mask.label(tally.screen.plan, other_tally.groups, :counts), labeled)
     prove labeled.all_distinct(group => group.code)
     prove listed.all_distinct(group => group.code)
     prove is_permutation(other_listed, listed)

@@ -1,4 +1,5 @@
-// Proves that a masked report doesn't depend on which version is which.
+// Proves what a masked report hides, in three theorems. state_masking.stet carries each of them
+// over to the stored visitors, under the same name.
 part of mask
 
 // All that's in a report, and where it comes from. Each check is held to its sealed threshold.
@@ -93,7 +94,7 @@ pub spec fn Mask.is_swap_of(self, other: Mask, i: Size, j: Size) -> Bool {
 
 // In an even split, two versions can trade their codes and their visitors, and the report is the
 // same. Any key can be reached from any other by such swaps.
-pub proof fn even_report_is_blind(
+pub proof fn even_report_hides_the_key(
   versions: [Version],
   i: Size,
   j: Size,
@@ -184,7 +185,7 @@ proof fn Mask.lists_alike(
 
 // Until the test is closed, the visitors may have seen any versions that leave each its two counts,
 // and an analyst's report is the same.
-pub proof fn analysts_report_has_only_counts(
+pub proof fn analysts_report_hides_all_but_counts(
   versions: [Version],
   mask: Mask,
   tally: Tally,
@@ -220,7 +221,7 @@ pub proof fn analysts_report_has_only_counts(
 // Where the reader doesn't see the codes, the visitors may have seen any versions under any codes.
 // All that can differ is whether the traffic check passes, in the client's report, and
 // `visitors_needed`, in the client's or once the test is closed.
-pub proof fn uncoded_report_is_blind(
+pub proof fn uncoded_report_hides_all_but_traffic_and_needed(
   versions: [Version],
   mask: Mask,
   tally: Tally,

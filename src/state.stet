@@ -10,10 +10,7 @@ import ./design { Version, Versions }
 import ./experiment { Experiment, Person, Role, SealedPlan, Stage }
 import ./exploration { Exploration, Question }
 import ./findings { Findings }
-import ./mask {
-  MaskedReport, analysts_report_has_only_counts, even_report_is_blind, is_even_split,
-  uncoded_report_is_blind,
-}
+import ./mask { MaskedReport, is_even_split }
 import ./plan { Plan, Value }
 import ./readout { Readout }
 import ./tally { Tally, counted_in, have_same_counts }

@@ -1,5 +1,5 @@
-// Proves that the masked report of what's stored, or its refusal, doesn't depend on the key, and
-// when it doesn't depend on who saw what. Nothing calls this code.
+// Proves what the masked report of the stored visitors, or its refusal, hides. Each theorem rests
+// on the one of the same name in mask_proofs.stet, which is about a tally. Nothing calls this code.
 part of state
 
 type Outcome = replied(MaskedReport) | refused(error.Error)
@@ -33,7 +33,7 @@ spec fn State.has_same_setup(self, other: State, id: Str) -> Bool {
 
 // In an even split, let two versions trade their codes and their visitors. Whoever asks for the
 // report gets the same answer.
-pub fn swap_changes_no_report(
+pub fn even_report_hides_the_key(
   state: State,
   swapped: State,
   caller: SignedIn<Text>,
@@ -64,7 +64,7 @@ pub fn swap_changes_no_report(
           }
         }
       } by {
-        even_report_is_blind(
+        mask.even_report_hides_the_key(
           row.versions,
           i,
           j,
@@ -83,68 +83,9 @@ pub fn swap_changes_no_report(
   proof_only(identical(one, other))
 }
 
-// Let the visitors have seen any other versions, under any other codes. An analyst who can still
-// change the data gets the same answer, in any split. In an uneven one, so does everyone at every
-// stage, with two exceptions. The client, who said what each visitor saw, may be told that the
-// traffic check now goes the other way. And `visitors_needed` may differ for the client, or once
-// the test is closed, when its list names each visitor's version anyway.
-pub fn versions_seen_change_no_report(
-  state: State,
-  changed: State,
-  caller: SignedIn<Text>,
-  id: Str,
-) -> ProofOnly<Bool> fails nothing {
-  proved require state.has_same_setup(changed, id)
-  proved require state.experiments.row(id) is some(row)
-    and ((row.stage is :collecting and row.client.id != caller.id)
-      or not is_even_split(row.versions))
-  proved require changed.visitors_in(id).map(it => it.blinded())
-    == state.visitors_in(id).map(it => it.blinded())
-  claim result
-
-  (one, other) = (state.report_outcome(caller, id), changed.report_outcome(caller, id))
-  if one is :replied(report) and other is :replied(other_report) {
-    is_client = state.experiments.get(id)?.client.id == some(caller.id)
-    if is_client
-        and report.checks.assigned_split?.passed != other_report.checks.assigned_split?.passed {
-      return proof_only(true)
-    }
-
-    may_differ = is_client or state.stage_of(id) == some(:closed)
-    needed = if may_differ { report.visitors_needed } else { other_report.visitors_needed }
-    proof {
-      if state.experiments.row(id) is some(row) and changed.experiments.row(id) is some(other_row) {
-        prove every tally: Tally {
-          every other_tally: Tally {
-            if state.is_reported_from(caller.id, id, tally, report)
-                and changed.is_reported_from(caller.id, id, other_tally, other_report) {
-              identical(report, MaskedReport { ..other_report, visitors_needed: needed })
-            }
-          }
-        } by {
-          uncoded_report_is_blind(
-            row.versions,
-            row.mask,
-            tally,
-            report,
-            other_row.mask,
-            other_tally,
-            other_report,
-            row.reader(caller.id),
-          )
-        }
-      }
-    }
-
-    return proof_only(identical(report, MaskedReport { ..other_report, visitors_needed: needed }))
-  }
-
-  proof_only(identical(one, other))
-}
-
 // Let the visitors have seen any other versions, so long as each version keeps its two counts.
 // Until the test is closed, anyone but its client gets the same answer.
-pub fn only_counts_change_a_report(
+pub fn analysts_report_hides_all_but_counts(
   state: State,
   changed: State,
   caller: SignedIn<Text>,
@@ -182,7 +123,7 @@ pub fn only_counts_change_a_report(
           }
         }
       } by {
-        analysts_report_has_only_counts(
+        mask.analysts_report_hides_all_but_counts(
           row.versions,
           row.mask,
           tally,
@@ -193,6 +134,65 @@ pub fn only_counts_change_a_report(
         )
       }
     }
+  }
+
+  proof_only(identical(one, other))
+}
+
+// Let the visitors have seen any other versions, under any other codes. An analyst who can still
+// change the data gets the same answer, in any split. In an uneven one, so does everyone at every
+// stage, with two exceptions. The client, who said what each visitor saw, may be told that the
+// traffic check now goes the other way. And `visitors_needed` may differ for the client, or once
+// the test is closed, when its list names each visitor's version anyway.
+pub fn uncoded_report_hides_all_but_traffic_and_needed(
+  state: State,
+  changed: State,
+  caller: SignedIn<Text>,
+  id: Str,
+) -> ProofOnly<Bool> fails nothing {
+  proved require state.has_same_setup(changed, id)
+  proved require state.experiments.row(id) is some(row)
+    and ((row.stage is :collecting and row.client.id != caller.id)
+      or not is_even_split(row.versions))
+  proved require changed.visitors_in(id).map(it => it.blinded())
+    == state.visitors_in(id).map(it => it.blinded())
+  claim result
+
+  (one, other) = (state.report_outcome(caller, id), changed.report_outcome(caller, id))
+  if one is :replied(report) and other is :replied(other_report) {
+    is_client = state.experiments.get(id)?.client.id == some(caller.id)
+    if is_client
+        and report.checks.assigned_split?.passed != other_report.checks.assigned_split?.passed {
+      return proof_only(true)
+    }
+
+    may_differ = is_client or state.stage_of(id) == some(:closed)
+    needed = if may_differ { report.visitors_needed } else { other_report.visitors_needed }
+    proof {
+      if state.experiments.row(id) is some(row) and changed.experiments.row(id) is some(other_row) {
+        prove every tally: Tally {
+          every other_tally: Tally {
+            if state.is_reported_from(caller.id, id, tally, report)
+                and changed.is_reported_from(caller.id, id, other_tally, other_report) {
+              identical(report, MaskedReport { ..other_report, visitors_needed: needed })
+            }
+          }
+        } by {
+          mask.uncoded_report_hides_all_but_traffic_and_needed(
+            row.versions,
+            row.mask,
+            tally,
+            report,
+            other_row.mask,
+            other_tally,
+            other_report,
+            row.reader(caller.id),
+          )
+        }
+      }
+    }
+
+    return proof_only(identical(report, MaskedReport { ..other_report, visitors_needed: needed }))
   }
 
   proof_only(identical(one, other))

@@ -11,10 +11,11 @@ import ./experiment { Experiment, Person, Role, SealedPlan, Stage }
 import ./exploration { Exploration, Question }
 import ./findings { Findings }
 import ./mask { MaskedReport, is_even_split }
+import ./missing_results { MissingResults, has_enough_results }
 import ./plan { Plan, Value }
 import ./readout { Readout }
 import ./tally { Tally, counted_in, have_same_counts }
-import ./visitor { Visitor, has_enough_results }
+import ./visitor { Counter, Visitor }
 
 pub data ExperimentIndexes { client: store.Index<Text>, member: store.Index<Text> }
 

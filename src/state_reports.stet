@@ -79,9 +79,21 @@ fn State.tally(self, id: Str, tallied: Experiment, plan: Plan) -> Tally {
   claim result.screen.plan == plan and result.groups.size == tallied.versions.size
 
   var tally = Tally(tallied.versions.size, plan)
+  @add_visitors(id, edit tally)
+  tally.reorder(proof_only(@visitors_in(id)))
+  tally
+}
+
+// Gives the counter each of an experiment's visitors once. It's inline so that a caller's proof can
+// see what else its own counter keeps, such as a tally's plan.
+inline fn State.add_visitors<C: Counter>(self, id: Str, edit counter: C) {
+  proved require counter.visitors_added() == []
+  claim is_permutation(counter.visitors_added(), @visitors_in(id))
+  claim counter.visitors_added().size == @visitors.count_in(:under(id))
+
   spec var walked: [VisitorRow] = []
   for row in @visitors.all().under(id) {
-    invariant tally.added == walked.map(entry => entry.1)
+    invariant counter.visitors_added() == walked.map(entry => entry.1)
     invariant walked.all_distinct(entry => entry.0)
     invariant every entry in walked {
       entry.0.0 == id
@@ -90,9 +102,10 @@ fn State.tally(self, id: Str, tallied: Experiment, plan: Plan) -> Tally {
     }
 
     invariant every entry in @rows_in(id) { _rest.rows_left().has(entry.0) or walked.has(entry) }
-    invariant tally.visitors + _rest.rows_left().size() == @visitors.count_in(:under(id))
+    invariant walked.size + _rest.rows_left().size() == @visitors.count_in(:under(id))
 
-    tally.add(row.value())
+    // Copying each visitor out of the table would slow this down.
+    row.read(visitor => counter.add(visitor))
     spec walked = walked + [(row.key(), row.value())]
   }
 
@@ -101,43 +114,6 @@ fn State.tally(self, id: Str, tallied: Experiment, plan: Plan) -> Tally {
   prove every entry in walked { @rows_in(id).has(entry) }
   proof same_rows_in_any_order(walked, @rows_in(id))
   proof permutation_map(walked, @rows_in(id), entry => entry.1)
-  tally.reorder(proof_only(@visitors_in(id)))
-  tally
-}
-
-// How many of those who saw just one version have no result, and how many saw just one. Other
-// changes wait for this, and a whole tally would take twice as long.
-fn State.count_missing_results(self, id: Str) -> (Size, Size) {
-  claim result.0 == @visitors_in(id).count(it => it.seen is :one(_) and it.values is none)
-  claim result.1 == @visitors_in(id).count(it => it.seen is :one(_))
-
-  var missing: Size = 0, saw_one: Size = 0
-  spec var walked: [VisitorRow] = []
-  for row in @visitors.all().under(id) {
-    invariant missing
-      == walked.map(entry => entry.1).count(it => it.seen is :one(_) and it.values is none)
-    invariant saw_one == walked.map(entry => entry.1).count(it => it.seen is :one(_))
-    invariant every entry in walked {
-      entry.0.0 == id
-        and @visitors.row(entry.0) == some(entry.1)
-        and not _rest.rows_left().has(entry.0)
-    }
-
-    invariant every entry in @rows_in(id) { _rest.rows_left().has(entry.0) or walked.has(entry) }
-
-    (seen, has_result) = row.read(visitor => (visitor.seen, visitor.values is not none))
-    if seen is :one(_) {
-      saw_one += 1
-      if not has_result { missing += 1 }
-    }
-
-    spec walked = walked + [(row.key(), row.value())]
-  }
-
-  prove @visitors.entries().all_distinct(entry => entry.0)
-  prove @rows_in(id).all_distinct(entry => entry.0)
-  proof same_rows_in_any_order(walked, @rows_in(id))
-  (missing, saw_one)
 }
 
 proof fn same_rows_in_any_order(a: [VisitorRow], b: [VisitorRow]) {

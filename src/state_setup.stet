@@ -84,14 +84,9 @@ pub fn State.finish_cleaning(edit self, tx: Tx, id: Str) -> Experiment {
 
   var row = @find_as(:analyst, tx.user_id, id)
   require_stage(row, :collecting)
-  (missing, saw_one) = @count_missing_results(id)
-  if 5 * missing > saw_one {
-    advice: error.Sentence = "At most a fifth may be. Those who did nothing need a result too."
-    fail error.conflict(
-      "Results are missing for {missing} of the {saw_one} who saw just one version. {advice}",
-      code: "missing_results",
-    )
-  }
+  var missing = MissingResults()
+  @add_visitors(id, edit missing)
+  missing.check()
 
   row.stage = :cleaned
   @experiments.put(id, row)

@@ -5,7 +5,7 @@ import json { Json }
 import ./plan { Measure, Number, Plan, Value, are_reasons_of }
 import ./sample { Sample }
 import ./screening { Screen, first_reason }
-import ./visitor { Visitor }
+import ./visitor { Counter, Visitor }
 
 // One version's visitors.
 pub data Group {
@@ -90,36 +90,50 @@ pub fn Tally.new(versions: Size, plan: Plan) -> Tally {
   }
 }
 
-pub fn Tally.add(edit self, visitor: Visitor) {
-  claim @visitors == old @visitors + 1
-  claim @added == old @added + [visitor] and @screen.plan == old @screen.plan
+pub Tally is Counter {
+  spec fn visitors_added(self) -> [Visitor] { @added }
 
-  // Only the version that the visitor saw can gain from them.
-  claim @groups.size == old @groups.size
-  claim every version in 0..@groups.size {
-    visitor.seen == :one(version) or @groups[version] == (old @groups)[version]
-  }
+  fn add(edit self, visitor: Visitor) {
+    claim @visitors == old @visitors + 1
+    claim @added == old @added + [visitor] and @screen.plan == old @screen.plan
 
-  spec (plan, earlier, groups) = (@screen.plan, @added, @groups)
-  @visitors += 1
-  @added = proof_only(@added + [visitor])
-  if visitor.is_corrected { @corrected += 1 }
-  match visitor.seen {
-    :nothing => {}
-    :one(version) => @groups[version].assigned += 1
-    :several => @crossovers += 1
-  }
+    // Only the version that the visitor saw can gain from them.
+    claim @groups.size == old @groups.size
+    claim every version in 0..@groups.size {
+      visitor.seen == :one(version) or @groups[version] == (old @groups)[version]
+    }
 
-  match @screen.fate(visitor) {
-    :excluded(reason) => @excluded[reason] += 1
-    :counted(version) => @groups[version].count(visitor)
-  }
+    spec (plan, earlier, groups) = (@screen.plan, @added, @groups)
+    @visitors += 1
+    @added = proof_only(@added + [visitor])
+    if visitor.is_corrected { @corrected += 1 }
+    match visitor.seen {
+      :nothing => {}
+      :one(version) => @groups[version].assigned += 1
+      :several => @crossovers += 1
+    }
 
-  // Just the samples that should have gained the visitor's value did.
-  prove every version, group in @groups {
-    every column, sample in group.samples { sample.is_of(values_in(version, column, plan, @added)) }
-  } by {
-    sample_follows(version, column, plan, earlier, visitor, groups[version].samples[column], sample)
+    match @screen.fate(visitor) {
+      :excluded(reason) => @excluded[reason] += 1
+      :counted(version) => @groups[version].count(visitor)
+    }
+
+    // Just the samples that should have gained the visitor's value did.
+    prove every version, group in @groups {
+      every column, sample in group.samples {
+        sample.is_of(values_in(version, column, plan, @added))
+      }
+    } by {
+      sample_follows(
+        version,
+        column,
+        plan,
+        earlier,
+        visitor,
+        groups[version].samples[column],
+        sample,
+      )
+    }
   }
 }
 

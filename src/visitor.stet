@@ -42,8 +42,10 @@ pub spec fn Visitor.with_swap(self, i: Size, j: Size) -> Visitor {
   if @seen == :one(j) { Visitor { ..self, seen: :one(i) } } else { self }
 }
 
-// At most a fifth of those who saw just one version have no result.
-pub spec fn has_enough_results(visitors: [Visitor]) -> Bool {
-  5 * visitors.count(it => it.seen is :one(_) and it.values is none)
-    <= visitors.count(it => it.seen is :one(_))
+// Adds up visitors, one at a time. Only proofs see which ones it has been given.
+pub trait Counter {
+  spec visitors_added(self) -> [Visitor]
+
+  add(edit self, visitor: Visitor)
+    claim @visitors_added() == (old self).visitors_added() + [visitor]
 }

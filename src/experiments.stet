@@ -8,8 +8,8 @@ import ./accounts
 import ./design { Title, Version, Versions }
 import ./experiment { Experiment, Person, SealedPlan, Stage }
 import ./mask { Mask }
+import ./new_plan { NewPlan }
 import ./paging { Wanted }
-import ./plan { NewPlan }
 import ./state { database }
 
 pub fn add_routes(edit router: http.Router<Text>) {
@@ -99,9 +99,7 @@ fn set_analysts(
 
 fn seal(caller: SignedIn<Text>, request: Request, id: Str, new: NewPlan) -> Response {
   database.write(request, caller, (state, tx) => {
-    sealed = SealedPlan { plan: new.plan(), sealed_by: accounts.author(tx).name, sealed_at: tx.now }
-    state.seal(tx, id, sealed)
-    Created(sealed).respond()
+    Created(state.seal(tx, id, new, sealed_by: accounts.author(tx).name)).respond()
   })
 }
 

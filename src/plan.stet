@@ -1,4 +1,5 @@
 // The decision plan that the analysts seal: their measures, exclusions and thresholds.
+// new_plan.stet has the tighter limits on one that's being sealed now.
 import json { Json }
 import ./design { Name, are_distinct }
 
@@ -101,37 +102,6 @@ pub data Plan {
     "an exclusion names a measure that isn't in the plan"
 
 pub Plan is Json
-
-// A plan as an analyst sends it to be sealed. Its limits are tighter than a `Plan`'s, which has to
-// go on reading those that earlier releases sealed.
-pub data NewPlan {
-  measures: Measures,
-  exclusions: Exclusions = [],
-  thresholds: NewThresholds = NewThresholds {},
-}
-  where has_measures_for(measures, exclusions),
-    "an exclusion names a measure that isn't in the plan"
-
-pub NewPlan is Json
-
-pub type StrictAlpha = Number where 0 < it <= 0.2, "must be above 0 and at most 0.2"
-pub type StrictShare = Number where 0 <= it <= 0.2, "must be 0 to 0.2"
-
-const usual = Thresholds {}
-
-pub data NewThresholds {
-  alpha: StrictAlpha = usual.alpha,
-  min_gain: Value where it >= 0 = usual.min_gain,
-  min_visitors: Int where it >= 2 = usual.min_visitors,
-  traffic_alpha: Alpha = usual.traffic_alpha,
-  max_crossover: StrictShare = usual.max_crossover,
-}
-
-pub fn NewPlan.plan(self) -> Plan {
-  NewThresholds { alpha, min_gain, min_visitors, traffic_alpha, max_crossover } = @thresholds
-  thresholds = Thresholds { alpha, min_gain, min_visitors, traffic_alpha, max_crossover }
-  Plan { measures: @measures, exclusions: @exclusions, thresholds }
-}
 
 pub fn Plan.primary(self) -> Measure {
   @measures.first_where(measure => measure.purpose is :primary) else panic("a plan has one")

@@ -12,6 +12,7 @@ import ./exploration { Exploration, Question }
 import ./findings { Findings }
 import ./mask { MaskedReport, is_even_split }
 import ./missing_results { MissingResults, has_enough_results }
+import ./new_plan { NewPlan }
 import ./plan { Plan, Value }
 import ./readout { Readout }
 import ./tally { Tally, counted_in, have_same_counts }

@@ -49,21 +49,18 @@ pub fn State.set_analysts(
   row
 }
 
-pub fn State.seal(edit self, tx: Tx, id: Str, take sealed: SealedPlan) {
+pub fn State.seal(edit self, tx: Tx, id: Str, new: NewPlan, sealed_by: Str) -> SealedPlan {
   var row = @find_as(:analyst, tx.user_id, id)
   if @plans.has(id) {
     fail error.conflict("The plan is already sealed.", code: "already_sealed")
   }
 
   require_stage(row, :planning)
-  if sealed.plan.primary().kind is :rate and sealed.plan.thresholds.min_gain >= 1 {
-    refusal = error.bad_request("must be below 1 for a rate, as 0.02 is two points")
-    fail error.with_field(refusal, "thresholds.min_gain")
-  }
-
+  sealed = SealedPlan { plan: new.accept(), sealed_by, sealed_at: tx.now }
   row.stage = :collecting
   @experiments.put(id, row)
   @plans.insert(id, sealed)
+  sealed
 }
 
 pub fn State.sealed_plan(self, caller: SignedIn<Text>, id: Str) -> SealedPlan {

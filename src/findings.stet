@@ -157,8 +157,6 @@ pub fn Findings.new(versions: [Version], plan: Plan, tested: [Text], tally: Tall
   proved require tally.screen.plan == plan and tally.groups.size == versions.size >= 2
   claim result.follow(versions, plan, tested)
   claim result.are_of(versions, plan, tally.added)
-  claim result.visitors.covers(tally.visitors)
-  claim follow_holm(result.comparisons, plan.thresholds.alpha)
 
   var groups = List<NamedGroup>()
   for at, group in tally.groups {

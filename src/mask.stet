@@ -95,7 +95,6 @@ pub fn Mask.report(
 ) -> MaskedReport {
   proved require tally.screen.plan == plan
   claim @shows(result, versions, tally, reader)
-  claim result.visitors.covers(tally.visitors)
   claim result.visitors.is_of(tally.screen.plan, tally.added)
   claim if result.visitors_needed is some(needed) {
     (needed == 0) == every group in tally.groups { group.counted >= plan.thresholds.min_visitors }

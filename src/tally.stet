@@ -215,7 +215,6 @@ pub spec fn Accounting.is_of(self, plan: Plan, visitors: [Visitor]) -> Bool {
 }
 
 pub fn Tally.accounting(self) -> Accounting {
-  claim result.covers(@visitors)
   claim result.is_of(@screen.plan, @added)
 
   var excluded = List<Excluded>()

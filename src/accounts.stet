@@ -4,6 +4,7 @@ import server/http { Anyone, NoLimit, Request, Response, SignedIn }
 import server/members
 import server/saved_state { Tx }
 import server/verbs { Verbs }
+import ./bad_input { invalid }
 import ./experiment { Person }
 import ./state { database }
 
@@ -22,7 +23,7 @@ fn join(_: Anyone<NoLimit>, request: Request) -> Response {
   login = members.login_in(request, "name")
   if is_address(login.name) {
     problem: error.Sentence = "can't be an email address, since this service can't confirm one"
-    fail error.with_field(error.bad_request(problem, code: "bad_name"), "name")
+    fail invalid("name", problem, code: "bad_name")
   }
 
   members.sign_up_and_log_in(request, login, database, (_, new) => new.to_member().to_response())

@@ -5,6 +5,7 @@ import server/http { Created, Reply, Request, Response, SignedIn }
 import server/saved_state { Tx }
 import server/verbs { Verbs }
 import ./accounts
+import ./bad_input { invalid }
 import ./design { Title, Version, Versions }
 import ./experiment { Experiment, Person, SealedPlan, Stage }
 import ./mask { Mask }
@@ -124,13 +125,11 @@ fn find_analysts(tx: Tx, names: [Text]) -> List<Person> {
   for at, name in names {
     field = "analysts[{at}]"
     if accounts.is_address(name) {
-      fail error.with_field(error.bad_request("an analyst's name can't be an email address"), field)
+      fail invalid(field, "an analyst's name can't be an email address")
     }
 
     member = error.check_field(field, tx.members.by_name(name), "isn't a member's name")
-    if member.id == tx.user_id {
-      fail error.with_field(error.bad_request("a client can't be their own analyst"), field)
-    }
+    if member.id == tx.user_id { fail invalid(field, "a client can't be their own analyst") }
 
     analysts.push_unique(Person { id: member.id, name: member.name })
   }

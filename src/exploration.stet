@@ -1,6 +1,6 @@
 // An analysis that's added after unmasking. It has findings, but no verdict.
-import error
 import json { Json }
+import ./bad_input { invalid }
 import ./design { Name, Title, are_distinct }
 import ./findings { Findings }
 import ./plan { Alpha, Exclusions, Plan, Thresholds, has_measures_for }
@@ -26,17 +26,14 @@ pub fn Question.vary(self, sealed: Plan) -> Plan {
 
   for at, name in @measures {
     if not sealed.measures.any(measure => measure.name == name) {
-      fail error.with_field(error.bad_request("isn't a measure in the plan"), "measures[{at}]")
+      fail invalid("measures[{at}]", "isn't a measure in the plan")
     }
   }
 
   exclusions = @exclusions else sealed.exclusions
   has_flags = exclusions.all(it => it is not :flag(_) or sealed.has_flag(it.reason()))
   if not has_flags or not has_measures_for(sealed.measures, exclusions) {
-    fail error.with_field(
-      error.bad_request("must use only the plan's measures and flags"),
-      "exclusions",
-    )
+    fail invalid("exclusions", "must use only the plan's measures and flags")
   }
 
   thresholds = Thresholds { ..sealed.thresholds, alpha: @alpha else sealed.thresholds.alpha }

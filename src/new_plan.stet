@@ -4,8 +4,8 @@
 // The limits are in two places here, because of when each is refused:
 // 1. Those in the types, as the body is read, whoever sent it.
 // 2. The one in `NewPlan.accept`, once `State.seal` has checked the caller and the stage.
-import error
 import json { Json }
+import ./bad_input { invalid }
 import ./plan { Alpha, Exclusions, Measures, Number, Plan, Thresholds, Value, has_measures_for }
 
 pub data NewPlan {
@@ -35,8 +35,7 @@ pub data NewThresholds {
 pub fn NewPlan.accept(self) -> Plan {
   accepted = @plan()
   if accepted.primary().kind is :rate and accepted.thresholds.min_gain >= 1 {
-    refusal = error.bad_request("must be below 1 for a rate, as 0.02 is two points")
-    fail error.with_field(refusal, "thresholds.min_gain")
+    fail invalid("thresholds.min_gain", "must be below 1 for a rate, as 0.02 is two points")
   }
 
   accepted

@@ -1,9 +1,9 @@
 // The routes that take an experiment's data, a batch at a time. A batch is saved whole or not at
-// all, and sending one again changes nothing.
-import error
+// all. Sending one again counts nobody twice, but it undoes any correction that came in between.
 import json { Json }
 import server/http { Request, Response, SignedIn }
 import server/verbs { Verbs }
+import ./bad_input { invalid }
 import ./design { Name, Version }
 import ./plan { Measure, Plan, Value }
 import ./state { database }
@@ -106,8 +106,4 @@ fn read_flags(plan: Plan, flags: [VisitorFlag]) -> List<(Text, Text?)> {
   }
 
   rows
-}
-
-fn invalid(field: Str, problem: error.Sentence) -> error.Error {
-  error.with_field(error.bad_request(problem), field)
 }

@@ -152,7 +152,7 @@ spec fn Comparison.compares(self, own: [Value], control: [Value], better: Direct
   }
 }
 
-// `tested` names the measures to compare. All of their comparisons are corrected as one family.
+// `tested` names the measures to compare. Holm's correction takes them all as one family.
 pub fn Findings.new(versions: [Version], plan: Plan, tested: [Text], tally: Tally) -> Findings {
   proved require tally.screen.plan == plan and tally.groups.size == versions.size >= 2
   claim result.follow(versions, plan, tested)
@@ -173,7 +173,7 @@ pub fn Findings.new(versions: [Version], plan: Plan, tested: [Text], tally: Tall
     visitors: tally.accounting(),
     checks: checks.run(versions, plan.thresholds, tally),
     groups,
-    comparisons: corrected(compare(versions, plan, tested, tally), plan.thresholds.alpha),
+    comparisons: with_significance(compare(versions, plan, tested, tally), plan.thresholds.alpha),
   }
 }
 
@@ -263,7 +263,8 @@ pub spec fn follow_holm(comparisons: [Comparison], alpha: Alpha) -> Bool {
   }
 }
 
-fn corrected(comparisons: [Comparison], alpha: Alpha) -> List<Comparison> {
+// Marks which are significant after Holm's correction, and makes each interval agree with its mark.
+fn with_significance(comparisons: [Comparison], alpha: Alpha) -> List<Comparison> {
   proved require every one in comparisons { one.is_coherent() }
   claim follow_holm(result, alpha)
   claim every one in result { one.agrees_with_interval() }

@@ -8,8 +8,8 @@ import ./checks { CrossoverCheck, SplitCheck }
 import ./design { Version }
 import ./plan { Number, Plan }
 import ./probability { PValue }
-import ./shortfall { is_needed }
 import ./tally { Accounting, Group, Tally, have_same_counts }
+import ./visitors_needed { is_needed }
 
 pub type Mask { codes: List<Text> }  // in the order of the experiment's versions
 pub Mask is store.Row
@@ -116,7 +116,7 @@ pub fn Mask.report(
 
   all = checks.run(versions, plan.thresholds, tally)
   counted = tally.groups.map(group => Int(group.counted))
-  needed = shortfall.visitors_needed(versions, counted, plan.thresholds.min_visitors)
+  needed = visitors_needed.fewest(versions, counted, plan.thresholds.min_visitors)
   var report = MaskedReport {
     visitors: tally.accounting(),
     checks: MaskedChecks { crossover: all.crossover },

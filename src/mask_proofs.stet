@@ -17,9 +17,9 @@ pub spec fn Mask.shows(
   report.visitors.is_of(tally.screen.plan, tally.added)
     and crossover.judges(assigned.sum(), tally.crossovers, thresholds.max_crossover)
     and (match report.visitors_needed {
-      some(needed) => is_advised(reader, versions)
+      some(needed) => sees_visitors_needed(reader, versions)
         and is_needed(needed, versions, counted, thresholds.min_visitors)
-      none => not is_advised(reader, versions)
+      none => not sees_visitors_needed(reader, versions)
     })
     and if sees_codes(reader, versions) {
       assigned_split is some(shown)
@@ -60,8 +60,7 @@ spec fn figures_for(reader: Reader) -> Figures {
   if reader is :client | :unmasked_analyst { :counts_and_means } else { :counts }
 }
 
-// Whether the reader is told `visitors_needed`.
-spec fn is_advised(reader: Reader, versions: [Version]) -> Bool {
+spec fn sees_visitors_needed(reader: Reader, versions: [Version]) -> Bool {
   match reader {
     :client | :unmasked_analyst => true
     :finished_analyst => is_even_split(versions)
@@ -139,7 +138,7 @@ pub proof fn even_report_hides_the_key(
   }
 
   if report.visitors_needed is some(needed) and other_report.visitors_needed is some(other) {
-    shortfall.need_ignores_swap(
+    visitors_needed.ignores_swap(
       needed, other, versions, counted, plan.thresholds.min_visitors, i, j,
     )
   }

@@ -1,7 +1,7 @@
 // The stored data, whose rules are in state_rules.stet. The tables are private to this module, and
 // each method checks who is asking, so a route can't reach a row without that check.
 part state_rules, state_setup, state_uploads, state_reports, state_closing
-part state_masking, state_advice
+part state_masking, state_visitors_needed
 
 import error
 import server/http { SignedIn }

@@ -3,7 +3,7 @@ import ./design { Version, Weight }
 
 const most_shown = 1_000_000_000
 
-// A version's exact share of `more` visitors would make up its shortfall.
+// A version's exact share of `more` visitors would make up for being `short` of the minimum.
 spec fn makes_up(more: Int, short: Int, weight: Int, weights: Int) -> Bool {
   more * weight >= short * weights
 }
@@ -23,7 +23,7 @@ pub spec fn is_needed(needed: Int, versions: [Version], counted: [Int], min_visi
 }
 
 // `counted` has a number of visitors for each version.
-pub fn visitors_needed(versions: [Version], counted: [Int], min_visitors: Int) -> Int {
+pub fn fewest(versions: [Version], counted: [Int], min_visitors: Int) -> Int {
   require counted.size == versions.size
   claim is_needed(result, versions, counted, min_visitors)
   claim (result == 0) == every visitors in counted { visitors >= min_visitors }
@@ -51,13 +51,13 @@ fn needed_to_make_up(short: Int, weight: Weight, weights: Int) -> Int {
 
   if short <= 0 { return 0 }
 
-  // The answer is never less than the shortfall, and a vast one would overflow the product.
+  // The answer is never less than `short`, and a vast one would overflow the product.
   if short >= most_shown { return most_shown }
   min((short * weights).ceil_div(weight), most_shown)
 }
 
 // If two versions have the same weight, the number can't tell which of them had which visitors.
-pub proof fn need_ignores_swap(
+pub proof fn ignores_swap(
   needed: Int,
   other: Int,
   versions: [Version],

@@ -5,7 +5,7 @@ part of state
 // Let anyone read the report in one state, and the client close the test in a later one with the
 // same data. `issued` is any readout that `close` could save: it has the findings that were
 // prepared, and follows the plan, as `State.rules` requires.
-pub fn advice_agrees_with_closing(
+pub fn visitors_needed_agrees_with_closing(
   state: State,
   later: State,
   caller: SignedIn<Text>,

@@ -3,7 +3,4 @@
 # Give it the built server's full path, and optionally a free port.
 set -e
 export PROGRAM="$1" PORT="${2:-8099}"
-DATA=$(mktemp -d)
-trap 'rm -rf "$DATA"' EXIT
-export DATA URL="http://127.0.0.1:$PORT"
 python3 "$(dirname "$0")/../test/largest.py" 100

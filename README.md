@@ -1,11 +1,29 @@
 # Blinded Experiment Readout
 
-An HTTP service that keeps a marketing experiment honest. Analysts seal their plan before any data
-comes in, and clean the data without being told who saw which version. Once it's frozen, they see
-the versions only under scrambled codes. When the client closes the test, the service unmasks it,
-runs the plan with Holm's correction and issues a verdict. It also says how large each gain or loss
-could be.
+This HTTP service keeps a marketing experiment honest. When an agency tests its own page design,
+it's tempting to keep adjusting the analysis until that design wins. Here the agency seals its plan
+before any data comes in, and cleans the data without being told who saw which version. When the
+site's owner closes the test, the service unmasks the versions, runs the plan and issues a verdict.
+It also says how large each gain or loss could be.
 
+## The words that it uses
+- A **test**, or experiment, compares two or more **versions** of something, such as a page. The
+  first version is the **control**, and each of the others is a **challenger**.
+- The **client** is the member who creates a test, usually the site's owner. They upload the
+  **exposures**, which say which version each visitor saw, and they close the test.
+- An **analyst** is a member whom the client names to do the analysis, usually at the agency.
+  Analysts seal the plan and upload the **results**, which say what each visitor did. They clean the
+  data by flagging visitors who shouldn't count, such as bots.
+- The **plan** says what is measured, who is excluded and what it takes to win. Its **primary**
+  measure picks the winner. A **guardrail** is another measure, such as refunds, on which a
+  challenger mustn't do harm if it's to win.
+- A version's **weight** sets its share of the traffic. In an **even split** all of the weights are
+  equal, and any other split is **uneven**. The **traffic check** asks whether the visitors were
+  really split that way. A **crossover** is a visitor who saw several versions.
+- A **code** is six random letters that stand for a version in the **report**. The **readout** is
+  what closing issues, and it has the verdict and the key to the codes.
+
+## Running it
     stet build    # writes tmp/main
     tmp/main      # serves http://127.0.0.1:8080, and keeps its data in data/
 
@@ -13,56 +31,111 @@ could be.
 
 **If you host it, let only your own clients and agencies reach it,** as by a private network or a
 proxy that checks who is calling. Anyone who can reach it can sign up, and name other members as
-analysts. Quotas are for each account, so a few accounts can fill the server's memory.
+analysts without asking them. Quotas are for each account, so a few accounts can fill the server's
+memory.
 
-## An example
-This needs curl and jq.
+## A test from start to verdict
+Start the server, and paste these steps into a second terminal. They need curl 7.82 or later, and
+jq. Each step is followed by what it prints. To run them again, start the server with an empty
+`DATA` folder, since the two names will be taken.
+
+First Cleo and Ana sign up. Cleo creates the test, which makes her its client, and names Ana as its
+analyst.
 
 ```sh
 api=http://127.0.0.1:8080
-join() { curl -s $api/join --json '{"name": "'$1'", "password": "a long password"}' | jq -r .token; }
-get() { curl -s -H "Authorization: Bearer $1" "$api$2"; }
-post() { curl -s -H "Authorization: Bearer $1" "$api$2" --json "${3:-null}"; }
-client=$(join cleo) analyst=$(join ana)
+sign_up() { curl -sS "$api/join" --json '{"name": "'"$1"'", "password": "a long password"}'; }
+get() { curl -sS -H "Authorization: Bearer $1" "$api$2"; }
+post() { curl -sS -H "Authorization: Bearer $1" "$api$2" --json "${3:-null}"; }
+client=$(sign_up cleo | jq -r .token) analyst=$(sign_up ana | jq -r .token)
 
-# The client sets the test up. The first version is the control.
 test=/experiments/$(post $client /experiments '{"title": "Checkout page", "analysts": ["ana"],
   "versions": [{"name": "current", "weight": 1}, {"name": "redesign", "weight": 1}]}' | jq -r .id)
+get $analyst $test | jq -c '{stage, client, analysts}'
+```
+```text
+{"stage":"planning","client":"cleo","analysts":["ana"]}
+```
 
-# An analyst seals the plan. To win, a challenger must show that spending falls 0.50 at most.
+Ana seals the plan. To win, the redesign has to raise the share of visitors who buy by at least two
+points, and show that spending for each visitor falls by 0.50 at most.
+
+```sh
 post $analyst $test/plan '{
   "measures": [{"name": "bought", "kind": "rate", "purpose": "primary"},
                {"name": "spent", "kind": "amount", "purpose": "guardrail", "max_loss": 0.5}],
   "exclusions": [{"type": "flag", "reason": "bot"},
                  {"type": "outside", "reason": "bulk_order", "measure": "spent", "max": 500}],
-  "thresholds": {"alpha": 0.05, "min_gain": 0.02}}'
+  "thresholds": {"alpha": 0.05, "min_gain": 0.02}}' | jq -c '{sealed_by}'
+```
+```text
+{"sealed_by":"ana"}
+```
 
-# The client uploads who saw what, and the analyst what each visitor did.
+Cleo uploads who saw what, and Ana uploads what each visitor did. The service joins the two by the
+visitor's id. In this made-up data, 10% of the control's visitors buy, and 20% of the redesign's.
+Cleo's report then says that the test needs no more visitors.
+
+```sh
 post $client $test/exposures "$(jq -nc '{exposures: [range(1000) |
-  {visitor: "v\(.)", version: (if . % 2 == 0 then "current" else "redesign" end)}]}')"
+  {visitor: "v\(.)", version: (if . % 2 == 0 then "current" else "redesign" end)}]}')" | jq -c .
 post $analyst $test/results "$(jq -nc '{results: [range(1000) |
   (if . % 20 | IN(0, 1, 3) then 1 else 0 end) as $bought |
-  {visitor: "v\(.)", values: {bought: $bought, spent: (30 * $bought)}}]}')"
+  {visitor: "v\(.)", values: {bought: $bought, spent: (30 * $bought)}}]}')" | jq -c .
+get $client $test/report | jq -c '{visitors_needed}'
+```
+```text
+{"received":1000}
+{"received":1000}
+{"visitors_needed":0}
+```
 
-# The client checks that there's no need to keep collecting.
-get $client $test/report | jq .visitors_needed    # 0
+Ana flags two bots and finishes, which freezes the data. Her report now has a group for each
+version, but only under its code. Your codes will differ from these.
 
-# The analyst cleans the data and freezes it, which shows the codes. The client closes the test.
-post $analyst $test/flags '{"flags": [{"visitor": "v7", "reason": "bot"}]}'
-post $analyst $test/finish
-get $analyst $test/report | jq .groups
-post $client $test/close | jq -c .verdict    # {"outcome":"winner","version":"redesign"}
-get $client $test/readout | jq -c '.standings[], (.findings.comparisons[] | [.measure, .interval])'
+```sh
+post $analyst $test/flags '{"flags": [{"visitor": "v6", "reason": "bot"},
+                                      {"visitor": "v7", "reason": "bot"}]}' | jq -c .
+post $analyst $test/finish | jq -c '{stage}'
+get $analyst $test/report | jq -c '.groups[]'
+```
+```text
+{"received":2}
+{"stage":"cleaned"}
+{"code":"FNDNFR","assigned":500,"counted":499}
+{"code":"TVBSQX","assigned":500,"counted":499}
+```
 
-post $analyst $test/analyses '{"title": "With everyone", "measures": ["spent"], "exclusions": []}' |
-  jq .label                                  # "exploratory"
+Cleo closes the test, and the redesign wins. The readout says that it gained about 10 points on
+`bought`, and that the true gain is probably between 5 and 15.
+
+```sh
+post $client $test/close | jq -c .verdict
+get $analyst $test/readout |
+  jq -c '.standings[], (.findings.comparisons[] | {measure, gain, interval})'
+```
+```text
+{"outcome":"winner","version":"redesign"}
+{"version":"redesign","standing":"qualified","guardrails_missed":[]}
+{"measure":"bought","gain":0.1002,"interval":{"low":0.049731,"high":0.150637}}
+{"measure":"spent","gain":3.006012,"interval":{"low":1.495748,"high":4.516276}}
+```
+
+Either of them can add more analyses afterward. Those are labeled, and can't change the verdict.
+
+```sh
+post $analyst $test/analyses '{"title": "With the bots", "measures": ["spent"], "exclusions": []}' |
+  jq -c '{"label": .label, "counted": .findings.visitors.counted}'
+```
+```text
+{"label":"exploratory","counted":1000}
 ```
 
 ## Routes
 `POST /join` and `POST /login` take a name and a password, and return a token, which `POST /logout`
 ends. `POST /experiments` makes its caller a client, and `GET /experiments` lists the caller's
-experiments. The rest are under `/experiments/:id`, whose stage goes from `planning` to `collecting`,
-`cleaned` and `closed`.
+experiments. The rest are under `/experiments/:id`, whose stage goes from `planning` to
+`collecting`, `cleaned` and `closed`.
 
 | Route | Who | Stage | What it does |
 |-|-|-|-|
@@ -143,9 +216,9 @@ when to finish, and not pass the number on. Cleaning can leave a version short a
 once more before closing, and reopen the test if it's above 0.
 
 ## The plan
-A measure's `kind` is `rate` (0 or 1) or `amount`, and `better` is `higher`, the default, or `lower`.
-Its `purpose` is `primary` (exactly one), `guardrail`, or `recorded`, which isn't tested and is there
-for exclusions and later analyses.
+A measure's `kind` is `rate` (0 or 1) or `amount`, and `better` is `higher`, the default, or
+`lower`. Its `purpose` is `primary` (exactly one), `guardrail`, or `recorded`, which isn't tested
+and is there for exclusions and later analyses.
 
 A guardrail may have a `max_loss`, which is the largest loss in its mean that you'd accept. It's
 above 0 and at most a billion, with up to 6 places. For a rate it's below 1, as 0.02 is two points.

@@ -133,9 +133,9 @@ post $analyst $test/analyses '{"title": "With the bots", "measures": ["spent"], 
 
 ## Routes
 `POST /join` and `POST /login` take a name and a password, and return a token, which `POST /logout`
-ends. `POST /experiments` makes its caller a client, and `GET /experiments` lists the caller's
-experiments. The rest are under `/experiments/:id`, whose stage goes from `planning` to
-`collecting`, `cleaned` and `closed`.
+ends. `POST /experiments` creates a test with its caller as the client, and `GET /experiments` lists
+the caller's tests. The other routes are under `/experiments/:id`. A test's stage goes from
+`planning` to `collecting`, `cleaned` and `closed`.
 
 | Route | Who | Stage | What it does |
 |-|-|-|-|
@@ -156,16 +156,17 @@ experiments. The rest are under `/experiments/:id`, whose stage goes from `plann
 | `GET /analyses` | either | any | Lists those |
 
 A name can't be an email address, since the service can't confirm one and a client would trust it.
-So `POST /join` refuses a name that has an `@` but doesn't begin with one. A member who already has
-such a name keeps their account and can be a client, but needs another to be an analyst.
+So `POST /join` refuses a name that has an `@` but doesn't begin with one.
 
-A list takes `?limit=`, and `?from=` with the last page's `next`. An outsider gets 404, the wrong
-role 403, and the wrong stage 409, each with `{"error", "message"}`. A write may carry an
-`idempotency-key` header.
+A list takes `?limit=`, which is 1 to 1,000 and defaults to 100. For the next page, pass the last
+one's `next` as `?from=`. A `?from=` that can't be read gets the first page.
+
+An outsider gets 404, the wrong role 403, and the wrong stage 409, each with `{"error", "message"}`.
+A write may carry an `idempotency-key` header, so that it's safe to send again.
 
 ## The report
-Every report has `visitors`, which counts them by reason, and the `crossover` check. The rest
-depends on who asks, and when.
+Every report has `visitors`, which counts them by reason, and the `crossover` check. No report names
+a version or compares two of them, even after closing. The rest depends on who asks, and when.
 
 | Who | In an even split | In an uneven split |
 |-|-|-|
@@ -174,46 +175,31 @@ depends on who asks, and when.
 | An analyst, once it's `closed` | The same as the client | `visitors_needed` |
 | The client | Every check, `visitors_needed`, and `groups`, with each code's `means` too | Whether `assigned_split` passed, and `visitors_needed` |
 
-So the analysts see the codes only while the data is frozen. If that last look shows that something
-is broken, they can ask the client to reopen the test, which hides the codes again.
-
-**The limit that's left:** before each reopening, the analysts may still have seen each code's two
-counts. How those move from one look to the next can tell them which code a flagged visitor is
-under, and they can then clean so that one code wins. So reopen only for a good reason. The
-experiment's `times_reopened` counts how often that was done. And the client shouldn't pass on their
-own report, which in an even split has each code's means at every stage.
-
-**Don't upload one version at a time.** The analysts can list the visitors after each batch, so a
-batch with only one version tells them who saw it. Mix the versions in every batch.
-
-**Don't stop when the means look good.** Your report has them while the test is collecting, but the
-plan's `alpha` only allows for one look, at the end. Stopping once they looked good gave identical
-pages a winner in 23 runs of 100. Decide beforehand how long to collect, and keep to that.
-
-**Don't reuse a closed test's exposures with the same analysts.** Experiments may share visitors, as
-tests on one site do. But a closed test's list names each visitor's version, so if you send the same
-exposures to another, as after a mistake in the plan, those analysts are no longer blind.
+So until the test is closed, the analysts see the codes only while the data is frozen. If that last
+look shows that something is broken, they can ask the client to reopen the test, which hides the
+codes again. An uneven split shows no codes, since the size of a group would name its version.
 
 ### How many more visitors
 `min_visitors` is for each version, so a 90/10 test can have 900 counted visitors and still be
 short. `visitors_needed` is the fewest further counted visitors that would bring every version up to
-it, if they were shared out exactly by the weights. For each version that's short, multiply its
-shortfall by the sum of the weights, divide by its own weight, and round up. It's the largest of
-those, or 0 if none is short. With weights of 9 and 1, and 450 and 50 counted, it's 500.
+it, if they were shared out exactly by the weights. For each version that's short, multiply
+the visitors that it lacks by the sum of the weights, divide by its own weight, and round up. The
+answer is the largest of those, or 0 if none is short. With weights of 9 and 1, and 450 and 50
+counted, it's 500.
 - Only counted visitors are taken off, so it rises when an exclusion leaves a version shorter. Real
   traffic won't split exactly, so read it again before you stop.
 - A number above a billion is shown as 1000000000.
-- It's only advice, and you can finish and close while it's above 0, but then there's no winner.
-  At 0 the verdict won't be `too_few_visitors`. It says nothing of the other checks.
+- You can finish and close while it's above 0, but then there's no winner. At 0 the verdict won't be
+  `too_few_visitors`. It says nothing of the other checks.
 
 **Reaching `min_visitors` doesn't mean that there's enough data to find a difference.** It's only
 the plan's floor. A small gain or a rare event can take many times as many visitors, so a test that
 needs no more can still be `inconclusive`.
 
-**It's for the client to watch while collecting.** An analyst who had it then could flag a visitor,
-see whether it rose, and so learn which version they saw. So the client should tell the analysts
-when to finish, and not pass the number on. Cleaning can leave a version short again, so check it
-once more before closing, and reopen the test if it's above 0.
+**The number is for the client to watch while collecting.** An analyst who had it then could flag a
+visitor, see whether it rose, and so learn which version they saw. So the client should tell the
+analysts when to finish, and not pass the number on. Cleaning can leave a version short again, so
+check it once more before closing, and reopen the test if it's above 0.
 
 ## The plan
 A measure's `kind` is `rate` (0 or 1) or `amount`, and `better` is `higher`, the default, or
@@ -234,7 +220,7 @@ including those who bought nothing.
 
 `finish` gets 409 `missing_results` while more than a fifth of the visitors who saw just one version
 have no result, flagged or not. The message says how many are missing, and the test stays
-`collecting`. One that was cleaned before there was that limit still closes, unless it's reopened.
+`collecting`.
 
 | Threshold | Default | Meaning |
 |-|-|-|
@@ -244,13 +230,13 @@ have no result, flagged or not. The message says how many are missing, and the t
 | `max_crossover` | 0.01 | The largest share of exposed visitors who may have seen several versions. At most 0.2 |
 | `min_visitors` | 100 | The fewest counted visitors that each version needs |
 
-A plan that was sealed before there were those limits keeps its thresholds, whatever they are.
 A later analysis decides nothing, so its `alpha` may be anything above 0 and below 1.
 
 The traffic check is a chi-square test against the planned weights, both before and after the
 exclusions. Each version is compared with the control on each tested measure, two-sided, by Fisher's
 exact test for a rate. An amount gets both Welch's t-test and the pooled one, and the larger p-value
-counts. The verdict is the first of these that applies:
+counts. Holm's correction then allows for there being several comparisons, and a comparison is
+significant if it still passes `alpha`. The verdict is the first of these that applies:
 
 1. `failed_traffic_check`, `too_many_crossovers` or `too_few_visitors`.
 2. `winner`: a version is significantly better on the primary measure, by at least `min_gain`, and
@@ -280,7 +266,8 @@ most of all with few visitors, rare events, or an amount with a few very large v
 
     {"version": "redesign", "standing": "blocked", "guardrails_missed": ["spent"]}
 
-`guardrails_missed` names those that it didn't clear, and `standing` is the first that applies:
+`guardrails_missed` always names the guardrails that it didn't clear, and `standing` is the first of
+these that applies:
 
 1. `qualified`: significantly better on the primary measure, by at least `min_gain`, with every
    guardrail cleared. The winner or the tie comes from these, if there are any.
@@ -290,8 +277,79 @@ most of all with few visitors, rare events, or an amount with a few very large v
 4. `undecided`: the data doesn't say.
 
 There are no `standings` if the verdict is `failed_traffic_check`, `too_many_crossovers` or
-`too_few_visitors`, or in a later analysis. Readouts and analyses that were saved before there were
-intervals and standings stay as they were, but a new analysis of such a test has intervals.
+`too_few_visitors`, or in a later analysis.
+
+## What can spoil a verdict
+### Keep the analysts blind
+An analyst who knows who saw which version can pick the winner by flagging visitors. With 100 buyers
+in 1,000 on each side, flagging 35 of the control's is enough. The service masks only what it says
+itself. It can't stop an analyst from learning a visitor's version elsewhere, as by visiting the
+site, and it can't tell that two accounts are one person.
+
+**Reopen a test only for a good reason.** In an even split, the analysts can see each code's two
+counts every time that they finish. How those move from one look to the next can tell them which
+code a flagged visitor is under, and they can then clean so that one code wins. The test's
+`times_reopened` counts how often it was reopened.
+
+**Don't pass on the client's report.** In an even split, it has each code's means at every stage.
+
+**Don't upload one version at a time.** The analysts can list the visitors after each batch, so a
+batch with only one version tells them who saw it. Mix the versions in every batch.
+
+**Don't reuse a closed test's exposures with the same analysts.** Experiments may share visitors, as
+tests on one site do. But a closed test's list names each visitor's version, so if you send the same
+exposures to another, as after a mistake in the plan, those analysts are no longer blind.
+
+### The client is trusted
+**Don't stop when the means look good.** The client's report has them while the test is collecting,
+but the plan's `alpha` only allows for one look, at the end. Stopping once they looked good gave
+identical pages a winner in 23 runs of 100. Decide beforehand how long to collect, and keep to that.
+
+**The client isn't blind, and can steer the verdict.** They know each visitor's version and can read
+their result. Recording a few of one version's buyers as having seen both excludes those buyers,
+which can make a winner without failing the crossover check.
+
+**The client can hide a verdict from the analysts,** by replacing them, even after closing.
+
+### Read the plan before you send any exposures
+The client isn't asked to accept the plan, and each of these gets past every check.
+- A very small `traffic_alpha` lets a bad split pass. At 0.000001, an even split of 1,105 visitors
+  to 895 can have a winner.
+- An `outside` exclusion on the primary measure can reverse the verdict, if it removes one version's
+  largest orders.
+- Each extra guardrail makes every comparison harder to call significant. So guardrails that are
+  always 0 can hide a real loss on one that has no `max_loss`.
+- A low `min_visitors` lets a tiny version win too often on an amount, whose p-value is approximate.
+  It can be too small if a version has under ten visitors. In an uneven split, it errs on the large
+  side when the smaller group varies less.
+
+### What a verdict doesn't show
+- A rare, large loss can get past a `max_loss`, because the visitors so far may not include one. A
+  challenger whose true loss was twice the cap, all from one visitor in 500, won 31 runs of 100 with
+  500 visitors a side.
+- `blocked` doesn't always mean harm. A guardrail with a `max_loss` on an amount blocks a challenger
+  if that amount never varies, as when neither version has any refunds.
+- The control can win while it does worse on a guardrail.
+- Challengers are compared only with the control. A winner among several had the largest gain, but
+  wasn't shown to beat the others.
+- Up to a fifth of the results may be missing, and the verdict leaves those visitors out.
+- A second flag replaces a visitor's first without warning. Lifting it leaves them counted, even if
+  the first said that they were a bot.
+
+## Data from earlier releases
+This release opens the data of every earlier one, and leaves what they accepted as it was.
+- A plan keeps its thresholds, even if its `alpha`, `max_crossover` or `min_gain` would now be
+  refused, and its test closes by them.
+- A test that was finished with over a fifth of its results missing still closes. If it's reopened,
+  it needs those results before it can be finished again.
+- A readout or an analysis is returned as it was saved, so it may have no `effect`, `interval` or
+  `standings`. A new analysis of the same test has intervals.
+- A report is worked out when it's asked for, so an older test's follows the table above.
+- A member whose name is an email address keeps their account and can be a client, but needs another
+  account to be an analyst.
+
+All of that is only tested. `slow/upgrade.py` and `slow/upgrade_refusals.py` each start this server
+on the data of an earlier release, and say which commit to build for it.
 
 ## What's proved, and what's tested
 The proofs take the store and sign-in on trust, and say nothing of a call that panics or of how long
@@ -304,8 +362,8 @@ right caller and experiment, and sends its answer as JSON, is only tested. No ro
   own role, and never starts collecting without a plan. These are also checked on every change.
 - **Proved, and checked on every change:** No route seals a plan whose `alpha` or `max_crossover` is
   above 0.2, or whose primary measure is a rate with a `min_gain` of 1 or more.
-- **Only tested:** That such a plan gets 400, as does a bad `max_loss`, that any other is sealed
-  just as it was sent, and that one from before those limits still closes.
+- **Only tested:** That such a plan gets 400, as does a bad `max_loss`, and that any other is
+  sealed just as it was sent.
 - **Proved:** Every readout that's saved has the sealed plan's reasons, comparisons and thresholds,
   and the verdict and standings that its findings call for.
 - **Checked on closing:** The findings were made from the stored plan and versions, they cover every
@@ -313,9 +371,8 @@ right caller and experiment, and sends its answer as JSON, is only tested. No ro
   rely on that check.
 
 ### The versions are masked
-These are about one reply at a time. They don't stop an analyst from using what they saw before a
-reopening, or learned from the order of the client's uploads or from another test. NOTES.md says
-what else masking can't hide.
+These proofs are about one reply at a time. They don't stop an analyst from using what they saw
+before a reopening, or learned in any of the other ways that are listed above.
 - **Proved:** A readout is returned, and a later analysis run, only for a closed test. Until then, a
   visitor's line is the same whichever one version they saw, and whatever the codes are. After
   that, it names the version that they saw.
@@ -356,14 +413,13 @@ what else masking can't hide.
   version have no result. Otherwise, nothing in its data stops an analyst from finishing it.
 - **Only tested:** The refusal's status and message.
 
-### The advice agrees with closing
+### `visitors_needed` agrees with closing
 - **Proved:** A report has `visitors_needed` just as the table above says. It's the fewest that
   would bring each version's stored, counted visitors up to the sealed `min_visitors`, or a billion
   if that's fewer.
 - **Proved:** So long as the data doesn't change, closing never gives `too_few_visitors` after a
   report of 0, and never names a winner after a report above 0.
-- **Only tested:** That a test which is short can still be finished and closed, and that one from an
-  earlier release gets the number.
+- **Only tested:** That a test which is short can still be finished and closed.
 
 ### Winners meet the plan
 The proofs show that the right decision is made from the p-values and the intervals. That those
@@ -407,9 +463,9 @@ numbers are right is only tested.
 - **Only tested:** That sign-up refuses an email address, and that any name it accepts can be named
   as an analyst.
 
-`test/largest.py` takes the widest experiment through the built server. `slow/million.sh` does that
-with a million visitors, where a report or a close takes up to 0.6 s. A `finish` then takes about
-0.2 s, and other writes wait for it. `slow/one_client.py` checks that all the experiments, readouts
-and analyses that one client may have fit in a 1 GB server. `slow/upgrade.py` starts the server on
-the data of a release from before there were intervals, and `slow/upgrade_refusals.py` on that of
-one from before missing results were limited.
+### The built server
+These are only tested. `test/readme_example.py` runs the example above, and `test/largest.py` takes
+the widest experiment through the built server. `slow/million.sh` does that with a million visitors,
+where a report or a close takes up to 0.6 s. A `finish` then takes about 0.2 s, and other writes
+wait for it. `slow/one_client.py` checks that all the experiments, readouts and analyses that one
+client may have fit in a 1 GB server.

@@ -24,59 +24,38 @@
 13. Any name that sign-up accepts can be named as an analyst by another member.
 
 ## Other rules
-- The client doesn't have to accept the plan. They can read it before they send any exposure.
-- Anyone may sign up, and an analyst is named without their consent. Quotas hold for an account, and
-  not for a person.
+- A member's name is the same in any capitals, and one who is named twice is an analyst once.
 - Signing up with an email address gets the error `bad_name`. Naming one as an analyst gets the same
   400 whether or not a member has that name.
 - An analyst who is replaced loses access at once. If they then repeat an earlier write's
   `idempotency-key`, in any experiment, they get 409 `already_done` in place of the first reply, or
   404 if it added an analysis to the one that they've left.
-- No experiment can be deleted, so that an unwelcome verdict can't be buried. Nor can an account, a
-  visitor or an analysis, so quotas are for life. An exposure can't be withdrawn, so a mistake in
-  one, or in a sealed plan, takes a new experiment.
-- The client uploads the exposures, since an analyst whose file named the versions would never be
-  blind. The service joins them to the results by the visitor's id.
+- No experiment can be deleted, and nor can an account, a visitor or an analysis. So quotas are for
+  life, and an analyst's uploads count against the client's. An exposure can't be withdrawn, so a
+  mistake in one, or in a sealed plan, takes a new experiment.
 - `PUT /analysts` checks its caller before it reads the body. Other writes give 400 first for a body
-  that's malformed or outside a fixed limit.
-- Closing waits for an analyst's `finish`.
-- An uneven split shows nothing by code until it's closed, and then only in the readout's key, since
-  the size of a code's group would name its version.
-- The masking covers what the service says. It can't stop an analyst who learns a visitor's version
-  elsewhere, as by visiting the site, from flagging that visitor. Nor can it tell that two accounts
-  are one person. The client has the exposures, so they can work the key out.
-- Experiments may share visitors, as tests on one site do, and each is masked by itself.
-- Too many crossovers rule out a winner. That check is reported apart from the traffic check.
-- A guardrail rules out only a challenger. It doesn't stop the control from winning.
+  that's malformed or outside a fixed limit, except that a rate's `min_gain` of 1 or more is refused
+  only after the caller and the stage are checked.
 - A `max_loss` of `null` is the same as leaving it out.
-- A challenger's `guardrails_missed` is filled in whatever its standing is.
 - A batch is saved whole or not at all, and sending it again changes nothing, except that it undoes
   any correction that came in between. A batch of results or flags that names a visitor twice is
   refused. Visitors' ids are compared exactly.
 - A result has every measure of the plan, and no others. A different result replaces the earlier
   one, keeps the visitor's flag, and marks them as `corrected`. Reports say how many are.
-- A visitor has at most one flag, and has to be uploaded before they're flagged.
+- A visitor has to be uploaded before they're flagged.
 - An `outside` exclusion keeps a value that equals its `min` or its `max`.
 - Values are exact, with at most 6 decimal places, and within a billion of zero. Others are refused.
   Means and gains are cut to 6 places, and p-values are rounded up to 9. Versions whose gains agree
   to 6 places tie.
 - A comparison's `effect` is `better`, `worse` or `same` by the exact means, so a significant loss
   trips a guardrail with no `max_loss` however small it is.
-- What an earlier release saved is returned as it was, so it may have no `effect`, `interval` or
-  `standings`.
 - An interval is worked out around the exact difference of the means, and not the gain that's shown.
   It's rounded and held to its limits first, and then made to agree with `significant`. Guardrails
   and standings go by the interval that's shown.
 - A comparison is significant if its adjusted p-value is at most `alpha`. Fisher's test doubles its
   one-sided tail. An amount that doesn't vary within either version gets Fisher's test too.
-- An amount has to pass both t-tests to differ significantly, on a guardrail too.
-- An amount's p-value is approximate. It can be too small if a version has under ten visitors. In an
-  uneven split it errs on the large side when the smaller group varies less.
-- Nothing is compared unless every version has two counted visitors, so `min_visitors` is at least 2.
-- Versions are compared only with the control. So a winner among several had the largest gain, but
-  wasn't shown to beat the others.
-- The masked report has no comparisons, and stays masked after closing, except that everyone on the
-  team then gets `visitors_needed`, in any split, and the means of any codes that it shows.
+- `min_visitors` is at least 2, since nothing is compared unless every version has two counted
+  visitors.
 - Where `visitors_needed` or `means` is withheld, the field is left out. That goes by the role, the
   stage and the weights, and never by the data.
 - Closing a closed test returns the same readout.

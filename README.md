@@ -182,10 +182,10 @@ codes again. An uneven split shows no codes, since the size of a group would nam
 ### How many more visitors
 `min_visitors` is for each version, so a 90/10 test can have 900 counted visitors and still be
 short. `visitors_needed` is the fewest further counted visitors that would bring every version up to
-it, if they were shared out exactly by the weights. For each version that's short, multiply
-the visitors that it lacks by the sum of the weights, divide by its own weight, and round up. The
-answer is the largest of those, or 0 if none is short. With weights of 9 and 1, and 450 and 50
-counted, it's 500.
+it, if they were shared out exactly by the weights. For each version that's short, multiply the
+visitors that it lacks by the sum of the weights, divide by its own weight, and round up. The answer
+is the largest of those, or 0 if none is short. With weights of 9 and 1, and 450 and 50 counted,
+it's 500.
 - Only counted visitors are taken off, so it rises when an exclusion leaves a version shorter. Real
   traffic won't split exactly, so read it again before you stop.
 - A number above a billion is shown as 1000000000.
@@ -337,7 +337,7 @@ The client isn't asked to accept the plan, and each of these gets past every che
   the first said that they were a bot.
 
 ## Data from earlier releases
-This release opens the data of every earlier one, and leaves what they accepted as it was.
+This release opens the data of earlier ones, and leaves what they accepted as it was.
 - A plan keeps its thresholds, even if its `alpha`, `max_crossover` or `min_gain` would now be
   refused, and its test closes by them.
 - A test that was finished with over a fifth of its results missing still closes. If it's reopened,

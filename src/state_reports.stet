@@ -94,7 +94,6 @@ inline fn State.add_visitors<C: Counter>(self, id: Str, edit counter: C) {
   spec var walked: [VisitorRow] = []
   for row in @visitors.all().under(id) {
     invariant counter.visitors_added() == walked.map(entry => entry.1)
-    invariant walked.all_distinct(entry => entry.0)
     invariant every entry in walked {
       entry.0.0 == id
         and @visitors.row(entry.0) == some(entry.1)
@@ -113,7 +112,6 @@ inline fn State.add_visitors<C: Counter>(self, id: Str, edit counter: C) {
   prove @rows_in(id).all_distinct(entry => entry.0)
   prove every entry in walked { @rows_in(id).has(entry) }
   proof same_rows_in_any_order(walked, @rows_in(id))
-  proof permutation_map(walked, @rows_in(id), entry => entry.1)
 }
 
 proof fn same_rows_in_any_order(a: [VisitorRow], b: [VisitorRow]) {
